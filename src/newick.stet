@@ -1,0 +1,184 @@
+// Reads trees in the Newick format, such as `((A:1,B:2)Group:3 [comment],C:4);`. Every byte of a
+// tree ends up in a Layout, or is one of its parentheses or commas, so it can be written back.
+import scan
+import ./length { Length }
+import ./tree { Node, Tree }
+
+// The text of one node. A tip and a fork are written in this order:
+//
+//   indent lead                                          label colon length trail , remark
+//   indent lead ( opening CHILDREN closing ) label_gap   label colon length trail , remark
+//
+// All but the label, the colon and the length are whitespace and comments. A comment that ends a
+// line belongs to what's before it, as it would to a reader, even if a comma comes between them.
+pub data Layout {
+  offset: Size,  // This is where the tip's label or the fork's parenthesis is in the file.
+  indent: Str,   // This is only whitespace.
+  lead: Str,
+  opening: Str = "",
+  closing: Str = "",
+  label_gap: Str = "",
+  label: Str = "",  // This includes any quotes.
+  colon: Str = "",  // This includes the whitespace and comments on each side of it.
+  length: Str = "",
+  trail: Str = "",
+  remark: Str = "",
+}
+
+// `preface` is all the whitespace and comments since the previous tree.
+pub data Parsed { preface: Str, tree: Tree, layouts: List<Layout> }
+
+const whitespace = ascii_set(" \t\r\n")
+const brackets = ascii_set("[]")
+const line_breaks = ascii_set("\r\n")
+const word_ends = ascii_set(" \t\r\n()[]':;,")
+
+// Passes each tree of a file to `handle`, and returns the text that follows the last one.
+pub fn read_trees<E>(text: Str, handle: fn(Parsed) fails E) -> Text {
+  var input = scan.new(text)
+  _ = input.eat("\u{feff}")
+  _ = read_filler(edit input)
+  if input.is_at_end() { fail input.error("there's no tree in this file") }
+
+  var previous_end = 0
+  while not input.is_at_end() {
+    handle(read_tree(edit input, input.text_since(previous_end)))
+    previous_end = input.offset()
+    _ = read_filler(edit input)
+  }
+
+  input.text_since(previous_end)
+}
+
+fn read_tree(edit input: scan.Scanner, preface: Str) -> Parsed {
+  var nodes = List<Node>(), layouts = List<Layout>(), open_forks = List<Size>()
+  loop {
+    var at = nodes.size, layout = read_start(edit input)
+    is_tip = not input.eat("(")
+    if not is_tip { layout.opening = read_line_end_comments(edit input) }
+    nodes.push(Node { parent: open_forks.last(), length: none, is_tip })
+    layouts.push(layout)
+    if not is_tip {
+      open_forks.push(at)
+      continue
+    }
+
+    // This finishes the tip, and then each fork that closes after it.
+    loop {
+      nodes[at].length = read_label_and_length(edit input, edit layouts[at])
+      fork = open_forks.last() else {
+        if not input.eat(";") { fail unexpected(input, "a semicolon") }
+        return Parsed { preface, tree: Tree { nodes }, layouts }
+      }
+
+      if input.eat(",") {
+        layouts[at].remark = read_line_end_comments(edit input)
+        break
+      }
+
+      if not input.eat(")") { fail unexpected(input, "a comma or a closing parenthesis") }
+      trail = layouts[at].trail
+      split = first_line_comments_size(trail)
+      layouts[at].trail = trail[..split]
+      layouts[fork].closing = trail[split..]
+      _ = open_forks.pop()
+      at = fork
+    }
+  }
+}
+
+fn read_start(edit input: scan.Scanner) -> Layout {
+  indent = input.eat_while(whitespace)
+  lead = read_filler(edit input)
+  Layout { offset: input.offset(), indent, lead }
+}
+
+fn read_label_and_length(edit input: scan.Scanner, edit layout: Layout) -> Length? {
+  var after_gap = input
+  gap = read_filler(edit after_gap)
+  label = read_label(edit after_gap)
+  if not label.is_empty() {
+    layout.label_gap = gap
+    layout.label = label
+    input = after_gap
+  }
+
+  label_end = input.offset()
+  layout.trail = read_filler(edit input)
+  if not input.eat(":") { return none }
+
+  _ = read_filler(edit input)
+  layout.colon = input.text_since(label_end)
+  number_start = input.offset()
+  layout.length = input.eat_until_one_of(word_ends)
+  layout.trail = read_filler(edit input)
+  length.parse(layout.length) catch problem { fail input.error_at(number_start, problem.message) }
+}
+
+// Inside quotes, a quote is written twice.
+fn read_label(edit input: scan.Scanner) -> Str {
+  if input.peek() != '\'' { return input.eat_until_one_of(word_ends) }
+
+  start = input.offset()
+  while input.eat("'") {
+    quoted = input.eat_until('\'')
+    if quoted.find_in(line_breaks) is not none or not input.eat("'") {
+      fail input.error_at(start, "this quote isn't closed on its line")
+    }
+  }
+
+  input.text_since(start)
+}
+
+// Reads any whitespace and comments.
+fn read_filler(edit input: scan.Scanner) -> Str {
+  start = input.offset()
+  loop {
+    input.skip_while(whitespace)
+    if input.peek() != '[' { return input.text_since(start) }
+    _ = read_comment(edit input) else fail input.error("this comment isn't closed")
+  }
+}
+
+// Reads a comment, which may hold others. If a whole one doesn't come next, it reads nothing.
+fn read_comment(edit input: scan.Scanner) -> Str? {
+  var ahead = input, depth = 1
+  if not ahead.eat("[") { return none }
+  while depth > 0 {
+    _ = ahead.eat_until_one_of(brackets)
+    if ahead.eat("[") { depth += 1 } else if ahead.eat("]") { depth -= 1 } else { return none }
+  }
+
+  start = input.offset()
+  input = ahead
+  input.text_since(start)
+}
+
+// Reads the comments that come next, if there's nothing else on the rest of the line.
+fn read_line_end_comments(edit input: scan.Scanner) -> Str {
+  rest = input.rest
+  size = first_line_comments_size(rest)
+  if size == 0 { return "" }
+
+  next = rest.get(rest.skip(size, spaces)) else return ""
+  if line_breaks.has(next) and input.eat(rest[..size]) { rest[..size] } else { "" }
+}
+
+const spaces = ascii_set(" \t")
+
+// Returns where the comments that `text` starts with end, not counting those on later lines.
+fn first_line_comments_size(text: Str) -> Size {
+  var input = scan.new(text), size = 0
+  loop {
+    input.skip_while(spaces)
+    if read_comment(edit input) is none { return size }
+    size = input.offset()
+  }
+}
+
+fn unexpected(input: scan.Scanner, expected: Str) -> scan.ParseError {
+  next = input.peek_byte() else return input.error("expected {expected}, but the file ends")
+  may_be_name = next == '\'' or not word_ends.has(next)
+  hint = if may_be_name { " (a name with spaces or punctuation needs single quotes)" } else { "" }
+  input.error("expected {expected}{hint}")
+}

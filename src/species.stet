@@ -1,0 +1,124 @@
+// The revised species list: a table with the columns name, status and accepted_name.
+import csv
+import ./names
+
+type Status = accepted | merged | withdrawn
+
+// `target` is empty unless the name was merged.
+data Row { line: Int, status: Status, target: Text }
+
+data Columns { count: Size, name: Size, status: Size, target: Size? }
+
+// Each name leads straight to its accepted name, or to none if it's withdrawn.
+pub type SpeciesList { current: Map<Text, Text?> }
+
+pub data TableError { line: Int, message: Text }
+
+pub fn SpeciesList.has(self, name: Str) -> Bool { @current.has(name) }
+
+// Returns none for a withdrawn name. A name that isn't on the list stays as it is.
+pub fn SpeciesList.current_name(self, name: Str) -> Text? {
+  if @current.get(name) is some(listed) { listed } else { some(name) }
+}
+
+// The cells are separated by tabs if the first line has one, and otherwise by commas.
+pub fn parse(text: Str) -> SpeciesList {
+  rows = read_rows(text) catch csv.ParseError(e) {
+    fail TableError { line: e.line, message: "{e.kind.message()}" }
+  }
+
+  var current = Map<Text, Text?>()
+  for name, row in rows {
+    match row.status {
+      :accepted => current[name] = some(name)
+      :withdrawn => current[name] = none
+      :merged => {}
+    }
+  }
+
+  for name, _ in rows { resolve(name, rows, edit current) }
+  SpeciesList { current }
+}
+
+// Follows a chain of merges to its accepted name, and records that for each name on the way.
+fn resolve(start: Str, rows: Map<Text, Row>, edit current: Map<Text, Text?>) {
+  var chain = Set<Text>(), name: Text = start
+  while not current.has(name) {
+    row = rows.get(name) else panic("a chain only leads to names that have a row")
+    if chain.has(name) { fail row.error("the merges of {name} lead back to it") }
+    target = rows.get(row.target)
+      else fail row.error("{name} is merged into {row.target}, which needs a row of its own")
+    if target.status is :withdrawn {
+      fail row.error("{name} is merged into {row.target}, which is withdrawn")
+    }
+
+    chain.add(name)
+    name = row.target
+  }
+
+  accepted = current.get(name) else panic("the loop ends at a resolved name")
+  for synonym in chain { current[synonym] = accepted }
+}
+
+fn Row.error(self, message: Str) -> TableError { TableError { line: @line, message } }
+
+fn read_rows(text: Str) -> Map<Text, Row> {
+  (first_line, _) = text.trim_start().cut('\n')
+  var reader = csv.reader(text, if first_line.has('\t') { '\t' } else { ',' })
+  if not reader.next() { fail TableError { line: 1, message: "the table is empty" } }
+
+  columns = find_columns(reader.row, reader.line)
+  var rows = Map<Text, Row>()
+  while reader.next() {
+    if reader.row.all(cell => cell.is_blank()) { continue }
+    (name, row) = read_row(reader.row, reader.line, columns)
+    first = rows.get_or_insert(name, row)
+    if first.status != row.status or first.target != row.target {
+      fail row.error("this row for {name} contradicts line {first.line}")
+    }
+  }
+
+  rows
+}
+
+fn find_columns(header: [Text], line: Int) -> Columns {
+  titles = header.map(title => names.normalize(title).lower_ascii())
+  for wanted in ["name", "status", "accepted name"] {
+    if titles.count(title => title == wanted) > 1 {
+      fail TableError { line, message: "two columns are called {wanted}" }
+    }
+  }
+
+  (some(name), some(status)) = (titles.find("name"), titles.find("status"))
+    else fail TableError { line, message: "expected a header, such as name,status,accepted_name" }
+
+  Columns { count: header.size, name, status, target: titles.find("accepted name") }
+}
+
+fn read_row(cells: [Text], line: Int, columns: Columns) -> (Text, Row) {
+  name = cell_at(cells, columns.name)
+  target = cell_at(cells, columns.target)
+  status = Status.from_name(cell_at(cells, columns.status).lower_ascii())
+    else fail TableError { line, message: "the status has to be accepted, merged or withdrawn" }
+  row = Row { line, status, target: if status is :merged { target } else { "" } }
+
+  if cells.size > columns.count { fail row.error("this row has more cells than the header") }
+  if name.is_empty() { fail row.error("the name is missing") }
+  if name.has('\n') or name.has('\r') { fail row.error("a name can't have a line break") }
+  if status is :merged and target.is_empty() {
+    fail row.error("{name} is merged, but has no accepted_name")
+  }
+
+  // Many checklists repeat an accepted name in the last column.
+  is_repeat = status is :accepted and target == name
+  if status is not :merged and not target.is_empty() and not is_repeat {
+    fail row.error("{name} is {status.name}, so it can't become {target}; mark it as merged")
+  }
+
+  (name, row)
+}
+
+// A row may leave out the empty cells at its end.
+fn cell_at(cells: [Text], column: Size?) -> Text {
+  if column is some(at) and at < cells.size { names.normalize(cells[at]) } else { "" }
+}

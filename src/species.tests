@@ -1,0 +1,50 @@
+const header = "name,status,accepted_name\n"
+
+fn error_in(text: Str) -> Text {
+  _ = parse(text) catch e { return "{e.line}: {e.message}" }
+  "no error"
+}
+
+test "each name leads to its accepted name, through any chain of merges" {
+  list = parse("{header}C,merged,B\nB,merged,A_a\nA a,accepted,A a\nW,withdrawn\nD,merged,C\n")
+  expect list.current_name(each("A a", "B", "C", "D")) == "A a"
+  expect list.current_name("W") is none
+  expect list.current_name("Other") == "Other"
+  expect list.has("W") and not list.has("Other")
+}
+
+test "a spreadsheet's export is read" {
+  text = "\u{feff}Status\tNote\tAccepted name\tName\r\nMerged\tx, y\t A \tB\r\n\t\t\t\r\n"
+    + "accepted\t\t\tA\r\naccepted\tagain\t\tA\r\n"
+  expect parse(text).current_name("B") == "A"
+  expect parse("name,status\n\"A, 1758\",withdrawn").current_name("A, 1758") is none
+}
+
+test "a table without a usable header is refused" {
+  expect error_in("") == "1: the table is empty"
+  expect error_in("A,accepted\n") == "1: expected a header, such as name,status,accepted_name"
+  expect error_in("name,status,Name\n") == "1: two columns are called name"
+}
+
+test "a row that's wrong is refused" {
+  expect error_in("{header}A,gone,") == "2: the status has to be accepted, merged or withdrawn"
+  expect error_in("{header}_,accepted,") == "2: the name is missing"
+  expect error_in("{header}\"A\nB\",accepted,") == "2: a name can't have a line break"
+  expect error_in("{header}B,merged,A, 1758") == "2: this row has more cells than the header"
+  expect error_in("{header}B,merged,") == "2: B is merged, but has no accepted_name"
+  expect error_in("{header}B,accepted,A")
+    == "2: B is accepted, so it can't become A; mark it as merged"
+  expect error_in("{header}B,withdrawn,A")
+    == "2: B is withdrawn, so it can't become A; mark it as merged"
+  expect error_in("{header}\"A,accepted").starts_with("2: ")
+}
+
+test "rows that don't fit together are refused" {
+  expect error_in("{header}A,accepted\nA,withdrawn") == "3: this row for A contradicts line 2"
+  expect error_in("{header}B,merged,A\nB,merged,C") == "3: this row for B contradicts line 2"
+  expect error_in("{header}B,merged,A") == "2: B is merged into A, which needs a row of its own"
+  expect error_in("{header}B,merged,A\nA,withdrawn") == "2: B is merged into A, which is withdrawn"
+  expect error_in("{header}A,merged,A") == "2: the merges of A lead back to it"
+  expect error_in("{header}C,merged,B\nB,merged,A\nA,merged,B")
+    == "3: the merges of B lead back to it"
+}

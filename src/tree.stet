@@ -13,3 +13,44 @@ pub data Tree { nodes: List<Node> }
   where every at, node in nodes {
     if node.parent is some(parent) { parent < at and not nodes[parent].is_tip } else { at == 0 }
   }
+
+// Returns -1 above the root.
+pub spec fn parent_of(nodes: [Node], at: Int) -> Int {
+  claim result >= -1 and (at < 0 or result < at)
+
+  if 0 <= at < nodes.size and nodes[at].parent is some(parent) and parent < at {
+    parent
+  } else {
+    -1
+  }
+}
+
+// A length that isn't given counts as zero.
+pub spec fn value_of(given: Length?) -> Int {
+  if given is some(known) { known.value() } else { 0 }
+}
+
+pub spec fn length_of(nodes: [Node], at: Int) -> Int {
+  if 0 <= at < nodes.size { value_of(nodes[at].length) } else { 0 }
+}
+
+// Whether the node `at` is `top`, or descends from it.
+pub spec fn is_within(nodes: [Node], at: Int, top: Int) -> Bool {
+  decreases max(at + 1, 0)
+  claim if result { top <= at }
+
+  at == top or (at >= 0 and is_within(nodes, parent_of(nodes, at), top))
+}
+
+// The total length of the path between two nodes. The later of the two can't be an ancestor of the
+// other, so the path starts with the branch above it.
+pub spec fn distance(nodes: [Node], a: Int, b: Int) -> Int {
+  decreases max(a + 1, 0) + max(b + 1, 0)
+
+  if a == b or max(a, b) < 0 { return 0 }
+  if a > b {
+    length_of(nodes, a) + distance(nodes, parent_of(nodes, a), b)
+  } else {
+    length_of(nodes, b) + distance(nodes, a, parent_of(nodes, b))
+  }
+}

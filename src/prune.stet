@@ -1,0 +1,132 @@
+// Takes tips out of a tree, along with the forks that they leave empty or with a single child.
+part proofs/prune
+
+import ./length { Length }
+import ./tree { Node, Tree, distance, is_within, length_of, parent_of, value_of }
+
+// A fork that's left with a single child is bypassed: its branch is joined to that child's.
+pub type Fate = kept | bypassed(child: Size) | removed
+
+// Each node has its old position in both lists. The new tree is made of those that are kept.
+pub data Pruned { fates: List<Fate>, nodes: List<Node> }
+
+type Survivors = zero | one(child: Size) | several
+
+// `stays` says which of the tips to keep. What it says of forks is ignored.
+pub fn prune(tree: Tree, stays: [Bool]) -> Pruned {
+  require stays.size == tree.nodes.size
+  claim result.fates.size == tree.nodes.size and result.nodes.size == tree.nodes.size
+
+  // Just the chosen tips are kept.
+  claim every at, node in tree.nodes {
+    if node.is_tip { (result.fates[at] is :kept) == stays[at] }
+  }
+
+  // What's kept hangs only from what's kept.
+  claim every at, fate in result.fates {
+    if fate is :kept { is_kept(result.fates, parent_of(result.nodes, at)) }
+  }
+
+  // The distance between any two nodes that are kept is exactly what it was.
+  claim every a in 0..tree.nodes.size {
+    every b in 0..tree.nodes.size {
+      if result.fates[a] is :kept and result.fates[b] is :kept {
+        distance(result.nodes, a, b) == distance(tree.nodes, a, b)
+      }
+    }
+  }
+
+  fates = decide_fates(tree, stays)
+  nodes = join_branches(tree, fates)
+  proof keeps_distances(tree.nodes, fates, nodes)
+  Pruned { fates, nodes }
+}
+
+// A fork that had one child all along is untouched, so it stays for as long as that child does.
+fn decide_fates(tree: Tree, stays: [Bool]) -> List<Fate> {
+  require stays.size == tree.nodes.size
+  claim is_connected(tree.nodes, result)
+  claim every at, node in tree.nodes {
+    if node.is_tip { (result[at] is :kept) == stays[at] }
+  }
+
+  size = tree.nodes.size
+  var fates = List.filled(size, Fate.removed)
+  var survivors = List.filled(size, Survivors.zero), has_lost_child = List.filled(size, false)
+  for at in reverse 0..size {
+    invariant fates.size == size and survivors.size == size and has_lost_child.size == size
+    invariant every done in at..size {
+      fates[done]
+        == fate_of(tree.nodes[done].is_tip, stays[done], survivors[done], has_lost_child[done])
+    }
+
+    invariant every done in at..size {
+      if fates[done] is not :removed and tree.nodes[done].parent is some(parent) {
+        survivors[parent] is :several or (survivors[parent] is :one(child) and child == done)
+      }
+    }
+
+    node = tree.nodes[at]
+    fates[at] = fate_of(node.is_tip, stays[at], survivors[at], has_lost_child[at])
+    parent = node.parent else continue
+    if fates[at] is :removed {
+      has_lost_child[parent] = true
+    } else {
+      survivors[parent] = if survivors[parent] is :zero { :one(at) } else { :several }
+    }
+  }
+
+  fates
+}
+
+fn fate_of(is_tip: Bool, stays: Bool, survivors: Survivors, has_lost_child: Bool) -> Fate {
+  if is_tip {
+    return if stays { :kept } else { :removed }
+  }
+
+  match survivors {
+    :zero => :removed
+    :one(child) if has_lost_child => :bypassed(child)
+    :one(_) | :several => :kept
+  }
+}
+
+fn join_branches(tree: Tree, fates: [Fate]) -> List<Node> {
+  require fates.size == tree.nodes.size
+  claim result.size == tree.nodes.size
+  claim every at in 0..result.size { is_joined(tree.nodes, fates, result, at) }
+
+  var nodes = List<Node>()
+  for at, node in tree.nodes {
+    invariant nodes.size == at
+    invariant every done, joined in nodes {
+      if joined.parent is some(parent) { parent < done }
+    }
+
+    invariant every done in 0..at { is_joined(tree.nodes, fates, nodes, done) }
+
+    spec earlier = nodes
+    if node.parent is some(parent) and fates[parent] is :bypassed(_) {
+      above = nodes[parent]
+      nodes.push(Node { ..node, parent: above.parent, length: total(above.length, node.length) })
+    } else {
+      nodes.push(node)
+    }
+
+    prove every done in -1..at {
+      parent_of(nodes, done) == parent_of(earlier, done)
+        and length_of(nodes, done) == length_of(earlier, done)
+    }
+
+    prove is_joined(tree.nodes, fates, nodes, at)
+    prove every done in 0..at { is_joined(tree.nodes, fates, nodes, done) }
+  }
+
+  nodes
+}
+
+fn total(upper: Length?, lower: Length?) -> Length? {
+  claim value_of(result) == value_of(upper) + value_of(lower)
+
+  if upper is some(first) and lower is some(second) { first.plus(second) } else { upper else lower }
+}

@@ -1,0 +1,162 @@
+// Decides which tips have become one species on one branch, and which of them stands for the rest.
+part proofs/merge
+
+import ./tree { Tree, is_within, parent_of }
+
+// What a node was called, and its species now. A fork or a withdrawn tip has no species.
+pub data Taxon { name: Text = "", species: Text? = none }
+
+// Both lists have an item for each node. `branches` gives each tip the top of the largest branch
+// that holds it and no other species. `keepers` gives each merged tip the one that it merges into.
+pub data Merges { branches: List<Size>, keepers: List<Size?> }
+
+// The species that a branch holds. A single species is known by one of its tips.
+type Makeup = empty | single(tip: Size) | mixed
+
+// The tips of one species on one branch.
+data Group { keeper: Size, has_synonyms: Bool = false }
+
+pub spec fn has_no_other_species(tree: Tree, taxa: [Taxon], top: Int, species: Text?) -> Bool {
+  every at, taxon in taxa {
+    if is_within(tree.nodes, at, top) { taxon.species is none or taxon.species == species }
+  }
+}
+
+// Whether `tip` may merge into `keeper`: they're of one species, and both on the branch `top`,
+// which holds no other.
+pub spec fn may_merge(tree: Tree, taxa: [Taxon], tip: Int, keeper: Int, top: Int) -> Bool {
+  0 <= tip < taxa.size
+    and 0 <= keeper < taxa.size
+    and taxa[tip].species is not none
+    and taxa[keeper].species == taxa[tip].species
+    and is_within(tree.nodes, tip, top)
+    and is_within(tree.nodes, keeper, top)
+    and has_no_other_species(tree, taxa, top, taxa[tip].species)
+}
+
+pub fn find_merges(tree: Tree, taxa: [Taxon]) -> Merges {
+  require taxa.size == tree.nodes.size
+  claim result.branches.size == taxa.size and result.keepers.size == taxa.size
+  claim every at, merged_into in result.keepers {
+    if merged_into is some(keeper) {
+      may_merge(tree, taxa, at, keeper, result.branches[at]) and result.keepers[keeper] is none
+    }
+  }
+
+  branches = largest_branches(tree, taxa)
+  groups = find_groups(taxa, branches)
+  var keepers = List<Size?>()
+  for at, taxon in taxa {
+    invariant keepers.size == at
+    invariant every done, merged_into in keepers {
+      if merged_into is some(keeper) {
+        taxa[done].species is not none
+          and keeper != done
+          and groups[branches[done]] is some(group)
+          and group.keeper == keeper
+      }
+    }
+
+    if taxon.species is not none
+        and groups[branches[at]] is some(group)
+        and group.has_synonyms
+        and group.keeper != at {
+      keepers.push(group.keeper)
+    } else {
+      keepers.push(none)
+    }
+  }
+
+  Merges { branches, keepers }
+}
+
+fn find_makeups(tree: Tree, taxa: [Taxon]) -> List<Makeup> {
+  require taxa.size == tree.nodes.size
+  claim are_makeups(tree, taxa, result)
+
+  var makeups = List.filled_by(taxa.size, at => {
+    if taxa[at].species is none { Makeup.empty } else { Makeup.single(at) }
+  })
+
+  for at in reverse 0..taxa.size {
+    invariant makeups.size == taxa.size
+    invariant every node in 0..taxa.size { allows(taxa, makeups[node], taxa[node].species) }
+    invariant every done in at..taxa.size {
+      if tree.nodes[done].parent is some(parent) { covers(taxa, makeups[parent], makeups[done]) }
+    }
+
+    parent = tree.nodes[at].parent else continue
+    makeups[parent] = combine(taxa, makeups[parent], makeups[at])
+  }
+
+  makeups
+}
+
+fn combine(taxa: [Taxon], first: Makeup, second: Makeup) -> Makeup {
+  match (first, second) {
+    (:empty, _) => second
+    (_, :empty) => first
+    (:single(a), :single(b)) if taxa[a].species == taxa[b].species => first
+    else => :mixed
+  }
+}
+
+fn largest_branches(tree: Tree, taxa: [Taxon]) -> List<Size> {
+  require taxa.size == tree.nodes.size
+  claim result.size == taxa.size
+  claim every at, top in result { is_within(tree.nodes, at, top) }
+  claim every at, top in result {
+    if taxa[at].species is not none and top != at {
+      has_no_other_species(tree, taxa, top, taxa[at].species)
+    }
+  }
+
+  makeups = find_makeups(tree, taxa)
+  var branches = List<Size>()
+  for at, node in tree.nodes {
+    invariant branches.size == at
+    invariant every done, top in branches {
+      is_within(tree.nodes, done, top) and (top == done or makeups[top] is :single(_))
+    }
+
+    if node.parent is some(parent) and makeups[parent] is :single(_) {
+      branches.push(branches[parent])
+    } else {
+      branches.push(at)
+    }
+  }
+
+  prove every at, top in branches {
+    if taxa[at].species is not none and top != at {
+      has_no_other_species(tree, taxa, top, taxa[at].species)
+    }
+  } by {
+    if taxa[at].species is not none and top != at { is_one_species(tree, taxa, makeups, at, top) }
+  }
+
+  branches
+}
+
+// Lists each group at the top of its branch. Its keeper is the first tip that already had the
+// accepted name, or else the first of all.
+fn find_groups(taxa: [Taxon], branches: [Size]) -> List<Group?> {
+  claim result.size == taxa.size
+  claim every top, found in result { is_kept_by_member(taxa, branches, top, found) }
+
+  var groups = List<Group?>.filled(taxa.size, none)
+  for at, taxon in taxa {
+    invariant groups.size == taxa.size
+    invariant every top, found in groups { is_kept_by_member(taxa, branches, top, found) }
+
+    species = taxon.species else continue
+    var group = groups[branches[at]] else Group { keeper: at }
+    if taxon.name != taxa[group.keeper].name {
+      group.has_synonyms = true
+      if taxon.name == species { group.keeper = at }
+    }
+
+    groups[branches[at]] = group
+  }
+
+  groups
+}

@@ -1,0 +1,46 @@
+// What becomes of each node of a tree. The claims here are the spec's promises about its shape.
+import ./merge { Merges, Taxon, may_merge }
+import ./prune { Pruned }
+import ./tree { Tree, distance }
+
+pub data Plan { taxa: List<Taxon>, merges: Merges, pruned: Pruned }
+
+pub fn Plan.keeps(self, at: Size) -> Bool { @pruned.fates[at] is :kept }
+
+pub fn make(tree: Tree, take taxa: List<Taxon>) -> Plan {
+  require taxa.size == tree.nodes.size
+  require every at, node in tree.nodes { node.is_tip or taxa[at].species is none }
+  claim result.taxa == old taxa
+  claim result.pruned.fates.size == tree.nodes.size
+  claim result.merges.keepers.size == tree.nodes.size
+  claim result.merges.branches.size == tree.nodes.size
+
+  // A withdrawn tip goes.
+  claim every at, node in tree.nodes {
+    if node.is_tip and result.taxa[at].species is none { not result.keeps(at) }
+  }
+
+  // Any other tip stays, or merges into one that stays, on a branch that holds only their species.
+  claim every at, taxon in result.taxa {
+    if taxon.species is not none and not result.keeps(at) {
+      result.merges.keepers[at] is some(keeper)
+        and may_merge(tree, result.taxa, at, keeper, result.merges.branches[at])
+        and result.keeps(keeper)
+    }
+  }
+
+  // The distance between any two nodes that stay is exactly what it was.
+  claim every a in 0..tree.nodes.size {
+    every b in 0..tree.nodes.size {
+      if result.keeps(a) and result.keeps(b) {
+        distance(result.pruned.nodes, a, b) == distance(tree.nodes, a, b)
+      }
+    }
+  }
+
+  merges = merge.find_merges(tree, taxa)
+  stays =
+    List.filled_by(taxa.size, at => { taxa[at].species is not none and merges.keepers[at] is none })
+
+  Plan { taxa, merges, pruned: prune.prune(tree, stays) }
+}

@@ -1,0 +1,89 @@
+// Writes the nodes that a plan keeps, from the pieces of their original text.
+import ./names
+import ./newick { Parsed }
+import ./plan { Plan }
+
+type Writer { parsed: read Parsed, plan: read Plan, text: Text = "" }
+
+// Returns the new text of the tree, from its first token to its semicolon.
+pub fn tree_text(parsed: Parsed, plan: Plan) -> Text {
+  var writer = Writer { parsed, plan }
+
+  // This is the path from the root to the last node that was started.
+  var unfinished = List<Size>()
+  for at, node in plan.pruned.nodes {
+    if not plan.keeps(at) { continue }
+
+    is_first_child = unfinished.last() == node.parent
+    while unfinished.last() != node.parent {
+      done = unfinished.pop() else panic("a node's parent is started before it")
+      writer.finish(done, has_next_sibling: unfinished.last() == node.parent)
+    }
+
+    writer.start(at, is_first_child)
+    unfinished.push(at)
+  }
+
+  for done in reverse unfinished { writer.finish(done, has_next_sibling: false) }
+  writer.text.add(";")
+  writer.text
+}
+
+fn Writer.start(edit self, at: Size, is_first_child: Bool) {
+  @text.add(@parsed.layouts[@place_taken_by(at, is_first_child)].indent)
+  layout = @parsed.layouts[at]
+  @text.add(layout.lead)
+  if not @parsed.tree.nodes[at].is_tip {
+    @text.add("(")
+    @text.add(layout.opening)
+  }
+}
+
+// A node is indented like the one whose place it takes. That's its fork's old first child if it's
+// now the first, and otherwise the topmost fork that it replaces, if there is one.
+fn Writer.place_taken_by(self, at: Size, is_first_child: Bool) -> Size {
+  if is_first_child {
+    return @plan.pruned.nodes[at].parent.map(fork => fork + 1) else 0
+  }
+
+  var place = at
+  while @parsed.tree.nodes[place].parent is some(fork) and not @plan.keeps(fork) { place = fork }
+  place
+}
+
+fn Writer.finish(edit self, at: Size, has_next_sibling: Bool) {
+  layout = @parsed.layouts[at]
+  if not @parsed.tree.nodes[at].is_tip {
+    @text.add(layout.closing)
+    @text.add(")")
+  }
+
+  @text.add(layout.label_gap)
+  @add_label(at)
+  @add_length(at)
+  @text.add(layout.trail)
+  if has_next_sibling { @text.add(",") }
+  @text.add(layout.remark)
+}
+
+fn Writer.add_label(edit self, at: Size) {
+  label = @parsed.layouts[at].label
+  taxon = @plan.taxa[at]
+  if taxon.species is some(species) and species != taxon.name {
+    @text.add(names.to_label(species, label))
+  } else {
+    @text.add(label)
+  }
+}
+
+// A length keeps its spelling unless its value has changed.
+fn Writer.add_length(edit self, at: Size) {
+  layout = @parsed.layouts[at]
+  length = @plan.pruned.nodes[at].length else return
+  @text.add(if layout.colon.is_empty() { ":" } else { layout.colon })
+  if @parsed.tree.nodes[at].length is some(original) and original.equals(length) {
+    @text.add(layout.length)
+  } else {
+    @text.add(length.text())
+  }
+}

@@ -1,0 +1,57 @@
+const rows = """
+  name,status,accepted_name
+  A,accepted
+  A1,merged,A
+  A2,merged,A
+  B,accepted
+  W,withdrawn
+  Old name,merged,New name
+  New name,accepted
+  """
+
+fn updated(text: Str) -> Text { apply(species.parse(rows), text).text }
+
+test "a tip is renamed in its own style, and a fork isn't" {
+  expect updated("(Old_name:1e0 [c],B)A1;") == "(New_name:1e0 [c],B)A1;"
+  expect updated("('Old name':1,B);") == "('New name':1,B);"
+}
+
+test "text that the list doesn't touch is kept" {
+  text = each(
+    "\u{feff}[&R] ( [a [b]] 'A' [c] : [d] +1.50E0 [e] , ((X)) , , :2 ) [f] 'G g' [g] ;",
+    "[file]\r\n( [fork]\r\n  A:1, [on A]\r\n  B [on B] \r\n  [last]\r\n):0;\r\n(A,A); [end]",
+    "New_name;",
+  )
+
+  expect updated(text) == text
+}
+
+test "a withdrawn tip takes one comma with it" {
+  expect updated(each("(W, A, B);", "(A, W, B);", "(A, B, W);", "(W, A, (W,W), B, W);"))
+    == "(A, B);"
+}
+
+test "a fork with one child left is removed, and the lengths are added" {
+  expect updated("(B:1e-1, (W:5,A:0.1):0.2);") == "(B:1e-1, A:0.3);"
+  expect updated("(B,(W,A):2,(W,X:1e0):0);") == "(B,A:2,X:1e0);"
+  expect updated("[&R] ((A:1,B:2):3,W:4);\n(A:1,W:1);\n") == "[&R] (A:1,B:2):3;\nA:1;\n"
+}
+
+test "a merged tip is as far from the others as the tip that it keeps" {
+  expect updated("((A1:1,A:2):3,B:4);") == "(A:5,B:4);"
+  expect updated("(((A2:1,W:7):1,A1:9):3,B:4);") == "(A:5,B:4);"
+}
+
+test "synonyms that are apart are only renamed" {
+  expect updated("((A1:1,B:2):3,A:4);") == "((A:1,B:2):3,A:4);"
+  expect updated("(A1,A,);") == "(A,A,);"
+}
+
+test "a tree on several lines keeps its layout" {
+  expect updated("(\n  W:1,\n  B:1, [b]\n  (\n    W:1,\n    A:1\n  ):1,\n  X:1, [x]\n  W:1\n);")
+    == "(\n  B:1, [b]\n  A:2,\n  X:1 [x]\n);"
+}
+
+test "a tree that would be left empty is refused" {
+  expect updated("(A,B);\n (W,W);") fails scan.ParseError { line: 2, column: 2, .. }
+}

@@ -3,6 +3,7 @@ import cli
 import io
 import scan
 import system
+import ./report
 import ./species { SpeciesList }
 import ./update
 
@@ -15,12 +16,13 @@ type TreeFiles = List<cli.File> where it.size > 0
 data Options {
   list: cli.File,
   trees: TreeFiles,
-  dry_run: Bool,  // report the changes without saving them
+  dry_run: Bool,   // report the changes without saving them
+  unlisted: Bool,  // name each tip that isn't on the list
 }
 
 Options is cli.Cli { list as "TABLE", trees as "TREES", dry_run as "-n --dry-run" }
 
-data Edit { path: Path, original: Text, text: Text }
+data Edit { path: Path, original: Text, text: Text, report: Text }
 
 fn Edit.is_change(self) -> Bool { @text != @original }
 
@@ -38,6 +40,13 @@ fn run(options: Options) -> u8 {
   claim never uses files except [files.read, save]
 
   edits = prepare_all(options) catch e { return complain(1, "{e.message}; no file was changed") }
+
+  // The report is the only record of what's removed, so it has to be out before anything is saved.
+  for file in edits {
+    io.write_stdout(file.report) catch e {
+      return complain(3, "couldn't print the report: {e.unquoted()}; no file was changed")
+    }
+  }
 
   total = edits.size.with_noun("file", "files")
   if options.dry_run {
@@ -69,7 +78,8 @@ fn prepare_all(options: Options) -> List<Edit> {
       fail BadInput { message: "{path}:{e.line}:{e.column}: {e.message}" }
     }
 
-    edits.push(Edit { path, original, text: updated.text })
+    lines = report.format("{path}", original, take updated.findings, options.unlisted)
+    edits.push(Edit { path, original, text: take updated.text, report: lines })
   }
 
   edits

@@ -1,6 +1,8 @@
 // These tests run the real main on a simulated machine.
 import sim
-import server/scenarios { CommandResult, check_all_or_nothing, read_file, run_command, write_file }
+import server/scenarios {
+  CommandResult, check_all_or_nothing, read_file, run_command, start_command, write_file,
+}
 
 const rows = "name,status,accepted_name\nA,accepted\nA1,merged,A\nW,withdrawn\n"
 const old_tree = "\u{feff}((A1:1,A:2):3,(B:4,W:5):6);\n"
@@ -15,18 +17,33 @@ fn refusal(message: Str) -> CommandResult {
   CommandResult { exit_code: 1, stderr: "retip: {message}; no file was changed\n" }
 }
 
+fn changes_in(file: Str) -> Text {
+  """
+    {file}:1:2: removed a fork that was left with one child
+    {file}:1:3: merged A1 into A
+    {file}:1:15: removed a fork that was left with one child
+    {file}:1:20: removed W, which is withdrawn
+    {file}: 1 tip isn't on the list
+    """
+}
+
 test "files are edited in place, once" with scenarios {
   with_tool(() => {
-    expect run_command("list one done two") == CommandResult { stdout: "2 of 3 files changed\n" }
+    expect run_command("list one done two") == CommandResult {
+      stdout: "{changes_in("one")}\ndone: 1 tip isn't on the list\n{changes_in("two")}\n"
+        + "2 of 3 files changed\n",
+    }
+
     expect read_file(each("one", "two", "done")) == new_tree
-    expect run_command("list one") == CommandResult { stdout: "0 of 1 file changed\n" }
+    expect run_command("--unlisted list one")
+      == CommandResult { stdout: "one:1:6: B isn't on the list\n0 of 1 file changed\n" }
   })
 }
 
 test "a dry run changes nothing" with scenarios {
   with_tool(() => {
     expect run_command("--dry-run list one")
-      == CommandResult { stdout: "1 of 1 file would be changed\n" }
+      == CommandResult { stdout: "{changes_in("one")}\n1 of 1 file would be changed\n" }
     expect read_file("one") == old_tree
   })
 }
@@ -90,5 +107,14 @@ test "a file that can't be saved is reported, and the others are still saved" wi
     result = run_command("list one two")
     expect (result.exit_code, result.stderr) == (3, "retip: couldn't save one: it's too large\n")
     expect read_file("one") == large and read_file("two") == new_tree
+  })
+}
+
+test "nothing is saved if the report can't be printed" with scenarios {
+  with_tool(() => {
+    process = start_command("list one")
+    process.close_output()
+    expect process.wait_for_exit(1m) == 3
+    expect read_file("one") == old_tree
   })
 }

@@ -3,27 +3,29 @@ import scan
 import ./merge { Taxon }
 import ./names
 import ./newick { Parsed }
-import ./plan
+import ./plan { Plan }
+import ./report { Event, Finding }
 import ./rewrite
 import ./species { SpeciesList }
 
-pub data Update { text: Text }
+pub data Update { text: Text, findings: List<Finding> }
 
 // Fails if the text isn't Newick, or if nothing would be left of one of its trees.
 pub fn apply(list: SpeciesList, text: Str) -> Update {
-  var output = ""
+  var output = "", findings = List<Finding>()
   rest = newick.read_trees(text, parsed => {
     planned = plan.make(parsed.tree, identify(list, parsed))
     if planned.pruned.fates[0] is :removed {
       fail scan.new(text).error_at(parsed.layouts[0].offset, "every tip of this tree is withdrawn")
     }
 
+    report_nodes(list, parsed, planned, edit findings)
     output.add(parsed.preface)
     output.add(rewrite.tree_text(parsed, planned))
   })
 
   output.add(rest)
-  Update { text: output }
+  Update { text: output, findings }
 }
 
 fn identify(list: SpeciesList, parsed: Parsed) -> List<Taxon> {
@@ -32,4 +34,44 @@ fn identify(list: SpeciesList, parsed: Parsed) -> List<Taxon> {
     name = names.of_label(parsed.layouts[at].label)
     Taxon { species: list.current_name(name), name }
   })
+}
+
+fn report_nodes(list: SpeciesList, parsed: Parsed, planned: Plan, edit findings: List<Finding>) {
+  branch_counts = count_branches(list, planned)
+  for at, taxon in planned.taxa {
+    offset = parsed.layouts[at].offset
+    if what_happened(list, planned, at) is some(event) { findings.push(Finding { offset, event }) }
+    if taxon.species is some(species)
+        and planned.keeps(at)
+        and branch_counts.get(species) is some(count)
+        and count > 1 {
+      findings.push(Finding { offset, event: :apart(taxon.name, species, count) })
+    }
+  }
+}
+
+fn what_happened(list: SpeciesList, planned: Plan, at: Size) -> Event? {
+  if planned.pruned.fates[at] is :bypassed(_) { return :fork_removed }
+  name = planned.taxa[at].name
+  if name.is_empty() { return none }
+
+  species = planned.taxa[at].species else return :withdrawn(name)
+  if not planned.keeps(at) { return :merged(name, species) }
+  if species != name { return :renamed(name, species) }
+  if list.has(name) { none } else { :unlisted(name) }
+}
+
+// Counts the separate branches that each species on the list is found on.
+fn count_branches(list: SpeciesList, planned: Plan) -> Map<Text, Int> {
+  var counts = Map<Text, Int>(), seen = Set<Size>()
+  for at, taxon in planned.taxa {
+    species = taxon.species else continue
+    branch = planned.merges.branches[at]
+    if list.has(species) and not seen.has(branch) {
+      seen.add(branch)
+      counts.increment(species)
+    }
+  }
+
+  counts
 }

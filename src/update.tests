@@ -11,6 +11,11 @@ const rows = """
 
 fn updated(text: Str) -> Text { apply(species.parse(rows), text).text }
 
+fn reported(text: Str, names_unlisted: Bool = false) -> List<Text> {
+  findings = apply(species.parse(rows), text).findings
+  report.format("t", text, findings, names_unlisted).lines().map(line => "{line}")
+}
+
 test "a tip is renamed in its own style, and a fork isn't" {
   expect updated("(Old_name:1e0 [c],B)A1;") == "(New_name:1e0 [c],B)A1;"
   expect updated("('Old name':1,B);") == "('New name':1,B);"
@@ -54,4 +59,30 @@ test "a tree on several lines keeps its layout" {
 
 test "a tree that would be left empty is refused" {
   expect updated("(A,B);\n (W,W);") fails scan.ParseError { line: 2, column: 2, .. }
+}
+
+test "each change is reported at its place in the old text" {
+  expect reported("((A1,A2)[é],\n (W,B));") == [
+    "t:1:2: removed a fork that was left with one child",
+    "t:1:3: renamed A1 to A",
+    "t:1:6: merged A2 into A",
+    "t:2:2: removed a fork that was left with one child",
+    "t:2:3: removed W, which is withdrawn",
+  ]
+}
+
+test "synonyms that are apart are reported, even once they've been renamed" {
+  expect reported("(('é',A1),A);", names_unlisted: true) == [
+    "t:1:3: é isn't on the list",
+    "t:1:7: renamed A1 to A",
+    "t:1:7: warning: A1 is one of 2 separate branches of A",
+    "t:1:11: warning: A is one of 2 separate branches of A",
+  ]
+  expect reported("((B,A),A);").size == 2
+  expect reported("((A,A),B);(A,B);").is_empty()
+}
+
+test "tips that aren't on the list are counted" {
+  expect reported("(X,(Y,X),,A)G;") == ["t: 3 tips aren't on the list"]
+  expect reported("X\u{1b};", names_unlisted: true) == ["t:1:1: X\u{fffd} isn't on the list"]
 }

@@ -1,0 +1,62 @@
+// Tells the curators what was changed, and what they should look at.
+import printf
+
+pub type Event =
+  | renamed(name: Text, species: Text)
+  | merged(name: Text, species: Text)
+  | withdrawn(name: Text)
+  | apart(name: Text, species: Text, branch_count: Int)
+  | unlisted(name: Text)
+  | fork_removed
+
+// `offset` is a place in the file as it was before the update.
+pub data Finding { offset: Size, event: Event }
+
+table describe(event: Event) -> Text {
+  :renamed(name, species)      => "renamed {name} to {species}"
+  :merged(name, species)       => "merged {name} into {species}"
+  :withdrawn(name)             => "removed {name}, which is withdrawn"
+  :apart(name, species, count) => "warning: {name} is one of {count} separate branches of {species}"
+  :unlisted(name)              => "{name} isn't on the list"
+  :fork_removed                => "removed a fork that was left with one child"
+}
+
+// Returns a line for each finding, in the order of the file. A list may cover only a few of a
+// tree's species, so the tips that aren't on it are just counted unless `names_unlisted` is set.
+pub fn format(file: Str, text: Str, take findings: List<Finding>, names_unlisted: Bool) -> Text {
+  findings.sort_by_int(finding => finding.offset)
+  var lines = "", position = Position {}, unlisted = 0
+  for finding in findings {
+    if finding.event is :unlisted(_) and not names_unlisted {
+      unlisted += 1
+      continue
+    }
+
+    position.advance(text, finding.offset)
+    add_line(edit lines, "{file}:{position.line}:{position.column}: {describe(finding.event)}")
+  }
+
+  if unlisted > 0 {
+    add_line(edit lines, "{file}: {unlisted.with_noun("tip isn't", "tips aren't")} on the list")
+  }
+
+  lines
+}
+
+fn add_line(edit lines: Text, line: Str) { lines.add("{printf.replace_control_chars(line)}\n") }
+
+// A whole tree is often on one line, so counting each column from its start would be quadratic.
+type Position { offset: Size = 0, line: Int = 1, column: Int = 1 }
+
+fn Position.advance(edit self, text: Str, offset: Size) {
+  for char in text[@offset..offset].chars {
+    if char == '\n' {
+      @line += 1
+      @column = 1
+    } else if char != '\u{feff}' {
+      @column += 1
+    }
+  }
+
+  @offset = offset
+}

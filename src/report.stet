@@ -8,6 +8,9 @@ pub type Event =
   | apart(name: Text, species: Text, branch_count: Int)
   | unlisted(name: Text)
   | fork_removed
+  | label_moved(label: Text)
+  | label_commented(label: Text)
+  | label_removed(label: Text)
 
 // `offset` is a place in the file as it was before the update.
 pub data Finding { offset: Size, event: Event }
@@ -19,6 +22,9 @@ table describe(event: Event) -> Text {
   :apart(name, species, count) => "warning: {name} is one of {count} separate branches of {species}"
   :unlisted(name)              => "{name} isn't on the list"
   :fork_removed                => "removed a fork that was left with one child"
+  :label_moved(label)          => "moved the label {label} to the fork that now holds its group"
+  :label_commented(label)      => "kept the label {label} as a comment, since no fork is free for it"
+  :label_removed(label)        => "removed the label {label}"
 }
 
 // Returns a line for each finding, in the order of the file. A list may cover only a few of a

@@ -1,13 +1,19 @@
 // Writes the nodes that a plan keeps, from the pieces of their original text.
+import ./annotations { Inherited }
 import ./names
 import ./newick { Parsed }
 import ./plan { Plan }
 
-type Writer { parsed: read Parsed, plan: read Plan, text: Text = "" }
+type Writer {
+  parsed: read Parsed,
+  plan: read Plan,
+  inherited: read Map<Size, Inherited>,
+  text: Text = "",
+}
 
 // Returns the new text of the tree, from its first token to its semicolon.
-pub fn tree_text(parsed: Parsed, plan: Plan) -> Text {
-  var writer = Writer { parsed, plan }
+pub fn tree_text(parsed: Parsed, plan: Plan, inherited: Map<Size, Inherited>) -> Text {
+  var writer = Writer { parsed, plan, inherited }
 
   // This is the path from the root to the last node that was started.
   var unfinished = List<Size>()
@@ -61,7 +67,7 @@ fn Writer.finish(edit self, at: Size, has_next_sibling: Bool) {
   @text.add(layout.label_gap)
   @add_label(at)
   @add_length(at)
-  @text.add(layout.trail)
+  @add_trail(at)
   if has_next_sibling { @text.add(",") }
   @text.add(layout.remark)
 }
@@ -71,6 +77,8 @@ fn Writer.add_label(edit self, at: Size) {
   taxon = @plan.taxa[at]
   if taxon.species is some(species) and species != taxon.name {
     @text.add(names.to_label(species, label))
+  } else if @inherited.get(at) is some(given) and given.label is some(moved) {
+    @text.add(moved)
   } else {
     @text.add(label)
   }
@@ -86,4 +94,14 @@ fn Writer.add_length(edit self, at: Size) {
   } else {
     @text.add(length.text())
   }
+}
+
+// A node's own comments come first, since a program may expect its data right after the length.
+fn Writer.add_trail(edit self, at: Size) {
+  trail = @parsed.layouts[at].trail
+  given = @inherited.get(at) else return @text.add(trail)
+  own_comments = trail.trim_end()
+  @text.add(own_comments)
+  for comment in given.after { @text.add(" {comment}") }
+  @text.add(trail[own_comments.size..])
 }

@@ -1,5 +1,6 @@
 // Applies the species list to the text of one file.
 import scan
+import ./annotations
 import ./merge { Taxon }
 import ./names
 import ./newick { Parsed }
@@ -20,8 +21,9 @@ pub fn apply(list: SpeciesList, text: Str) -> Update {
     }
 
     report_nodes(list, parsed, planned, edit findings)
+    inherited = annotations.move(parsed, planned, edit findings)
     output.add(parsed.preface)
-    output.add(rewrite.tree_text(parsed, planned))
+    output.add(rewrite.tree_text(parsed, planned, inherited))
   })
 
   output.add(rest)

@@ -86,3 +86,31 @@ test "tips that aren't on the list are counted" {
   expect reported("(X,(Y,X),,A)G;") == ["t: 3 tips aren't on the list"]
   expect reported("X\u{1b};", names_unlisted: true) == ["t:1:1: X\u{fffd} isn't on the list"]
 }
+
+test "a group's label moves to the fork that now holds the group" {
+  expect updated("((((A,B)[c]:1,W):1,W)'The apes':1,X)Root;") == "((A,B)'The apes'[c]:3,X)Root;"
+  expect updated("((A,B),W)Root;") == "(A,B)Root;"
+  expect updated("(((A,B),W)95,X);") == "((A,B)95,X);"
+  expect updated("((A,B,W)Apes,X);") == "((A,B)Apes,X);"
+}
+
+test "a name that has no fork to go to becomes a comment" {
+  expect updated("((A:1,W)'Apes [sic]':1 ,X);") == "(A:2 [group Apes (sic)],X);"
+  expect updated("(((A1,A2)Inner,A)Outer,X);") == "(A [group Outer] [group Inner],X);"
+  expect updated("(((A,B)Inner,W)Outer,X);") == "((A,B)Inner [group Outer],X);"
+}
+
+test "a name displaces a support value, which goes when its fork does" {
+  expect updated("(((A,B)88.5/100,W)Apes,X);") == "((A,B)Apes [support 88.5/100],X);"
+  expect updated("((((A,B),W)80%,W)Apes,X);") == "((A,B)Apes,X);"
+  expect updated("(((A,B)90,W)80,(X,W)0.7);") == "((A,B)90,X);"
+}
+
+test "each label that moves or goes is reported" {
+  lines = reported("(((A,B),W)Apes,(W,W)Gone,(New_name,W)Lone);")
+  expect lines.filter(line => line.contains("label")) == [
+    "t:1:2: moved the label Apes to the fork that now holds its group",
+    "t:1:16: removed the label Gone",
+    "t:1:26: kept the label Lone as a comment, since no fork is free for it",
+  ]
+}

@@ -1,12 +1,12 @@
 // Moves what the curators wrote on the nodes that go to the nodes that take their place.
 import ./length
 import ./names
-import ./newick { Parsed }
+import ./newick { Layout, Parsed }
 import ./plan { Plan }
 import ./report { Event, Finding }
 
-// What a node that stays is given: a label in place of its own, and comments to go after it.
-pub data Inherited { label: Text? = none, after: List<Text> = [] }
+// What a node that stays is given: a label in place of its own, and comments to go on each side.
+pub data Inherited { label: Text? = none, before: List<Text> = [], after: List<Text> = [] }
 
 // The result has an entry only for the nodes that are given something.
 pub fn move(parsed: Parsed, plan: Plan, edit findings: List<Finding>) -> Map<Size, Inherited> {
@@ -14,12 +14,40 @@ pub fn move(parsed: Parsed, plan: Plan, edit findings: List<Finding>) -> Map<Siz
   label_sources = choose_labels(parsed, heirs)
   var inherited = Map<Size, Inherited>()
   for at, layout in parsed.layouts {
-    if parsed.tree.nodes[at].is_tip or layout.label.is_empty() { continue }
-    event = place_label(layout.label, at, heirs[at], label_sources, edit inherited) else continue
-    findings.push(Finding { offset: layout.offset, event })
+    if not parsed.tree.nodes[at].is_tip and not layout.label.is_empty() {
+      if place_label(layout.label, at, heirs[at], label_sources, edit inherited) is some(event) {
+        findings.push(Finding { offset: layout.offset, event })
+      }
+    }
+
+    if not plan.keeps(at) {
+      move_comments(layout, heirs[at], edit inherited, edit findings)
+    }
   }
 
   inherited
+}
+
+// A comment stays on the side of the branch that it was on. One that starts with & is a program's
+// data about one node, such as its age, so it would be false on any other.
+fn move_comments(
+  layout: Layout,
+  heir: Size?,
+  edit inherited: Map<Size, Inherited>,
+  edit findings: List<Finding>,
+) {
+  front = newick.comments_in(layout.lead + layout.opening)
+  back = newick.comments_in(
+    layout.closing + layout.label_gap + layout.colon + layout.trail + layout.remark
+  )
+  for index, comment in front + back {
+    if heir is some(to) and not comment.starts_with("[&") {
+      edit given = inherited.get_or_insert(to, Inherited {})
+      if index < front.size { given.before.push(comment) } else { given.after.push(comment) }
+    } else {
+      findings.push(Finding { offset: layout.offset, event: :comment_removed(comment) })
+    }
+  }
 }
 
 // A node's heir is the kept node that now stands for its tips. It has none if they were all

@@ -29,6 +29,7 @@ pub data Layout {
 pub data Parsed { preface: Str, tree: Tree, layouts: List<Layout> }
 
 const whitespace = ascii_set(" \t\r\n")
+const spaces = ascii_set(" \t")
 const brackets = ascii_set("[]")
 const line_breaks = ascii_set("\r\n")
 const word_ends = ascii_set(" \t\r\n()[]':;,")
@@ -48,6 +49,15 @@ pub fn read_trees<E>(text: Str, handle: fn(Parsed) fails E) -> Text {
   }
 
   input.text_since(previous_end)
+}
+
+// Returns the comments in a piece of a Layout, with their brackets.
+pub fn comments_in(piece: Str) -> List<Str> {
+  var input = scan.new(piece), comments = List<Str>()
+  loop {
+    _ = input.eat_until('[')
+    comments.push(read_comment(edit input) else return comments)
+  }
 }
 
 fn read_tree(edit input: scan.Scanner, preface: Str) -> Parsed {
@@ -163,8 +173,6 @@ fn read_line_end_comments(edit input: scan.Scanner) -> Str {
   next = rest.get(rest.skip(size, spaces)) else return ""
   if line_breaks.has(next) and input.eat(rest[..size]) { rest[..size] } else { "" }
 }
-
-const spaces = ascii_set(" \t")
 
 // Returns where the comments that `text` starts with end, not counting those on later lines.
 fn first_line_comments_size(text: Str) -> Size {

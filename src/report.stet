@@ -11,6 +11,7 @@ pub type Event =
   | label_moved(label: Text)
   | label_commented(label: Text)
   | label_removed(label: Text)
+  | comment_removed(comment: Text)
 
 // `offset` is a place in the file as it was before the update.
 pub data Finding { offset: Size, event: Event }
@@ -25,6 +26,7 @@ table describe(event: Event) -> Text {
   :label_moved(label)          => "moved the label {label} to the fork that now holds its group"
   :label_commented(label)      => "kept the label {label} as a comment, since no fork is free for it"
   :label_removed(label)        => "removed the label {label}"
+  :comment_removed(comment)    => "removed the comment {comment.words().list().join(" ")}"
 }
 
 // Returns a line for each finding, in the order of the file. A list may cover only a few of a

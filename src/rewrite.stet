@@ -37,6 +37,10 @@ pub fn tree_text(parsed: Parsed, plan: Plan, inherited: Map<Size, Inherited>) ->
 
 fn Writer.start(edit self, at: Size, is_first_child: Bool) {
   @text.add(@parsed.layouts[@place_taken_by(at, is_first_child)].indent)
+  if @inherited.get(at) is some(given) {
+    for comment in given.before { @text.add("{comment} ") }
+  }
+
   layout = @parsed.layouts[at]
   @text.add(layout.lead)
   if not @parsed.tree.nodes[at].is_tip {

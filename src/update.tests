@@ -114,3 +114,16 @@ test "each label that moves or goes is reported" {
     "t:1:26: kept the label Lone as a comment, since no fork is free for it",
   ]
 }
+
+test "the comments of a removed fork or a merged tip go to the branch that replaces it" {
+  expect updated("([a]( [b]\n [c]A:1[d],W\n [e]\n)[f]G[g]:[h]1[i [j]], [k]\nB);")
+    == "([a] [b] [c]A:2[d] [group G] [e] [f] [g] [h] [i [j]] [k],\nB);"
+  expect updated("((A1[type],A[skull]),B);") == "(A[skull] [type],B);"
+}
+
+test "a withdrawn tip's comments, and a program's data, are removed and quoted" {
+  text = "((A[&h=0]:1,W[lost\nin 1944]:1)[&h=1]:1,B);"
+  expect updated(text) == "(A[&h=0]:2,B);"
+  expect reported(text).filter(line => line.contains("comment"))
+    == ["t:1:2: removed the comment [&h=1]", "t:1:13: removed the comment [lost in 1944]"]
+}

@@ -51,6 +51,12 @@ pub fn read_trees<E>(text: Str, handle: fn(Parsed) fails E) -> Text {
   input.text_since(previous_end)
 }
 
+// Reads the tree that `text` starts with.
+pub fn read_first_tree(text: Str) -> Parsed {
+  var input = scan.new(text)
+  read_tree(edit input, "")
+}
+
 // Returns the comments in a piece of a Layout, with their brackets.
 pub fn comments_in(piece: Str) -> List<Str> {
   var input = scan.new(piece), comments = List<Str>()

@@ -5,6 +5,7 @@ import ./merge { Taxon }
 import ./names
 import ./newick { Parsed }
 import ./plan { Plan }
+import ./read_back
 import ./report { Event, Finding }
 import ./rewrite
 import ./species { SpeciesList }
@@ -22,8 +23,11 @@ pub fn apply(list: SpeciesList, text: Str) -> Update {
 
     report_nodes(list, parsed, planned, edit findings)
     inherited = annotations.move(parsed, planned, edit findings)
+    written = rewrite.tree_text(parsed, planned, inherited)
+    if not read_back.matches(written, planned) { panic("the new text isn't the planned tree") }
+
     output.add(parsed.preface)
-    output.add(rewrite.tree_text(parsed, planned, inherited))
+    output.add(written)
   })
 
   output.add(rest)

@@ -1,0 +1,32 @@
+import ./merge { Taxon }
+
+fn matches_the_sample(text: Str) -> Bool {
+  sample = newick.read_first_tree("((A:1,B:2):3,C);")
+  taxa = sample.layouts.map(layout => {
+    if layout.label.is_empty() {
+      Taxon {}
+    } else {
+      Taxon { name: layout.label, species: layout.label }
+    }
+  })
+
+  matches(text, plan.make(sample.tree, taxa))
+}
+
+test "spelling and comments don't matter" {
+  expect matches_the_sample("(('A':1.0, B:2e0)G:3 [c],C);")
+}
+
+test "any change to the tree itself is noticed" {
+  text = each(
+    "((A:1,B:2):3.01,C);",
+    "((A:1,B:2):3,C:0);",
+    "((B:2,A:1):3,C);",
+    "((A:1,B:2):3,D);",
+    "((A:1,B:2,C):3);",
+    "((A:1,B:2):3);",
+    "((A:1,B:2):3,C)",
+  )
+
+  expect not matches_the_sample(text)
+}

@@ -1,3 +1,5 @@
+import ./model
+
 const rows = """
   name,status,accepted_name
   A,accepted
@@ -126,4 +128,70 @@ test "a withdrawn tip's comments, and a program's data, are removed and quoted" 
   expect updated(text) == "(A[&h=0]:2,B);"
   expect reported(text).filter(line => line.contains("comment"))
     == ["t:1:2: removed the comment [&h=1]", "t:1:13: removed the comment [lost in 1944]"]
+}
+
+table Gap | text: Str {
+  nothing | ""
+  space   | " "
+  newline | "\r\n  "
+  note    | "[#]"
+  remark  | " [#, (it's) [so];]\n"
+  facts   | "[&#]"
+}
+
+// Each comment gets its own number, as in [<7>].
+fn decorated(tree: model.Branch, gaps: [Gap]) -> Text {
+  var texts = List.filled_by(gaps.size * 4, at => gaps[at % gaps.size].text.replace("#", "<{at}>"))
+  "{tree.text(edit texts)};"
+}
+
+fn bare(text: Str) -> Text {
+  var kept = "", depth = 0
+  for char in text.chars {
+    if char == '[' { depth += 1 }
+    if depth == 0 and not char.is_space() { kept.push_char(char) }
+    if char == ']' { depth -= 1 }
+  }
+
+  kept
+}
+
+test "the new tree is the model's" (steps: List<model.Step>, gaps: List<Gap>) {
+  tree = model.build(steps)
+  list = species.parse(model.rows)
+  expected = tree.updated() else panic("a generated tree has a tip that isn't withdrawn")
+  expect bare(apply(list, decorated(tree, gaps)).text) == expected.plain_text()
+}
+
+test "a second run changes nothing" (steps: List<model.Step>, gaps: List<Gap>) {
+  list = species.parse(model.rows)
+  once = apply(list, decorated(model.build(steps), gaps)).text
+  expect apply(list, once).text == once
+}
+
+test "an untouched branch keeps its text, whatever happens beside it" (
+  steps: List<model.Step>,
+  gaps: List<Gap>,
+) {
+  branch = decorated(model.build(steps), gaps).trim_suffix(";")
+  list = species.parse("name,status,accepted_name\nP,accepted\nP1,merged,P\nQ,withdrawn")
+  expect apply(list, "{branch};").text == "{branch};"
+  expect apply(list, "(Q,(({branch}):1,Q):2,(P1,P));").text == "(({branch}):3,P);"
+}
+
+test "each comment and group name is either kept or quoted, once" (
+  steps: List<model.Step>,
+  gaps: List<Gap>,
+) {
+  text = decorated(model.build(steps), gaps)
+  result = apply(species.parse(model.rows), text)
+  removed = result.findings.filter_map(finding => match finding.event {
+    :comment_removed(quoted) | :label_removed(quoted) => some(quoted)
+    else => none
+  })
+
+  accounted = result.text + removed.join(" ")
+  for mark in List.filled_by(gaps.size * 4, at => "<{at}>") + ["G", "H"] {
+    expect accounted.count(mark) == text.count(mark)
+  }
 }

@@ -16,3 +16,19 @@
 5. A group's label stays on the same surviving tips, and no label or comment is lost without being quoted in the report.
 6. A file is never left half written, and a mistake in the input or a dry run changes no file.
 7. Applying the same list again changes nothing.
+
+## Other rules
+- Names match exactly, including their case, except that an underscore counts as a space and spaces at the ends are ignored.
+- A new name is written with underscores, or in quotes if the old one was quoted or it needs them. Labels on forks are never renamed.
+- Chains of merges are followed to their end. The table is refused for a cycle, for rows that contradict each other, and for a merge into a name that's withdrawn or has no row.
+- A tree is taken to be rooted where it's written. If its root is left with one child, that child becomes the root, with the two lengths added.
+- A tip with no name, or one that isn't on the list, counts as another species and stops a merge.
+- A fork that had one child all along stays for as long as that child does.
+- A missing length counts as zero in a sum. A sum is written in full, with no exponent, to as many places as its most precise part.
+- A length with over 9,999 decimal places or a larger exponent than that is refused, since exact sums need every digit.
+- When several labels meet on one fork, a name wins over a support value such as `95` or `88.5/100`, and otherwise the innermost wins. A name that loses becomes `[group NAME]`. A support value that loses becomes `[support 95]` if it was that fork's own, and is otherwise removed.
+- A comment that ends a line belongs to the node before it, even after a comma. Comments may nest.
+- The comments of a merged tip or a removed fork move to the branch that replaces it, except for programs' data, such as `[&height=2]`, which is removed. Those on withdrawn branches are removed. Those outside a tree always stay.
+- Lines inside a branch that moves up aren't indented again.
+- Files have to be UTF-8 and plain Newick, not NEXUS. A name with spaces needs quotes, and every tree needs its semicolon.
+- Files are saved one at a time, so an interrupted run may have changed only some. A file that someone has changed since it was read is reported and not saved.

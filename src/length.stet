@@ -56,12 +56,11 @@ fn Length.digits_at(self, exponent: Exponent) -> big.Integer {
 
   factor = big.Integer.from_int(10).pow(@exponent - exponent)
   proof powers_agree(@exponent - exponent)
-  prove factor.value() == 10.power(@exponent - exponent)
   proof power_of_sum(10, @exponent - exponent, exponent + max_exponent)
-  prove factor.value() * 10.power(exponent + max_exponent) == 10.power(@exponent + max_exponent)
   @digits.mul(factor)
 }
 
+// The claims of `big` use a definition of powers that's separate from the prelude's.
 proof fn powers_agree(n: Int) { claim big.power(10, n) == 10.power(n) }
 
 // Writes every digit, with no exponent.

@@ -79,8 +79,9 @@ fn find_makeups(tree: Tree, taxa: [Taxon]) -> List<Makeup> {
   })
 
   for at in reverse 0..taxa.size {
-    invariant makeups.size == taxa.size
     invariant every node in 0..taxa.size { allows(taxa, makeups[node], taxa[node].species) }
+
+    // Children come after their parents, so a makeup is final before it's added to its parent's.
     invariant every done in at..taxa.size {
       if tree.nodes[done].parent is some(parent) { covers(taxa, makeups[parent], makeups[done]) }
     }
@@ -145,9 +146,6 @@ fn find_groups(taxa: [Taxon], branches: [Size]) -> List<Group?> {
 
   var groups = List<Group?>.filled(taxa.size, none)
   for at, taxon in taxa {
-    invariant groups.size == taxa.size
-    invariant every top, found in groups { is_kept_by_member(taxa, branches, top, found) }
-
     species = taxon.species else continue
     var group = groups[branches[at]] else Group { keeper: at }
     if taxon.name != taxa[group.keeper].name {

@@ -54,7 +54,6 @@ fn decide_fates(tree: Tree, stays: [Bool]) -> List<Fate> {
   var fates = List.filled(size, Fate.removed)
   var survivors = List.filled(size, Survivors.zero), has_lost_child = List.filled(size, false)
   for at in reverse 0..size {
-    invariant fates.size == size and survivors.size == size and has_lost_child.size == size
     invariant every done in at..size {
       fates[done]
         == fate_of(tree.nodes[done].is_tip, stays[done], survivors[done], has_lost_child[done])
@@ -103,23 +102,12 @@ fn join_branches(tree: Tree, fates: [Fate]) -> List<Node> {
       if joined.parent is some(parent) { parent < done }
     }
 
-    invariant every done in 0..at { is_joined(tree.nodes, fates, nodes, done) }
-
-    spec earlier = nodes
     if node.parent is some(parent) and fates[parent] is :bypassed(_) {
       above = nodes[parent]
       nodes.push(Node { ..node, parent: above.parent, length: total(above.length, node.length) })
     } else {
       nodes.push(node)
     }
-
-    prove every done in -1..at {
-      parent_of(nodes, done) == parent_of(earlier, done)
-        and length_of(nodes, done) == length_of(earlier, done)
-    }
-
-    prove is_joined(tree.nodes, fates, nodes, at)
-    prove every done in 0..at { is_joined(tree.nodes, fates, nodes, done) }
   }
 
   nodes

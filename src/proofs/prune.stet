@@ -122,7 +122,6 @@ proof fn keeps_distance(before: [Node], fates: [Fate], after: [Node], a: Int, b:
     leaves_by_its_joined_branch(before, fates, after, later, earlier)
     keeps_distance(before, fates, after, parent_of(after, later), earlier)
     is_symmetric(before, a, b)
-    is_symmetric(after, a, b)
   }
 }
 

@@ -40,7 +40,7 @@ A tree of a million tips takes about 3 seconds and 1.5 GB of memory, whatever it
 - A tip merges only into one of the same species, on a branch that has no other species left on it.
 - Withdrawn tips go. Any other tip stays, or merges into one that stays.
 
-It's also proved that a dry run writes no file, and that no file is written until all of them have been read and updated in memory.
+It's also proved that a dry run writes no file, and that no file is written until a new text is ready for every one of them.
 
 **Checked on every run:** before anything is saved, each new tree's text is read back, and has to have the shape, tip names and lengths that were worked out.
 

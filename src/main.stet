@@ -69,6 +69,8 @@ fn run(options: Options) -> u8 {
 }
 
 fn prepare_all(options: Options) -> List<Edit> {
+  claim if succeeds { result.size == options.trees.size }
+
   list = read_list(options.list.path())
   var edits = List<Edit>()
   for file in options.trees {

@@ -24,7 +24,7 @@
 - A tree is taken to be rooted where it's written. If its root is left with one child, that child becomes the root, with the two lengths added.
 - A tip with no name, or one that isn't on the list, counts as another species and stops a merge.
 - A fork that had one child all along stays for as long as that child does.
-- A missing length counts as zero in a sum. A sum is written in full, with no exponent, to as many places as its most precise part.
+- A missing length counts as zero in a sum. A sum is written in full, with no exponent, to as many places as its most precise part. A length whose value doesn't change keeps its spelling.
 - A length with over 9,999 decimal places or a larger exponent than that is refused, since exact sums need every digit.
 - When several labels meet on one fork, a name wins over a support value such as `95` or `88.5/100`, and otherwise the innermost wins. A name that loses becomes `[group NAME]`. A support value that loses becomes `[support 95]` if it was that fork's own, and is otherwise removed.
 - A comment that ends a line belongs to the node before it, even after a comma. Comments may nest.

@@ -1,3 +1,5 @@
+import ./model_length { Number }
+
 fn sum(first: Str, second: Str) -> Text { parse(first).plus(parse(second)).text() }
 
 test "sums are exact, and keep their decimal places" {
@@ -25,4 +27,8 @@ test "a length reads back as the same number" (digits: Int, exponent: i8) {
   written = parse("{digits}e{exponent}")
   expect parse(written.text()).equals(written)
   expect not written.plus(parse("1e-200")).equals(written)
+}
+
+test "a sum is the model's, however its parts are spelled" (first: Number, second: Number) {
+  expect sum(first.text(), second.text()) == model_length.joined_text(none, [first, second])
 }

@@ -1,5 +1,5 @@
-// A slow, plain version of the spec, on nested trees with whole-number lengths. It calls none of
-// the program's code.
+// A slow, plain version of the spec, on nested trees. It calls none of the program's code.
+import ./model_length { Number }
 
 pub const rows = """
   name,status,accepted_name
@@ -32,19 +32,25 @@ table ForkLabel | text: Str {
 type ChildCount = Int where 1 <= it <= 3
 
 // A step adds a tip, and may then put the latest branches under a fork.
-pub data Step { tip: TipName, length: i8?, fork: (ChildCount, ForkLabel, i8?)? }
+pub data Step { tip: TipName, length: Number?, fork: (ChildCount, ForkLabel, Number?)? }
 
-pub data Branch { label: Text, length: Int?, children: List<Branch> = [] }
+// `joined` has the lengths of the forks that were removed from above the branch.
+pub data Branch {
+  label: Text,
+  length: Number?,
+  joined: List<Number> = [],
+  children: List<Branch> = [],
+}
 
 // If every tip would be withdrawn, it adds one that isn't. Empty trees have a test of their own.
 pub fn build(steps: [Step]) -> Branch {
   var branches = List<Branch>()
-  if steps.all(step => step.tip.text == "W") { branches.push(Branch { label: "A1", length: 1 }) }
+  if steps.all(step => step.tip.text == "W") { branches.push(Branch { label: "A1", length: none }) }
   for step in steps {
-    branches.push(Branch { label: step.tip.text, length: step.length.map(n => Int(n)) })
+    branches.push(Branch { label: step.tip.text, length: step.length })
     (count, label, length) = step.fork else continue
     children = branches.split_off(max(branches.size - count, 0))
-    branches.push(Branch { label: label.text, length: length.map(n => Int(n)), children })
+    branches.push(Branch { label: label.text, length, children })
   }
 
   if branches.size == 1 {
@@ -64,7 +70,7 @@ pub fn Branch.text(self, edit gaps: List<Text>) -> Text {
 
   if not @children.is_empty() { text.add("){next_gap(edit gaps)}") }
   text.add(@label + next_gap(edit gaps))
-  if @length is some(length) {
+  if model_length.joined_text(@length, @joined) is some(length) {
     text.add(":{next_gap(edit gaps)}{length}{next_gap(edit gaps)}")
   }
 
@@ -122,7 +128,7 @@ fn Branch.keeping(self, edit choices: List<Bool>) -> Branch? {
   if children.size > 1 or children.size == @children.size { return Branch { ..self, children } }
 
   var only = try children.pop()
-  if @length is some(length) { only.length = length + (only.length else 0) }
+  if @length is some(length) { only.joined.push(length) }
   is_free = only.label == "" or (only.label == "95" and @label != "")
   if not only.children.is_empty() and is_free { only.label = @label }
   only

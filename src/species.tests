@@ -1,3 +1,5 @@
+import ./model_list { Format, Name }
+
 const header = "name,status,accepted_name\n"
 
 fn error_in(text: Str) -> Text {
@@ -47,4 +49,47 @@ test "rows that don't fit together are refused" {
   expect error_in("{header}A,merged,A") == "2: the merges of A lead back to it"
   expect error_in("{header}C,merged,B\nB,merged,A\nA,merged,B")
     == "3: the merges of B lead back to it"
+}
+
+fn expect_the_models_answer(rows: [model_list.Row], format: Format) {
+  text = model_list.text(rows, format)
+  if not model_list.is_valid(rows) {
+    expect parse(text) fails TableError { .. }
+    return
+  }
+
+  list = parse(text)
+  for name in Name.all {
+    expect list.has(name.text) == rows.any(row => row.name == name)
+    expect list.current_name(name.text) == model_list.species_of(rows, name)?.text
+  }
+}
+
+// These have every chain and every cycle of up to four names, with the rows in every order.
+test "each table of four names is read or refused as the model says" {
+  four = Name.all[..4]
+  statuses =
+    [model_list.Status.accepted, :withdrawn] + four.map(into => model_list.Status.merged(into))
+  var tables: List<List<model_list.Row>> = [[]]
+  for name in four {
+    for rows in copy tables {
+      for status in statuses { tables.push(rows + [model_list.Row { name, status }]) }
+    }
+  }
+
+  expect tables.size == 2401
+  for rows in tables { expect_the_models_answer(rows, Format {}) }
+}
+
+// Few long tables are valid by chance, so this builds one up, and tries each row on what it has.
+test "a drawn table is read or refused as the model says" (
+  drawn: List<model_list.Row>,
+  format: Format,
+) {
+  var rows = List<model_list.Row>()
+  for row in drawn + drawn {
+    longer = [row] + rows
+    expect_the_models_answer(longer, format)
+    if model_list.is_valid(longer) { rows = longer }
+  }
 }

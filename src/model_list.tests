@@ -1,0 +1,72 @@
+// Species lists for the model. Names are compared as cases, so no spelling is ever read back.
+
+// Each name is written out by hand in every way that it's needed. `written` is what it becomes in
+// a tree if the old label had no quotes.
+pub table Name | text: Str    | written: Str      | quoted: Str       | csv: Str {
+  plain        | "A"          | "A"               | "'A'"             | "A"
+  lower        | "a"          | "a"               | "'a'"             | "a"
+  spaced       | "Pan é sp."  | "Pan_é_sp."       | "'Pan é sp.'"     | "Pan é sp."
+  apostrophe   | "'t Hart's'" | "'''t Hart''s'''" | "'''t Hart''s'''" | "'t Hart's'"
+  subgenus     | "Aus (Bus)"  | "'Aus (Bus)'"     | "'Aus (Bus)'"     | "Aus (Bus)"
+  author       | "Cus, 1758"  | "'Cus, 1758'"     | "'Cus, 1758'"     | `"Cus, 1758"`
+  strain       | `"K":1;`     | `'"K":1;'`        | `'"K":1;'`        | `"""K"":1;"`
+  doubtful     | "[Dus] eus"  | "'[Dus] eus'"     | "'[Dus] eus'"     | "[Dus] eus"
+}
+
+pub type Status = accepted | withdrawn | merged(into: Name)
+pub data Row { name: Name, status: Status }
+
+// The ways that a table may be written.
+pub data Format {
+  has_tabs: Bool = false,
+  has_underscores: Bool = false,
+  is_from_windows: Bool = false,
+  is_backwards: Bool = false,  // The columns are in the opposite order.
+}
+
+pub fn text(rows: [Row], format: Format) -> Text {
+  var lines: List<List<Text>> = [["name", "status", "accepted_name"]]
+  for row in rows {
+    name = if format.has_underscores { row.name.csv.replace(" ", "_") } else { row.name.csv }
+    lines.push(match row.status {
+      :accepted => [name, "accepted", ""]
+      :withdrawn => [name, "withdrawn", ""]
+      :merged(into) => [name, "merged", into.csv]
+    })
+  }
+
+  var text: Text = if format.is_from_windows { "\u{feff}" } else { "" }
+  for edit cells in lines {
+    if format.is_backwards { cells.reverse() }
+    text.add(cells.join(if format.has_tabs { "\t" } else { "," }))
+    text.add(if format.is_from_windows { "\r\n" } else { "\n" })
+  }
+
+  text
+}
+
+pub fn status_of(rows: [Row], name: Name) -> Status? {
+  rows.first_where(row => row.name == name)?.status
+}
+
+// Follows the merges from a name. If it's still on a merged name at the end, they form a cycle.
+fn end_of_chain(rows: [Row], start: Name) -> Name {
+  var name = start
+  for _ in rows {
+    if status_of(rows, name) is some(:merged(into)) { name = into }
+  }
+
+  name
+}
+
+pub fn is_valid(rows: [Row]) -> Bool {
+  rows.all(row => {
+    is_settled = status_of(rows, end_of_chain(rows, row.name)) is some(:accepted)
+    status_of(rows, row.name) == row.status and (row.status is :withdrawn or is_settled)
+  })
+}
+
+// Returns none for a withdrawn name.
+pub fn species_of(rows: [Row], name: Name) -> Name? {
+  if status_of(rows, name) is some(:withdrawn) { none } else { end_of_chain(rows, name) }
+}

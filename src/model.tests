@@ -1,41 +1,33 @@
 // A slow, plain version of the spec, on nested trees. It calls none of the program's code.
 import ./model_length { Number }
+import ./model_list { Name, Revision, Row }
 
-pub const rows = """
-  name,status,accepted_name
-  A,accepted
-  A1,merged,A
-  A2,merged,A1
-  B,accepted
-  B1,merged,B
-  W,withdrawn
-  """
-
-table TipName | text: Str {
-  a           | "A"
-  a1          | "A1"
-  a2          | "A2"
-  b           | "B"
-  b1          | "B1"
-  w           | "W"
-  w2          | "W"
-  x           | "X"
-}
+type Spelling = usual | quoted | padded
 
 table ForkLabel | text: Str {
   blank         | ""
   first         | "G"
   second        | "H"
+  quoted        | "'H''s [kin]'"
   support       | "95"
 }
 
 type ChildCount = Int where 1 <= it <= 3
 
 // A step adds a tip, and may then put the latest branches under a fork.
-pub data Step { tip: TipName, length: Number?, fork: (ChildCount, ForkLabel, Number?)? }
+pub data Step {
+  name: Name,
+  spelling: Spelling,
+  length: Number?,
+  fork: (ChildCount, ForkLabel, Number?)?,
+}
+
+// `id` tells apart two tips of one name. A withdrawn tip has no species.
+pub data Tip { id: Int, name: Name, species: Name? }
 
 // `joined` has the lengths of the forks that were removed from above the branch.
 pub data Branch {
+  tip: Tip? = none,
   label: Text,
   length: Number?,
   joined: List<Number> = [],
@@ -43,11 +35,16 @@ pub data Branch {
 }
 
 // If every tip would be withdrawn, it adds one that isn't. Empty trees have a test of their own.
-pub fn build(steps: [Step]) -> Branch {
+pub fn build(steps: [Step], revision: Revision) -> Branch {
+  rows = revision.rows()
   var branches = List<Branch>()
-  if steps.all(step => step.tip.text == "W") { branches.push(Branch { label: "A1", length: none }) }
-  for step in steps {
-    branches.push(Branch { label: step.tip.text, length: step.length })
+  if steps.all(step => model_list.species_of(rows, step.name) is none) {
+    spare = Step { name: revision.first, spelling: :usual, length: none, fork: none }
+    branches.push(spare.tip(steps.size, rows))
+  }
+
+  for id, step in steps {
+    branches.push(step.tip(id, rows))
     (count, label, length) = step.fork else continue
     children = branches.split_off(max(branches.size - count, 0))
     branches.push(Branch { label: label.text, length, children })
@@ -58,6 +55,17 @@ pub fn build(steps: [Step]) -> Branch {
   } else {
     Branch { label: "", length: none, children: branches }
   }
+}
+
+fn Step.tip(self, id: Int, rows: [Row]) -> Branch {
+  label: Text = match @spelling {
+    :usual => @name.written
+    :quoted => @name.quoted
+    :padded => "' {@name.quoted[1..].replace(" ", "_")}"
+  }
+
+  tip = Tip { id, name: @name, species: model_list.species_of(rows, @name) }
+  Branch { tip, label, length: @length }
 }
 
 // Puts one of `gaps` at each place where whitespace and comments are allowed, while they last.
@@ -84,45 +92,45 @@ pub fn Branch.plain_text(self) -> Text {
   "{@text(edit gaps)};"
 }
 
-// A tip's species is its first letter.
-fn species_of(name: Str) -> Str { name[..1] }
+pub fn Branch.tips(self) -> List<Tip> {
+  if @tip is some(tip) { [tip] } else { @children.flat_map(child => child.tips()) }
+}
 
-// The names of the tips that aren't withdrawn.
-fn Branch.living(self) -> List<Text> {
-  if @children.is_empty() {
-    return if @label == "W" { [] } else { [@label] }
-  }
+// Divides the tips that aren't withdrawn into the largest branches that have just one species.
+fn Branch.groups(self) -> List<List<Tip>> {
+  living = @tips().filter(tip => tip.species is not none)
+  if living.is_empty() { return [] }
+  if living.all(tip => tip.species == living[0].species) { return [living] }
+  @children.flat_map(child => child.groups())
+}
 
-  @children.flat_map(child => child.living())
+// The tips that are neither withdrawn nor merged.
+pub fn Branch.staying(self) -> List<Tip> {
+  @groups().flat_map(group => {
+    if group.all(tip => tip.name == group[0].name) { return copy group }
+    [group[group.find_where(tip => tip.name == tip.species) else 0]]
+  })
+}
+
+pub fn Branch.updated(self) -> Branch {
+  @keeping(@staying()) else panic("a drawn tree has a tip that isn't withdrawn")
 }
 
 // Returns none if no tip is left.
-pub fn Branch.updated(self) -> Branch? {
-  var choices = @choose()
-  @keeping(edit choices)
-}
-
-// Says of each tip that isn't withdrawn whether it stays.
-fn Branch.choose(self) -> List<Bool> {
-  names = @living()
-  if names.any(name => species_of(name) != species_of(names[0])) {
-    return @children.flat_map(child => child.choose())
-  }
-
-  if names.all(name => name == names[0]) { return names.map(_ => true) }
-  keeper = names.find_where(name => name == species_of(name)) else 0
-  List.filled_by(names.size, index => index == keeper)
-}
-
-fn Branch.keeping(self, edit choices: List<Bool>) -> Branch? {
-  if @children.is_empty() {
-    if @label == "W" or not choices.remove(0) { return none }
-    return Branch { label: species_of(@label), length: @length }
+fn Branch.keeping(self, staying: [Tip]) -> Branch? {
+  if @tip is some(tip) {
+    species = try tip.species
+    if not staying.has(tip) { return none }
+    if species == tip.name { return self }
+    return Branch {
+      ..self,
+      label: if @label.starts_with("'") { species.quoted } else { species.written },
+    }
   }
 
   var children = List<Branch>()
   for child in @children {
-    if child.keeping(edit choices) is some(kept) { children.push(kept) }
+    if child.keeping(staying) is some(kept) { children.push(kept) }
   }
 
   if children.size > 1 or children.size == @children.size { return Branch { ..self, children } }

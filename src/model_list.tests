@@ -6,7 +6,7 @@ pub table Name | text: Str    | written: Str      | quoted: Str       | csv: Str
   plain        | "A"          | "A"               | "'A'"             | "A"
   lower        | "a"          | "a"               | "'a'"             | "a"
   spaced       | "Pan é sp."  | "Pan_é_sp."       | "'Pan é sp.'"     | "Pan é sp."
-  apostrophe   | "'t Hart's'" | "'''t Hart''s'''" | "'''t Hart''s'''" | "'t Hart's'"
+  apostrophe   | "'t Zand's'" | "'''t Zand''s'''" | "'''t Zand''s'''" | "'t Zand's'"
   subgenus     | "Aus (Bus)"  | "'Aus (Bus)'"     | "'Aus (Bus)'"     | "Aus (Bus)"
   author       | "Cus, 1758"  | "'Cus, 1758'"     | "'Cus, 1758'"     | `"Cus, 1758"`
   strain       | `"K":1;`     | `'"K":1;'`        | `'"K":1;'`        | `"""K"":1;"`
@@ -70,3 +70,34 @@ pub fn is_valid(rows: [Row]) -> Bool {
 pub fn species_of(rows: [Row], name: Name) -> Name? {
   if status_of(rows, name) is some(:withdrawn) { none } else { end_of_chain(rows, name) }
 }
+
+// What a revision does with a name. Half of these merge it, so that trees have many synonyms.
+type Verdict = accepted | withdrawn | unlisted | into_first | into_latest | into_second_latest
+
+// A valid list, with a verdict for each name.
+pub data Revision { verdicts: [Verdict; 8], first: Name, is_reversed: Bool, format: Format }
+
+// The names are taken in turn from `first`, which is always accepted. Each can only merge into an
+// earlier one that's in use, which makes chains and no cycles.
+pub fn Revision.rows(self) -> List<Row> {
+  var rows: List<Row> = [Row { name: @first, status: :accepted }]
+  var in_use: List<Name> = [@first]
+  for turn in 1..Name.all.size {
+    name = Name.all[(Int(@first) + turn) % Name.all.size]
+    status: Status = match @verdicts[Int(name)] {
+      :accepted => :accepted
+      :withdrawn => :withdrawn
+      :unlisted => continue
+      :into_first => :merged(@first)
+      :into_latest => :merged(in_use[in_use.size - 1])
+      :into_second_latest => :merged(in_use[max(in_use.size - 2, 0)])
+    }
+
+    rows.push(Row { name, status })
+    if status is not :withdrawn { in_use.push(name) }
+  }
+
+  if @is_reversed { rows.reversed() } else { rows }
+}
+
+pub fn Revision.text(self) -> Text { text(@rows(), @format) }

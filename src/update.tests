@@ -1,4 +1,5 @@
 import ./model
+import ./model_list { Revision }
 
 const rows = """
   name,status,accepted_name
@@ -145,53 +146,53 @@ fn decorated(tree: model.Branch, gaps: [Gap]) -> Text {
   "{tree.text(edit texts)};"
 }
 
+// Takes out the comments and the whitespace that aren't in quotes.
 fn bare(text: Str) -> Text {
-  var kept = "", depth = 0
+  var kept = "", depth = 0, is_quoted = false
   for char in text.chars {
-    if char == '[' { depth += 1 }
-    if depth == 0 and not char.is_space() { kept.push_char(char) }
-    if char == ']' { depth -= 1 }
+    if char == '\'' and depth == 0 { is_quoted = not is_quoted }
+    if char == '[' and not is_quoted { depth += 1 }
+    if is_quoted or (depth == 0 and not char.is_space()) { kept.push_char(char) }
+    if char == ']' and not is_quoted { depth -= 1 }
   }
 
   kept
 }
 
-test "the new tree is the model's" (steps: List<model.Step>, gaps: List<Gap>) {
-  tree = model.build(steps)
-  list = species.parse(model.rows)
-  expected = tree.updated() else panic("a generated tree has a tip that isn't withdrawn")
-  expect bare(apply(list, decorated(tree, gaps)).text) == expected.plain_text()
+// A tree, and a list to apply to it.
+data Sample { steps: List<model.Step>, gaps: List<Gap>, revision: Revision }
+
+fn Sample.tree(self) -> model.Branch { model.build(@steps, @revision) }
+fn Sample.text(self) -> Text { decorated(@tree(), @gaps) }
+fn Sample.list(self) -> SpeciesList { species.parse(@revision.text()) }
+fn Sample.update(self) -> Update { apply(@list(), @text()) }
+
+test "the new tree is the model's" (sample: Sample) {
+  expect bare(sample.update().text) == sample.tree().updated().plain_text()
 }
 
-test "a second run changes nothing" (steps: List<model.Step>, gaps: List<Gap>) {
-  list = species.parse(model.rows)
-  once = apply(list, decorated(model.build(steps), gaps)).text
-  expect apply(list, once).text == once
+test "a second run changes nothing" (sample: Sample) {
+  once = sample.update().text
+  expect apply(sample.list(), once).text == once
 }
 
-test "an untouched branch keeps its text, whatever happens beside it" (
-  steps: List<model.Step>,
-  gaps: List<Gap>,
-) {
-  branch = decorated(model.build(steps), gaps).trim_suffix(";")
+test "an untouched branch keeps its text, whatever happens beside it" (sample: Sample) {
+  branch = sample.text().trim_suffix(";")
   list = species.parse("name,status,accepted_name\nP,accepted\nP1,merged,P\nQ,withdrawn")
   expect apply(list, "{branch};").text == "{branch};"
   expect apply(list, "(Q,(({branch}):1,Q):2,(P1,P));").text == "(({branch}):3,P);"
 }
 
-test "each comment and group name is either kept or quoted, once" (
-  steps: List<model.Step>,
-  gaps: List<Gap>,
-) {
-  text = decorated(model.build(steps), gaps)
-  result = apply(species.parse(model.rows), text)
+test "each comment and group name is either kept or quoted, once" (sample: Sample) {
+  text = sample.text()
+  result = sample.update()
   removed = result.findings.filter_map(finding => match finding.event {
     :comment_removed(quoted) | :label_removed(quoted) => some(quoted)
     else => none
   })
 
   accounted = result.text + removed.join(" ")
-  for mark in List.filled_by(gaps.size * 4, at => "<{at}>") + ["G", "H"] {
+  for mark in List.filled_by(sample.gaps.size * 4, at => "<{at}>") + ["G", "H"] {
     expect accounted.count(mark) == text.count(mark)
   }
 }

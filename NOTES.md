@@ -16,6 +16,9 @@
 5. A group's label stays on the same surviving tips, and no label or comment is lost without being quoted in the report.
 6. A file is never left half written, and a mistake in the input or a dry run changes no file.
 7. Applying the same list again changes nothing.
+8. A tip of a listed species that stays is warned of if, and only if, the smallest branch that holds all of that species' tips has another species in it too.
+9. A branch that has become one species is collapsed to one tip, and a fork that's left with one child is removed.
+10. The tips that stay are grouped as they were, whether or not the tree has lengths.
 
 ## Other rules
 - Names match exactly, including their case, except that an underscore counts as a space and spaces at the ends are ignored.

@@ -112,6 +112,34 @@ pub fn Branch.staying(self) -> List<Tip> {
   })
 }
 
+// What the report has to say about the tips, in their order.
+pub fn Branch.tip_report(self, rows: [Row]) -> List<Text> {
+  groups = @groups()
+  staying = @staying()
+  var lines = List<Text>()
+  for tip in @tips() {
+    name = tip.name.text
+    species = tip.species else {
+      lines.push("removed {name}, which is withdrawn")
+      continue
+    }
+
+    if model_list.status_of(rows, tip.name) is none {
+      lines.push("{name} isn't on the list")
+    } else if not staying.has(tip) {
+      lines.push("merged {name} into {species.text}")
+    } else {
+      if species != tip.name { lines.push("renamed {name} to {species.text}") }
+      count = groups.count(group => group[0].species == species)
+      if count > 1 {
+        lines.push("warning: {name} is one of {count} separate branches of {species.text}")
+      }
+    }
+  }
+
+  lines
+}
+
 pub fn Branch.updated(self) -> Branch {
   @keeping(@staying()) else panic("a drawn tree has a tip that isn't withdrawn")
 }

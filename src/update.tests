@@ -167,8 +167,31 @@ fn Sample.text(self) -> Text { decorated(@tree(), @gaps) }
 fn Sample.list(self) -> SpeciesList { species.parse(@revision.text()) }
 fn Sample.update(self) -> Update { apply(@list(), @text()) }
 
+// The lines of the report, without their places.
+fn Sample.report_on(self, text: Str) -> List<Text> {
+  printed = report.format("t", text, apply(@list(), text).findings, names_unlisted: true)
+  printed.lines().map(line => "{line.cut(' ').1 else panic("a line starts with its place")}")
+}
+
+fn is_about_a_tip(line: Str) -> Bool {
+  not ["a fork", "the label", "the comment"].any(subject => line.contains(subject))
+}
+
 test "the new tree is the model's" (sample: Sample) {
   expect bare(sample.update().text) == sample.tree().updated().plain_text()
+}
+
+test "what's reported of each tip, and each warning, is the model's" (sample: Sample) {
+  expect sample.report_on(sample.text()).filter(is_about_a_tip)
+    == sample.tree().tip_report(sample.revision.rows())
+}
+
+test "a second run warns of the same synonyms" (sample: Sample) {
+  warnings_on = [sample.text(), sample.update().text].map(text => {
+    sample.report_on(text).filter_map(line => line.cut_text(" is one of ").1.map(rest => "{rest}"))
+  })
+
+  expect warnings_on[0] == warnings_on[1]
 }
 
 test "a second run changes nothing" (sample: Sample) {

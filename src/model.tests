@@ -10,6 +10,7 @@ table ForkLabel | text: Str {
   second        | "H"
   quoted        | "'H''s [kin]'"
   support       | "95"
+  percentage    | "80%"
 }
 
 type ChildCount = Int where 1 <= it <= 3
@@ -69,27 +70,32 @@ fn Step.tip(self, id: Int, rows: [Row]) -> Branch {
 }
 
 // Puts one of `gaps` at each place where whitespace and comments are allowed, while they last.
-pub fn Branch.text(self, edit gaps: List<Text>) -> Text {
-  var text = next_gap(edit gaps)
-  for index, child in @children {
-    text.add(if index == 0 { "(" } else { "," })
-    text.add(child.text(edit gaps))
+// `forks` gets the tips of each fork, and its text from one parenthesis to the other.
+pub data Writer { gaps: List<Text> = [], forks: List<(List<Tip>, Text)> = [] }
+
+pub fn Writer.write(edit self, branch: Branch) -> Text {
+  var text = @next_gap()
+  if not branch.children.is_empty() {
+    var children = List<Text>()
+    for child in branch.children { children.push(@write(child)) }
+    fork = "({children.join(",")})"
+    text.add(fork + @next_gap())
+    @forks.push((branch.tips(), fork))
   }
 
-  if not @children.is_empty() { text.add("){next_gap(edit gaps)}") }
-  text.add(@label + next_gap(edit gaps))
-  if model_length.joined_text(@length, @joined) is some(length) {
-    text.add(":{next_gap(edit gaps)}{length}{next_gap(edit gaps)}")
+  text.add(branch.label + @next_gap())
+  if model_length.joined_text(branch.length, branch.joined) is some(length) {
+    text.add(":{@next_gap()}{length}{@next_gap()}")
   }
 
   text
 }
 
-fn next_gap(edit gaps: List<Text>) -> Text { gaps.pop() else "" }
+fn Writer.next_gap(edit self) -> Text { @gaps.pop() else "" }
 
 pub fn Branch.plain_text(self) -> Text {
-  var gaps = List<Text>()
-  "{@text(edit gaps)};"
+  var writer = Writer {}
+  "{writer.write(self)};"
 }
 
 pub fn Branch.tips(self) -> List<Tip> {
@@ -110,6 +116,11 @@ pub fn Branch.staying(self) -> List<Tip> {
     if group.all(tip => tip.name == group[0].name) { return copy group }
     [group[group.find_where(tip => tip.name == tip.species) else 0]]
   })
+}
+
+// The tips that aren't withdrawn or renamed, and take no part in a merge.
+pub fn Branch.untouched(self) -> List<Tip> {
+  @groups().filter(group => group.all(tip => tip.name == tip.species)).flat_map(group => copy group)
 }
 
 // What the report has to say about the tips, in their order.
@@ -165,7 +176,8 @@ fn Branch.keeping(self, staying: [Tip]) -> Branch? {
 
   var only = try children.pop()
   if @length is some(length) { only.joined.push(length) }
-  is_free = only.label == "" or (only.label == "95" and @label != "")
+  is_name = @label is not "" | "95" | "80%"
+  is_free = only.label == "" or (only.label is "95" | "80%" and is_name)
   if not only.children.is_empty() and is_free { only.label = @label }
   only
 }

@@ -141,9 +141,10 @@ table Gap | text: Str {
 }
 
 // Each comment gets its own number, as in [<7>].
-fn decorated(tree: model.Branch, gaps: [Gap]) -> Text {
-  var texts = List.filled_by(gaps.size * 4, at => gaps[at % gaps.size].text.replace("#", "<{at}>"))
-  "{tree.text(edit texts)};"
+fn writer_with(gaps: [Gap]) -> model.Writer {
+  model.Writer {
+    gaps: List.filled_by(gaps.size * 4, at => gaps[at % gaps.size].text.replace("#", "<{at}>")),
+  }
 }
 
 // Takes out the comments and the whitespace that aren't in quotes.
@@ -163,9 +164,13 @@ fn bare(text: Str) -> Text {
 data Sample { steps: List<model.Step>, gaps: List<Gap>, revision: Revision }
 
 fn Sample.tree(self) -> model.Branch { model.build(@steps, @revision) }
-fn Sample.text(self) -> Text { decorated(@tree(), @gaps) }
 fn Sample.list(self) -> SpeciesList { species.parse(@revision.text()) }
 fn Sample.update(self) -> Update { apply(@list(), @text()) }
+
+fn Sample.text(self) -> Text {
+  var writer = writer_with(@gaps)
+  "{writer.write(@tree())};"
+}
 
 // The lines of the report, without their places.
 fn Sample.report_on(self, text: Str) -> List<Text> {
@@ -206,16 +211,28 @@ test "an untouched branch keeps its text, whatever happens beside it" (sample: S
   expect apply(list, "(Q,(({branch}):1,Q):2,(P1,P));").text == "(({branch}):3,P);"
 }
 
-test "each comment and group name is either kept or quoted, once" (sample: Sample) {
-  text = sample.text()
-  result = sample.update()
-  removed = result.findings.filter_map(finding => match finding.event {
-    :comment_removed(quoted) | :label_removed(quoted) => some(quoted)
-    else => none
-  })
+test "each untouched fork of a tree that changes keeps its text" (sample: Sample) {
+  var writer = writer_with(sample.gaps)
+  tree = sample.tree()
+  result = apply(sample.list(), "{writer.write(tree)};")
+  untouched = tree.untouched()
+  for (tips, text) in writer.forks {
+    if tips.all(tip => untouched.has(tip)) { expect result.text.contains(text) }
+  }
+}
 
-  accounted = result.text + removed.join(" ")
-  for mark in List.filled_by(sample.gaps.size * 4, at => "<{at}>") + ["G", "H"] {
+test "each comment, group name and support value is either kept or quoted, once" (sample: Sample) {
+  text = sample.text()
+  removed = sample.report_on(text).filter(line => line.starts_with("removed the "))
+  accounted = sample.update().text + removed.join(" ")
+  for mark in List.filled_by(sample.gaps.size * 4, at => "<{at}>") + ["G", "H", "80%"] {
     expect accounted.count(mark) == text.count(mark)
   }
+}
+
+test "the trees of one file don't affect each other" (sample: Sample, other: List<model.Step>) {
+  second = Sample { ..sample, steps: other }
+  text = "{sample.text()}\n{second.text()}"
+  expect apply(sample.list(), text).text == "{sample.update().text}\n{second.update().text}"
+  expect sample.report_on(text) == sample.report_on(sample.text()) + second.report_on(second.text())
 }

@@ -27,6 +27,9 @@ pub fn apply(list: SpeciesList, text: Str) -> Update {
     if not read_back.matches(written, planned) { panic("the new text isn't the planned tree") }
 
     output.add(parsed.preface)
+
+    // At the very start of a file, this part of a tip's name would be read as a byte-order mark.
+    if output.is_empty() and written.starts_with("\u{feff}") { output.add(" ") }
     output.add(written)
   })
 

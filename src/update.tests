@@ -236,3 +236,32 @@ test "the trees of one file don't affect each other" (sample: Sample, other: Lis
   expect apply(sample.list(), text).text == "{sample.update().text}\n{second.update().text}"
   expect sample.report_on(text) == sample.report_on(sample.text()) + second.report_on(second.text())
 }
+
+// The new name ends up as the first text of its file, and as a tip among others.
+fn expect_a_rename_to_last(name: Str) {
+  cell = "\"{name.replace("\"", "\"\"")}\""
+  list =
+    species.parse("name,status,accepted_name\n{cell},accepted\nOld,merged,{cell}\nGone,withdrawn")
+  for text in ["(Old,Gone);", "(Old:1,'Old',Other);"] {
+    once = apply(list, text).text
+    twice = apply(list, once)
+    expect twice.text == once
+    expect twice.findings.count(finding => finding.event is :unlisted(_)) == text.count("Other")
+  }
+}
+
+test "a new name may have any character but a line break" {
+  for char in List.filled_by(128, code => Char(u8(code)))
+      + "\u{85}\u{a0}\u{2028}\u{feff}🦍".char_list() {
+    if char is '\n' | '\r' { continue }
+    for name in ["{char}x", "x{char}y", "x{char}", "{char}x{char}"] {
+      expect_a_rename_to_last(name)
+    }
+  }
+}
+
+test "a name that starts with a byte-order mark keeps it, even at the start of a file" {
+  once = updated("(\u{feff}W,W);")
+  expect once == " \u{feff}W;"
+  expect updated(once) == once
+}

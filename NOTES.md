@@ -28,7 +28,7 @@
 - A tip with no name, or one that isn't on the list, counts as another species and stops a merge.
 - A fork that had one child all along stays for as long as that child does.
 - A missing length counts as zero in a sum. A sum is written in full, with no exponent, to as many places as its most precise part. A length whose value doesn't change keeps its spelling.
-- A length with over 9,999 decimal places or a larger exponent than that is refused, since exact sums need every digit.
+- A length is refused if its last digit is over 9,999 places from the units, as in `1e10000` or `0.1e-9999`, since exact sums need every digit.
 - When several labels meet on one fork, a name wins over a support value such as `95` or `88.5/100`, and otherwise the innermost wins. A name that loses becomes `[group NAME]`. A support value that loses becomes `[support 95]` if it was that fork's own, and is otherwise removed.
 - A comment that ends a line belongs to the node before it, even after a comma. Comments may nest.
 - The comments of a merged tip or a removed fork move to the branch that replaces it, except for programs' data, such as `[&height=2]`, which is removed. Those on withdrawn branches are removed. Those outside a tree always stay.

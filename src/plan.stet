@@ -1,7 +1,7 @@
 // What becomes of each node of a tree. The claims here are the spec's promises about its shape.
 import ./merge { Merges, Taxon, may_merge }
 import ./prune { Pruned }
-import ./tree { Tree, distance }
+import ./tree { Tree, common_ancestor, distance }
 
 pub data Plan { taxa: List<Taxon>, merges: Merges, pruned: Pruned }
 
@@ -34,6 +34,16 @@ pub fn make(tree: Tree, take taxa: List<Taxon>) -> Plan {
     every b in 0..tree.nodes.size {
       if result.keeps(a) and result.keeps(b) {
         distance(result.pruned.nodes, a, b) == distance(tree.nodes, a, b)
+      }
+    }
+  }
+
+  // Any two nodes that stay meet at the fork that they met at before, so they're grouped as they
+  // were, whatever their lengths.
+  claim every a in 0..tree.nodes.size {
+    every b in 0..tree.nodes.size {
+      if result.keeps(a) and result.keeps(b) {
+        common_ancestor(result.pruned.nodes, a, b) == common_ancestor(tree.nodes, a, b)
       }
     }
   }

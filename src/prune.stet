@@ -1,8 +1,8 @@
 // Takes tips out of a tree, along with the forks that they leave empty or with a single child.
-part proofs/prune
+part proofs/prune, proofs/grouping
 
 import ./length { Length }
-import ./tree { Node, Tree, distance, is_within, length_of, parent_of, value_of }
+import ./tree { Node, Tree, common_ancestor, distance, is_within, length_of, parent_of, value_of }
 
 // A fork that's left with a single child is bypassed: its branch is joined to that child's.
 pub type Fate = kept | bypassed(child: Size) | removed
@@ -36,9 +36,19 @@ pub fn prune(tree: Tree, stays: [Bool]) -> Pruned {
     }
   }
 
+  // Any two nodes that are kept meet at the fork that they met at before.
+  claim every a in 0..tree.nodes.size {
+    every b in 0..tree.nodes.size {
+      if result.fates[a] is :kept and result.fates[b] is :kept {
+        common_ancestor(result.nodes, a, b) == common_ancestor(tree.nodes, a, b)
+      }
+    }
+  }
+
   fates = decide_fates(tree, stays)
   nodes = join_branches(tree, fates)
   proof keeps_distances(tree.nodes, fates, nodes)
+  proof keeps_grouping(tree.nodes, fates, nodes)
   Pruned { fates, nodes }
 }
 

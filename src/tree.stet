@@ -42,6 +42,19 @@ pub spec fn is_within(nodes: [Node], at: Int, top: Int) -> Bool {
   at == top or (at >= 0 and is_within(nodes, parent_of(nodes, at), top))
 }
 
+// The lowest node that both nodes are within.
+pub spec fn common_ancestor(nodes: [Node], a: Int, b: Int) -> Int {
+  decreases max(a + 1, 0) + max(b + 1, 0)
+  claim result <= min(a, b)
+
+  if a == b or min(a, b) < 0 { return min(a, b) }
+  if a > b {
+    common_ancestor(nodes, parent_of(nodes, a), b)
+  } else {
+    common_ancestor(nodes, a, parent_of(nodes, b))
+  }
+}
+
 // The total length of the path between two nodes. The later of the two can't be an ancestor of the
 // other, so the path starts with the branch above it.
 pub spec fn distance(nodes: [Node], a: Int, b: Int) -> Int {

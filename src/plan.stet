@@ -1,7 +1,7 @@
 // What becomes of each node of a tree. The claims here are the spec's promises about its shape.
 import ./merge { Merges, Taxon, may_merge }
 import ./prune { Pruned }
-import ./tree { Tree, common_ancestor, distance }
+import ./tree { Tree, common_ancestor, distance, has_several_children }
 
 pub data Plan { taxa: List<Taxon>, merges: Merges, pruned: Pruned }
 
@@ -45,6 +45,14 @@ pub fn make(tree: Tree, take taxa: List<Taxon>) -> Plan {
       if result.keeps(a) and result.keeps(b) {
         common_ancestor(result.pruned.nodes, a, b) == common_ancestor(tree.nodes, a, b)
       }
+    }
+  }
+
+  // No fork is left empty, or with just one child unless it had only one all along.
+  claim every at, node in tree.nodes {
+    if not node.is_tip and result.keeps(at) {
+      result.pruned.has_child(at)
+        and (result.pruned.has_several_children(at) or not has_several_children(tree.nodes, at))
     }
   }
 

@@ -1,14 +1,32 @@
 // Takes tips out of a tree, along with the forks that they leave empty or with a single child.
-part proofs/prune, proofs/grouping
+part proofs/prune, proofs/grouping, proofs/forks
 
 import ./length { Length }
-import ./tree { Node, Tree, common_ancestor, distance, is_within, length_of, parent_of, value_of }
+import ./tree {
+  Node, Tree, common_ancestor, distance, has_several_children, is_within, length_of, parent_of,
+  value_of,
+}
 
 // A fork that's left with a single child is bypassed: its branch is joined to that child's.
 pub type Fate = kept | bypassed(child: Size) | removed
 
 // Each node has its old position in both lists. The new tree is made of those that are kept.
 pub data Pruned { fates: List<Fate>, nodes: List<Node> }
+
+// Whether `at` is a child of `fork` in the new tree.
+pub spec fn Pruned.is_child(self, at: Int, fork: Int) -> Bool {
+  0 <= at < @fates.size and @fates[at] is :kept and parent_of(@nodes, at) == fork
+}
+
+pub spec fn Pruned.has_child(self, fork: Int) -> Bool {
+  any at in 0..@fates.size { @is_child(at, fork) }
+}
+
+pub spec fn Pruned.has_several_children(self, fork: Int) -> Bool {
+  any a in 0..@fates.size {
+    any b in 0..@fates.size { a != b and @is_child(a, fork) and @is_child(b, fork) }
+  }
+}
 
 type Survivors = zero | one(child: Size) | several
 
@@ -45,17 +63,28 @@ pub fn prune(tree: Tree, stays: [Bool]) -> Pruned {
     }
   }
 
+  // No fork is left empty, or with just one child unless it had only one all along.
+  claim every at, node in tree.nodes {
+    if not node.is_tip and result.fates[at] is :kept {
+      result.has_child(at)
+        and (result.has_several_children(at) or not has_several_children(tree.nodes, at))
+    }
+  }
+
   fates = decide_fates(tree, stays)
   nodes = join_branches(tree, fates)
   proof keeps_distances(tree.nodes, fates, nodes)
   proof keeps_grouping(tree.nodes, fates, nodes)
-  Pruned { fates, nodes }
+  pruned = Pruned { fates, nodes }
+  proof keeps_forks_whole(tree.nodes, pruned)
+  pruned
 }
 
 // A fork that had one child all along is untouched, so it stays for as long as that child does.
 fn decide_fates(tree: Tree, stays: [Bool]) -> List<Fate> {
   require stays.size == tree.nodes.size
   claim is_connected(tree.nodes, result)
+  claim every at in 0..result.size { suits_its_children(tree.nodes, result, at) }
   claim every at, node in tree.nodes {
     if node.is_tip { (result[at] is :kept) == stays[at] }
   }
@@ -72,6 +101,13 @@ fn decide_fates(tree: Tree, stays: [Bool]) -> List<Fate> {
     invariant every done in at..size {
       if fates[done] is not :removed and tree.nodes[done].parent is some(parent) {
         survivors[parent] is :several or (survivors[parent] is :one(child) and child == done)
+      }
+    }
+
+    invariant every fork in 0..size { are_survivors(tree.nodes, fates, at, fork, survivors[fork]) }
+    invariant every fork in 0..size {
+      has_lost_child[fork] == any child in at..size {
+        parent_of(tree.nodes, child) == fork and fates[child] is :removed
       }
     }
 

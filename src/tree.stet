@@ -1,5 +1,7 @@
 // The shape of a tree, without its names or its text. The nodes are in a flat list, so that a tree
 // of any depth can be walked without recursion.
+part proofs/tree
+
 import ./length { Length }
 
 pub data Node {
@@ -40,6 +42,14 @@ pub spec fn is_within(nodes: [Node], at: Int, top: Int) -> Bool {
   claim if result { top <= at }
 
   at == top or (at >= 0 and is_within(nodes, parent_of(nodes, at), top))
+}
+
+pub spec fn has_several_children(nodes: [Node], fork: Int) -> Bool {
+  any a in 0..nodes.size {
+    any b in 0..nodes.size {
+      a != b and parent_of(nodes, a) == fork and parent_of(nodes, b) == fork
+    }
+  }
 }
 
 // The lowest node that both nodes are within.

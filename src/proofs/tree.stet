@@ -1,0 +1,31 @@
+// Facts about any tree.
+part of tree
+
+pub proof fn is_within_ancestors(nodes: [Node], at: Int, middle: Int, top: Int) {
+  require is_within(nodes, at, middle), is_within(nodes, middle, top)
+  decreases max(at + 1, 0)
+  claim is_within(nodes, at, top)
+
+  if at != middle {
+    is_within_ancestors(nodes, parent_of(nodes, at), middle, top)
+  }
+}
+
+pub proof fn ancestors_are_nested(nodes: [Node], at: Int, lower: Int, upper: Int) {
+  require is_within(nodes, at, lower), is_within(nodes, at, upper), upper <= lower
+  decreases max(at + 1, 0)
+  claim is_within(nodes, lower, upper)
+
+  if at != lower {
+    ancestors_are_nested(nodes, parent_of(nodes, at), lower, upper)
+  }
+}
+
+pub proof fn siblings_are_disjoint(nodes: [Node], a: Int, b: Int, at: Int) {
+  require a != b, a >= 0, b >= 0, parent_of(nodes, a) == parent_of(nodes, b)
+  claim not (is_within(nodes, at, a) and is_within(nodes, at, b))
+
+  if is_within(nodes, at, a) and is_within(nodes, at, b) {
+    ancestors_are_nested(nodes, at, max(a, b), min(a, b))
+  }
+}

@@ -1,7 +1,7 @@
 // Decides which tips have become one species on one branch, and which of them stands for the rest.
 part proofs/merge
 
-import ./tree { Tree, is_within, parent_of }
+import ./tree { Tree, holds_all_within, is_within, is_within_ancestors, parent_of }
 
 // What a node was called, and its species now. A fork or a withdrawn tip has no species.
 pub data Taxon { name: Text = "", species: Text? = none }
@@ -34,12 +34,46 @@ pub spec fn may_merge(tree: Tree, taxa: [Taxon], tip: Int, keeper: Int, top: Int
     and has_no_other_species(tree, taxa, top, taxa[tip].species)
 }
 
+// Whether the tip `at` is on the branch `top`, and isn't withdrawn.
+pub spec fn is_living_within(tree: Tree, taxa: [Taxon], at: Int, top: Int) -> Bool {
+  0 <= at < taxa.size and taxa[at].species is not none and is_within(tree.nodes, at, top)
+}
+
+// Whether the branch `top` holds just one species, under more than one name.
+pub spec fn has_become_one_species(tree: Tree, taxa: [Taxon], top: Int) -> Bool {
+  any a in 0..taxa.size {
+    any b in 0..taxa.size {
+      is_living_within(tree, taxa, a, top)
+        and is_living_within(tree, taxa, b, top)
+        and taxa[a].name != taxa[b].name
+        and has_no_other_species(tree, taxa, top, taxa[a].species)
+    }
+  }
+}
+
 pub fn find_merges(tree: Tree, taxa: [Taxon]) -> Merges {
   require taxa.size == tree.nodes.size
   claim result.branches.size == taxa.size and result.keepers.size == taxa.size
   claim every at, merged_into in result.keepers {
     if merged_into is some(keeper) {
       may_merge(tree, taxa, at, keeper, result.branches[at]) and result.keepers[keeper] is none
+    }
+  }
+
+  // A tip merges only where there are synonyms, and there all but one do.
+  claim every at, merged_into in result.keepers {
+    if merged_into is not none { has_become_one_species(tree, taxa, result.branches[at]) }
+  }
+
+  claim every top in 0..taxa.size {
+    every a in 0..taxa.size {
+      every b in 0..a {
+        if has_become_one_species(tree, taxa, top)
+            and is_living_within(tree, taxa, a, top)
+            and is_living_within(tree, taxa, b, top) {
+          result.keepers[a] is not none or result.keepers[b] is not none
+        }
+      }
     }
   }
 
@@ -55,6 +89,14 @@ pub fn find_merges(tree: Tree, taxa: [Taxon]) -> Merges {
           and groups[branches[done]] is some(group)
           and group.keeper == keeper
       }
+    }
+
+    invariant every done, merged_into in keepers {
+      (merged_into is not none)
+        == (taxa[done].species is not none
+          and groups[branches[done]] is some(group)
+          and group.has_synonyms
+          and group.keeper != done)
     }
 
     if taxon.species is not none
@@ -73,6 +115,7 @@ pub fn find_merges(tree: Tree, taxa: [Taxon]) -> Merges {
 fn find_makeups(tree: Tree, taxa: [Taxon]) -> List<Makeup> {
   require taxa.size == tree.nodes.size
   claim are_makeups(tree, taxa, result)
+  claim every at, makeup in result { is_borne_out(tree, taxa, at, makeup) }
 
   var makeups = List.filled_by(taxa.size, at => {
     if taxa[at].species is none { Makeup.empty } else { Makeup.single(at) }
@@ -81,12 +124,15 @@ fn find_makeups(tree: Tree, taxa: [Taxon]) -> List<Makeup> {
   for at in reverse 0..taxa.size {
     invariant every node in 0..taxa.size { allows(taxa, makeups[node], taxa[node].species) }
 
+    invariant every node in 0..taxa.size { is_borne_out(tree, taxa, node, makeups[node]) }
+
     // Children come after their parents, so a makeup is final before it's added to its parent's.
     invariant every done in at..taxa.size {
       if tree.nodes[done].parent is some(parent) { covers(taxa, makeups[parent], makeups[done]) }
     }
 
     parent = tree.nodes[at].parent else continue
+    proof is_borne_out_above(tree, taxa, at, makeups[at])
     makeups[parent] = combine(taxa, makeups[parent], makeups[at])
   }
 
@@ -112,6 +158,16 @@ fn largest_branches(tree: Tree, taxa: [Taxon]) -> List<Size> {
     }
   }
 
+  // The branches are as large as they can be.
+  claim every top in 0..taxa.size {
+    every at in 0..taxa.size {
+      if is_living_within(tree, taxa, at, top)
+          and has_no_other_species(tree, taxa, top, taxa[at].species) {
+        result[at] == result[top]
+      }
+    }
+  }
+
   makeups = find_makeups(tree, taxa)
   var branches = List<Size>()
   for at, node in tree.nodes {
@@ -119,6 +175,8 @@ fn largest_branches(tree: Tree, taxa: [Taxon]) -> List<Size> {
     invariant every done, top in branches {
       is_within(tree.nodes, done, top) and (top == done or makeups[top] is :single(_))
     }
+
+    invariant every done in 0..at { follows_its_parent(tree, makeups, branches, done) }
 
     if node.parent is some(parent) and makeups[parent] is :single(_) {
       branches.push(branches[parent])
@@ -135,6 +193,17 @@ fn largest_branches(tree: Tree, taxa: [Taxon]) -> List<Size> {
     if taxa[at].species is not none and top != at { is_one_species(tree, taxa, makeups, at, top) }
   }
 
+  prove every top in 0..taxa.size {
+    every at in 0..taxa.size {
+      if is_living_within(tree, taxa, at, top)
+          and has_no_other_species(tree, taxa, top, taxa[at].species) {
+        branches[at] == branches[top]
+      }
+    }
+  } by {
+    shares_a_branch(tree, taxa, makeups, branches, at, top)
+  }
+
   branches
 }
 
@@ -143,9 +212,13 @@ fn largest_branches(tree: Tree, taxa: [Taxon]) -> List<Size> {
 fn find_groups(taxa: [Taxon], branches: [Size]) -> List<Group?> {
   claim result.size == taxa.size
   claim every top, found in result { is_kept_by_member(taxa, branches, top, found) }
+  claim every top, found in result { knows_its_synonyms(taxa, branches, taxa.size, top, found) }
 
   var groups = List<Group?>.filled(taxa.size, none)
   for at, taxon in taxa {
+    invariant every top, found in groups { is_kept_by_member(taxa, branches, top, found) }
+    invariant every top, found in groups { knows_its_synonyms(taxa, branches, at, top, found) }
+
     species = taxon.species else continue
     var group = groups[branches[at]] else Group { keeper: at }
     if taxon.name != taxa[group.keeper].name {

@@ -1,7 +1,7 @@
 // What becomes of each node of a tree. The claims here are the spec's promises about its shape.
-import ./merge { Merges, Taxon, may_merge }
+import ./merge { Merges, Taxon, has_become_one_species, may_merge }
 import ./prune { Pruned }
-import ./tree { Tree, common_ancestor, distance, has_several_children }
+import ./tree { Tree, common_ancestor, distance, has_several_children, is_within }
 
 pub data Plan { taxa: List<Taxon>, merges: Merges, pruned: Pruned }
 
@@ -20,12 +20,28 @@ pub fn make(tree: Tree, take taxa: List<Taxon>) -> Plan {
     if node.is_tip and result.taxa[at].species is none { not result.keeps(at) }
   }
 
-  // Any other tip stays, or merges into one that stays, on a branch that holds only their species.
+  // Any other tip stays, or merges into one that stays, on a branch that has become their species.
   claim every at, taxon in result.taxa {
     if taxon.species is not none and not result.keeps(at) {
       result.merges.keepers[at] is some(keeper)
         and may_merge(tree, result.taxa, at, keeper, result.merges.branches[at])
+        and has_become_one_species(tree, result.taxa, result.merges.branches[at])
         and result.keeps(keeper)
+    }
+  }
+
+  // No two tips stay on a branch that has become one species.
+  claim every top in 0..tree.nodes.size {
+    every a in 0..tree.nodes.size {
+      every b in 0..a {
+        if has_become_one_species(tree, result.taxa, top)
+            and tree.nodes[a].is_tip
+            and is_within(tree.nodes, a, top)
+            and tree.nodes[b].is_tip
+            and is_within(tree.nodes, b, top) {
+          not (result.keeps(a) and result.keeps(b))
+        }
+      }
     }
   }
 

@@ -11,6 +11,15 @@ pub proof fn is_within_ancestors(nodes: [Node], at: Int, middle: Int, top: Int) 
   }
 }
 
+pub proof fn holds_all_within(nodes: [Node], middle: Int, top: Int, size: Int) {
+  require is_within(nodes, middle, top)
+  claim every at in 0..size {
+    if is_within(nodes, at, middle) { is_within(nodes, at, top) }
+  } by {
+    is_within_ancestors(nodes, at, middle, top)
+  }
+}
+
 pub proof fn ancestors_are_nested(nodes: [Node], at: Int, lower: Int, upper: Int) {
   require is_within(nodes, at, lower), is_within(nodes, at, upper), upper <= lower
   decreases max(at + 1, 0)

@@ -1,4 +1,6 @@
 // Moves what the curators wrote on the nodes that go to the nodes that take their place.
+part proofs/annotations
+
 import ./length
 import ./names
 import ./newick { Layout, Parsed }
@@ -8,12 +10,72 @@ import ./report { Event, Finding }
 // What a node that stays is given: a label in place of its own, and comments to go on each side.
 pub data Inherited { label: Text? = none, before: List<Text> = [], after: List<Text> = [] }
 
+// Whether the kept fork `to` may have `label`: it holds just the surviving tips of a fork that had
+// it.
+pub spec fn may_have_label(parsed: Parsed, plan: Plan, to: Int, label: Str) -> Bool {
+  any from, layout in parsed.layouts {
+    layout.label == label and plan.pruned.stands_for(parsed.tree.nodes, to, from)
+  }
+}
+
+// Whether the label of the fork `from` is still a label, there or on a fork that stands for it.
+pub spec fn is_still_a_label(
+  parsed: Parsed,
+  plan: Plan,
+  inherited: Map<Size, Inherited>,
+  from: Size,
+) -> Bool {
+  any to in 0..parsed.layouts.size {
+    plan.pruned.stands_for(parsed.tree.nodes, to, from)
+      and if inherited.get(to) is some(given) and given.label is some(moved) {
+        from < parsed.layouts.size and moved == parsed.layouts[from].label
+      } else {
+        to == from
+      }
+  }
+}
+
+pub spec fn is_quoted(findings: [Finding], label: Str) -> Bool {
+  any finding in findings {
+    match finding.event {
+      :label_commented(quoted) | :label_removed(quoted) => quoted == label
+      else => false
+    }
+  }
+}
+
 // The result has an entry only for the nodes that are given something.
 pub fn move(parsed: Parsed, plan: Plan, edit findings: List<Finding>) -> Map<Size, Inherited> {
+  proved require plan.fits(parsed.tree), parsed.layouts.size == parsed.tree.nodes.size
+
+  // A label only moves to a fork that holds the same surviving tips.
+  claim every to, given in result {
+    if given.label is some(moved) { may_have_label(parsed, plan, to, moved) }
+  }
+
+  // Each fork's label is still a label of the same surviving tips, or else it's quoted.
+  claim every at, layout in parsed.layouts {
+    if not parsed.tree.nodes[at].is_tip and not layout.label.is_empty() {
+      is_still_a_label(parsed, plan, result, at) or is_quoted(findings, layout.label)
+    }
+  }
+
   heirs = find_heirs(parsed, plan)
   label_sources = choose_labels(parsed, heirs)
   var inherited = Map<Size, Inherited>()
   for at, layout in parsed.layouts {
+    invariant every to in 0..parsed.layouts.size {
+      label_given(inherited, to) == label_due(parsed, label_sources, at, to)
+    }
+
+    invariant every to, _ in inherited { to < parsed.layouts.size }
+    invariant every done in 0..at {
+      if not parsed.tree.nodes[done].is_tip and not parsed.layouts[done].label.is_empty() {
+        (heirs[done] is some(heir) and label_sources.get(heir) == done)
+          or is_quoted(findings, parsed.layouts[done].label)
+      }
+    }
+
     if not parsed.tree.nodes[at].is_tip and not layout.label.is_empty() {
       if place_label(layout.label, at, heirs[at], label_sources, edit inherited) is some(event) {
         findings.push(Finding { offset: layout.offset, event })
@@ -36,6 +98,10 @@ fn move_comments(
   edit inherited: Map<Size, Inherited>,
   edit findings: List<Finding>,
 ) {
+  claim every to: Size { label_given(inherited, to) == label_given(old inherited, to) }
+  claim every to, _ in inherited { (old inherited).has(to) or to == heir }
+  claim (old findings).is_prefix_of(findings)
+
   front = newick.comments_in(layout.lead + layout.opening)
   back = newick.comments_in(
     layout.closing + layout.label_gap + layout.colon + layout.trail + layout.remark
@@ -53,8 +119,15 @@ fn move_comments(
 // A node's heir is the kept node that now stands for its tips. It has none if they were all
 // withdrawn, and a node that's kept is its own heir.
 fn find_heirs(parsed: Parsed, plan: Plan) -> List<Size?> {
+  proved require plan.fits(parsed.tree)
+  claim result.size == parsed.tree.nodes.size
+  claim every at, heir in result { is_heir(parsed, plan, at, heir) }
+
   var heirs = copy plan.merges.keepers
   for at, fate in reverse plan.pruned.fates {
+    invariant every done in at..heirs.size { is_heir(parsed, plan, done, heirs[done]) }
+    invariant every later in 0..at { is_tip_or_none(parsed, heirs[later]) }
+
     match fate {
       :kept => heirs[at] = at
       :bypassed(child) => heirs[at] = heirs[child]
@@ -71,6 +144,8 @@ fn find_heirs(parsed: Parsed, plan: Plan) -> List<Size?> {
 // Maps each kept fork that will have a label to the fork that the label comes from. A name wins
 // over a support value, and otherwise the innermost wins, as it's the most specific.
 fn choose_labels(parsed: Parsed, heirs: [Size?]) -> Map<Size, Size> {
+  claim every to, from in result { is_source(parsed, heirs, to, from) }
+
   var sources = Map<Size, Size>()
   for at, layout in reverse parsed.layouts {
     heir = heirs[at] else continue

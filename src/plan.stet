@@ -7,13 +7,24 @@ pub data Plan { taxa: List<Taxon>, merges: Merges, pruned: Pruned }
 
 pub fn Plan.keeps(self, at: Size) -> Bool { @pruned.fates[at] is :kept }
 
+// What the later steps need to know of a plan, for their own claims.
+pub spec fn Plan.fits(self, tree: Tree) -> Bool {
+  size = tree.nodes.size
+  @taxa.size == size
+    and @pruned.fates.size == size
+    and @merges.keepers.size == size
+    and @merges.branches.size == size
+    and (every at in 0..size { @pruned.keeps_branch(tree.nodes, at) })
+    and every merged_into in @merges.keepers {
+      if merged_into is some(keeper) { keeper < size and tree.nodes[keeper].is_tip }
+    }
+}
+
 pub fn make(tree: Tree, take taxa: List<Taxon>) -> Plan {
   require taxa.size == tree.nodes.size
   require every at, node in tree.nodes { node.is_tip or taxa[at].species is none }
   claim result.taxa == old taxa
-  claim result.pruned.fates.size == tree.nodes.size
-  claim result.merges.keepers.size == tree.nodes.size
-  claim result.merges.branches.size == tree.nodes.size
+  claim result.fits(tree)
 
   // A withdrawn tip goes.
   claim every at, node in tree.nodes {

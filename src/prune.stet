@@ -28,6 +28,26 @@ pub spec fn Pruned.has_several_children(self, fork: Int) -> Bool {
   }
 }
 
+// Whether `heir` is kept, and holds in the new tree just what's kept of the old branch `top`.
+pub spec fn Pruned.stands_for(self, before: [Node], heir: Int, top: Int) -> Bool {
+  0 <= heir < @fates.size and @fates[heir] is :kept and every at, fate in @fates {
+    if fate is :kept { is_within(@nodes, at, heir) == is_within(before, at, top) }
+  }
+}
+
+// A kept node stands for itself, and a bypassed fork holds no more than its child does.
+pub spec fn Pruned.keeps_branch(self, before: [Node], top: Int) -> Bool {
+  0 <= top < @fates.size and match @fates[top] {
+    :kept => @stands_for(before, top, top)
+    :bypassed(child) => top < child < @fates.size
+      and @fates[child] is not :removed
+      and every at, fate in @fates {
+        if fate is :kept { is_within(before, at, child) == is_within(before, at, top) }
+      }
+    :removed => true
+  }
+}
+
 type Survivors = zero | one(child: Size) | several
 
 // `stays` says which of the tips to keep. What it says of forks is ignored.
@@ -63,6 +83,8 @@ pub fn prune(tree: Tree, stays: [Bool]) -> Pruned {
     }
   }
 
+  claim every at in 0..tree.nodes.size { result.keeps_branch(tree.nodes, at) }
+
   // No fork is left empty, or with just one child unless it had only one all along.
   claim every at, node in tree.nodes {
     if not node.is_tip and result.fates[at] is :kept {
@@ -77,6 +99,7 @@ pub fn prune(tree: Tree, stays: [Bool]) -> Pruned {
   proof keeps_grouping(tree.nodes, fates, nodes)
   pruned = Pruned { fates, nodes }
   proof keeps_forks_whole(tree.nodes, pruned)
+  proof keeps_branches(tree.nodes, pruned)
   pruned
 }
 

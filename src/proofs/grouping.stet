@@ -69,3 +69,41 @@ proof fn keeps_grouping(before: [Node], fates: [Fate], after: [Node]) {
     if fates[a] is :kept and fates[b] is :kept { keeps_common_ancestor(before, fates, after, a, b) }
   }
 }
+
+proof fn keeps_branches(before: [Node], pruned: Pruned) {
+  require is_pruning(before, pruned.fates, pruned.nodes)
+  require every at in 0..before.size { suits_its_children(before, pruned.fates, at) }
+  claim every top in 0..before.size { pruned.keeps_branch(before, top) } by {
+    keeps_one_branch(before, pruned, top)
+  }
+}
+
+proof fn keeps_one_branch(before: [Node], pruned: Pruned, top: Int) {
+  require is_pruning(before, pruned.fates, pruned.nodes)
+  require suits_its_children(before, pruned.fates, top)
+  claim pruned.keeps_branch(before, top)
+
+  if pruned.fates[top] is :kept {
+    prove every at, fate in pruned.fates {
+      if fate is :kept {
+        is_within(pruned.nodes, at, top) == is_within(before, at, top)
+      }
+    } by {
+      keeps_common_ancestor(before, pruned.fates, pruned.nodes, at, top)
+      tree.meets_an_ancestor_there(before, at, top)
+      tree.meets_an_ancestor_there(pruned.nodes, at, top)
+    }
+  }
+
+  if pruned.fates[top] is :bypassed(child) {
+    prove every at, fate in pruned.fates {
+      if fate is :kept { is_within(before, at, child) == is_within(before, at, top) }
+    } by {
+      if is_within(before, at, top) {
+        descends_from_the_only_child(before, pruned.fates, top, child, at)
+      }
+
+      if is_within(before, at, child) { tree.is_within_ancestors(before, at, child, top) }
+    }
+  }
+}

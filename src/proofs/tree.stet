@@ -38,3 +38,11 @@ pub proof fn siblings_are_disjoint(nodes: [Node], a: Int, b: Int, at: Int) {
     ancestors_are_nested(nodes, at, max(a, b), min(a, b))
   }
 }
+
+pub proof fn meets_an_ancestor_there(nodes: [Node], at: Int, top: Int) {
+  require at >= -1, top >= 0
+  decreases at + 1
+  claim is_within(nodes, at, top) == (common_ancestor(nodes, at, top) == top)
+
+  if at > top { meets_an_ancestor_there(nodes, parent_of(nodes, at), top) }
+}

@@ -123,6 +123,35 @@ pub fn Branch.untouched(self) -> List<Tip> {
   @groups().filter(group => group.all(tip => tip.name == tip.species)).flat_map(group => copy group)
 }
 
+// Each group's initial, with the tips of the new tree that its name has to be on, by their
+// positions. A tip that merged is counted as the one that it merged into.
+pub fn Branch.named_groups(self) -> List<(Text, List<Int>)> {
+  staying = @staying()
+  groups = @groups()
+  @named_forks().filter_map(((initial, tips)) => {
+    var positions = List<Int>()
+    for tip in tips {
+      group = groups.first_where(group => group.has(tip)) else continue
+      positions.push_unique(
+        staying.find(tip)
+          else staying.find_where(kept => group.has(kept))
+          else panic("a group keeps a tip")
+      )
+    }
+
+    if positions.is_empty() { none } else { some((initial, positions)) }
+  })
+}
+
+fn Branch.named_forks(self) -> List<(Text, List<Tip>)> {
+  var forks = @children.flat_map(child => child.named_forks())
+  for initial in ["G", "H"] {
+    if @label.contains(initial) { forks.push((initial, @tips())) }
+  }
+
+  forks
+}
+
 // What the report has to say about the tips, in their order.
 pub fn Branch.tip_report(self, rows: [Row]) -> List<Text> {
   groups = @groups()

@@ -230,6 +230,32 @@ test "each comment, group name and support value is either kept or quoted, once"
   }
 }
 
+test "a group's name is on its surviving tips, as a label or as a comment" (sample: Sample) {
+  written = newick.read_first_tree(Sample { ..sample, gaps: [] }.update().text)
+  var tips_within = written.layouts.map(_ => List<Int>()), position = 0
+  for at, node in written.tree.nodes {
+    if not node.is_tip { continue }
+    var above: Size? = at
+    while above is some(branch) {
+      tips_within[branch].push(position)
+      above = written.tree.nodes[branch].parent
+    }
+
+    position += 1
+  }
+
+  var found = List<(Text, List<Int>)>()
+  for at, layout in written.layouts {
+    for initial in ["G", "H"] {
+      for _ in 0..(layout.label + layout.trail).count(initial) {
+        found.push((initial, tips_within[at]))
+      }
+    }
+  }
+
+  expect found.sorted() == sample.tree().named_groups().sorted()
+}
+
 test "the trees of one file don't affect each other" (sample: Sample, other: List<model.Step>) {
   second = Sample { ..sample, steps: other }
   text = "{sample.text()}\n{second.text()}"

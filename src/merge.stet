@@ -1,7 +1,9 @@
 // Decides which tips have become one species on one branch, and which of them stands for the rest.
 part proofs/merge
 
-import ./tree { Tree, holds_all_within, is_within, is_within_ancestors, parent_of }
+import ./tree {
+  Tree, holds_all_within, holds_only_itself, is_within, is_within_ancestors, parent_of,
+}
 
 // What a node was called, and its species now. A fork or a withdrawn tip has no species.
 pub data Taxon { name: Text = "", species: Text? = none }
@@ -51,9 +53,28 @@ pub spec fn has_become_one_species(tree: Tree, taxa: [Taxon], top: Int) -> Bool 
   }
 }
 
+// Whether each tip has the top of the largest branch that holds it and no other species.
+pub spec fn are_largest_branches(tree: Tree, taxa: [Taxon], branches: [Size]) -> Bool {
+  branches.size == taxa.size
+    and (every at, top in branches {
+      if taxa[at].species is not none {
+        is_within(tree.nodes, at, top) and has_no_other_species(tree, taxa, top, taxa[at].species)
+      }
+    })
+    and every top in 0..taxa.size {
+      every at in 0..taxa.size {
+        if is_living_within(tree, taxa, at, top)
+            and has_no_other_species(tree, taxa, top, taxa[at].species) {
+          branches[at] == branches[top]
+        }
+      }
+    }
+}
+
 pub fn find_merges(tree: Tree, taxa: [Taxon]) -> Merges {
   require taxa.size == tree.nodes.size
-  claim result.branches.size == taxa.size and result.keepers.size == taxa.size
+  proved require every at, node in tree.nodes { node.is_tip or taxa[at].species is none }
+  claim are_largest_branches(tree, taxa, result.branches) and result.keepers.size == taxa.size
   claim every at, merged_into in result.keepers {
     if merged_into is some(keeper) {
       may_merge(tree, taxa, at, keeper, result.branches[at]) and result.keepers[keeper] is none
@@ -150,23 +171,8 @@ fn combine(taxa: [Taxon], first: Makeup, second: Makeup) -> Makeup {
 
 fn largest_branches(tree: Tree, taxa: [Taxon]) -> List<Size> {
   require taxa.size == tree.nodes.size
-  claim result.size == taxa.size
-  claim every at, top in result { is_within(tree.nodes, at, top) }
-  claim every at, top in result {
-    if taxa[at].species is not none and top != at {
-      has_no_other_species(tree, taxa, top, taxa[at].species)
-    }
-  }
-
-  // The branches are as large as they can be.
-  claim every top in 0..taxa.size {
-    every at in 0..taxa.size {
-      if is_living_within(tree, taxa, at, top)
-          and has_no_other_species(tree, taxa, top, taxa[at].species) {
-        result[at] == result[top]
-      }
-    }
-  }
+  proved require every at, node in tree.nodes { node.is_tip or taxa[at].species is none }
+  claim are_largest_branches(tree, taxa, result)
 
   makeups = find_makeups(tree, taxa)
   var branches = List<Size>()
@@ -186,11 +192,13 @@ fn largest_branches(tree: Tree, taxa: [Taxon]) -> List<Size> {
   }
 
   prove every at, top in branches {
-    if taxa[at].species is not none and top != at {
-      has_no_other_species(tree, taxa, top, taxa[at].species)
-    }
+    if taxa[at].species is not none { has_no_other_species(tree, taxa, top, taxa[at].species) }
   } by {
-    if taxa[at].species is not none and top != at { is_one_species(tree, taxa, makeups, at, top) }
+    if top == at {
+      holds_only_itself(tree, at)
+    } else {
+      is_one_species(tree, taxa, makeups, at, top)
+    }
   }
 
   prove every top in 0..taxa.size {

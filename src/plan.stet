@@ -13,7 +13,7 @@ pub spec fn Plan.fits(self, tree: Tree) -> Bool {
   @taxa.size == size
     and @pruned.fates.size == size
     and @merges.keepers.size == size
-    and @merges.branches.size == size
+    and merge.are_largest_branches(tree, @taxa, @merges.branches)
     and (every at in 0..size { @pruned.keeps_branch(tree.nodes, at) })
     and every merged_into in @merges.keepers {
       if merged_into is some(keeper) { keeper < size and tree.nodes[keeper].is_tip }

@@ -9,6 +9,7 @@ import ./read_back
 import ./report { Event, Finding }
 import ./rewrite
 import ./species { SpeciesList }
+import ./warnings
 
 pub data Update { text: Text, findings: List<Finding> }
 
@@ -22,6 +23,7 @@ pub fn apply(list: SpeciesList, text: Str) -> Update {
     }
 
     report_nodes(list, parsed, planned, edit findings)
+    findings.append(warnings.find(list, parsed, planned))
     inherited = annotations.move(parsed, planned, edit findings)
     written = rewrite.tree_text(parsed, planned, inherited)
     if not read_back.matches(written, planned) { panic("the new text isn't the planned tree") }
@@ -46,16 +48,9 @@ fn identify(list: SpeciesList, parsed: Parsed) -> List<Taxon> {
 }
 
 fn report_nodes(list: SpeciesList, parsed: Parsed, planned: Plan, edit findings: List<Finding>) {
-  branch_counts = count_branches(list, planned)
-  for at, taxon in planned.taxa {
+  for at in 0..planned.taxa.size {
     offset = parsed.layouts[at].offset
     if what_happened(list, planned, at) is some(event) { findings.push(Finding { offset, event }) }
-    if taxon.species is some(species)
-        and planned.keeps(at)
-        and branch_counts.get(species) is some(count)
-        and count > 1 {
-      findings.push(Finding { offset, event: :apart(taxon.name, species, count) })
-    }
   }
 }
 
@@ -68,19 +63,4 @@ fn what_happened(list: SpeciesList, planned: Plan, at: Size) -> Event? {
   if not planned.keeps(at) { return :merged(name, species) }
   if species != name { return :renamed(name, species) }
   if list.has(name) { none } else { :unlisted(name) }
-}
-
-// Counts the separate branches that each species on the list is found on.
-fn count_branches(list: SpeciesList, planned: Plan) -> Map<Text, Int> {
-  var counts = Map<Text, Int>(), seen = Set<Size>()
-  for at, taxon in planned.taxa {
-    species = taxon.species else continue
-    branch = planned.merges.branches[at]
-    if list.has(species) and not seen.has(branch) {
-      seen.add(branch)
-      counts.increment(species)
-    }
-  }
-
-  counts
 }

@@ -46,3 +46,8 @@ pub proof fn meets_an_ancestor_there(nodes: [Node], at: Int, top: Int) {
 
   if at > top { meets_an_ancestor_there(nodes, parent_of(nodes, at), top) }
 }
+
+pub proof fn holds_only_itself(tree: Tree, tip: Int) {
+  require 0 <= tip < tree.nodes.size, tree.nodes[tip].is_tip
+  claim every at in 0..tree.nodes.size { is_within(tree.nodes, at, tip) == (at == tip) }
+}

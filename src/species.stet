@@ -1,4 +1,6 @@
 // The revised species list: a table with the columns name, status and accepted_name.
+part proofs/species
+
 import csv
 import ./names
 
@@ -27,8 +29,42 @@ pub fn parse(text: Str) -> SpeciesList {
     fail TableError { line: e.line, message: "{e.kind.message()}" }
   }
 
+  follow_merges(rows)
+}
+
+fn follow_merges(rows: Map<Text, Row>) -> SpeciesList {
+  // A name without a row isn't on the list, and stays as it is.
+  claim if succeeds {
+    every name: Text {
+      result.has(name) == rows.has(name) and (rows.has(name) or result.current_name(name) == name)
+    }
+  }
+
+  // An accepted name stays, a withdrawn one goes, and a merged one becomes what its target does.
+  claim if succeeds {
+    every name, row in rows {
+      match row.status {
+        :accepted => result.current_name(name) == name
+        :withdrawn => result.current_name(name) is none
+        :merged => result.current_name(name) == result.current_name(row.target)
+          and result.current_name(name) is not none
+      }
+    }
+  }
+
+  // No tip is given a name that isn't accepted, so a second run has nothing to rename.
+  claim if succeeds {
+    every name, _ in rows {
+      if result.current_name(name) is some(accepted) { rows.get(accepted)?.status == :accepted }
+    }
+  }
+
   var current = Map<Text, Text?>()
   for name, row in rows {
+    invariant every done: Text {
+      current.get(done) == if _rest.has(done) { none } else { first_entry(rows, done) }
+    }
+
     match row.status {
       :accepted => current[name] = some(name)
       :withdrawn => current[name] = none
@@ -36,14 +72,32 @@ pub fn parse(text: Str) -> SpeciesList {
     }
   }
 
-  for name, _ in rows { resolve(name, rows, edit current) }
+  for name, _ in rows {
+    invariant is_sound(rows, current)
+    invariant every done, _ in rows { _rest.has(done) or current.has(done) }
+
+    resolve(name, rows, edit current)
+  }
+
   SpeciesList { current }
 }
 
 // Follows a chain of merges to its accepted name, and records that for each name on the way.
 fn resolve(start: Str, rows: Map<Text, Row>, edit current: Map<Text, Text?>) {
+  proved require is_sound(rows, current)
+  claim if succeeds { is_sound(rows, current) and current.has(start) }
+  claim every name, _ in old current { current.has(name) }
+
   var chain = Set<Text>(), name: Text = start
   while not current.has(name) {
+    invariant name == start or chain.has(start)
+    invariant chain.is_empty() or (rows.get(name) is some(row) and row.status is not :withdrawn)
+    invariant every link in chain {
+      not current.has(link)
+        and rows.get(link) is some(row)
+        and (row.target == name or chain.has(row.target))
+    }
+
     row = rows.get(name) else panic("a chain only leads to names that have a row")
     if chain.has(name) { fail row.error("the merges of {name} lead back to it") }
     target = rows.get(row.target)
@@ -57,7 +111,18 @@ fn resolve(start: Str, rows: Map<Text, Row>, edit current: Map<Text, Text?>) {
   }
 
   accepted = current.get(name) else panic("the loop ends at a resolved name")
-  for synonym in chain { current[synonym] = accepted }
+  for synonym in chain {
+    invariant every other: Text {
+      current.get(other)
+        == if chain.has(other) and not _rest.has(other) {
+          some(accepted)
+        } else {
+          (old current).get(other)
+        }
+    }
+
+    current[synonym] = accepted
+  }
 }
 
 fn Row.error(self, message: Str) -> TableError { TableError { line: @line, message } }

@@ -37,12 +37,15 @@ fn main() -> u8 {
 fn run(options: Options) -> u8 {
   claim if options.dry_run { save never called }
   claim before save(_) { prepare_all returned _ }
+  claim before save(file) { io.write_stdout(file.report) returned _ }
   claim never uses files except [files.read, save]
 
   edits = prepare_all(options) catch e { return complain(1, "{e.message}; no file was changed") }
 
   // The report is the only record of what's removed, so it has to be out before anything is saved.
-  for file in edits {
+  for at, file in edits {
+    invariant every printed in edits[..at] { io.write_stdout(printed.report) returned _ }
+
     io.write_stdout(file.report) catch e {
       return complain(3, "couldn't print the report: {e.unquoted()}; no file was changed")
     }
@@ -102,6 +105,10 @@ fn read_text(path: Path) -> Text {
 // Refuses to overwrite an edit that someone has made since the file was read. It's no conflict if
 // the file already has the new text, as it does if it was named twice or another run got there.
 fn save(file: Edit) {
+  // `io.update` replaces a file all at once, and nothing else may write to it.
+  claim never uses files except [io.update, io.sync, io.sync_parent]
+  claim if file.text == file.original { io.update never called }
+
   if not file.is_change() {
     // An interrupted run may have saved this text without getting it onto the disk.
     io.sync(file.path)

@@ -1,6 +1,6 @@
 // Applies the species list to the text of one file.
 import scan
-import ./annotations
+import ./annotations { Inherited }
 import ./merge { Taxon }
 import ./names
 import ./newick { Parsed }
@@ -25,9 +25,7 @@ pub fn apply(list: SpeciesList, text: Str) -> Update {
     report_nodes(list, parsed, planned, edit findings)
     findings.append(warnings.find(list, parsed, planned))
     inherited = annotations.move(parsed, planned, edit findings)
-    written = rewrite.tree_text(parsed, planned, inherited)
-    if not read_back.matches(written, planned) { panic("the new text isn't the planned tree") }
-
+    written = checked_text(parsed, planned, inherited)
     output.add(parsed.preface)
 
     // At the very start of a file, this part of a tip's name would be read as a byte-order mark.
@@ -37,6 +35,15 @@ pub fn apply(list: SpeciesList, text: Str) -> Update {
 
   output.add(rest)
   Update { text: output, findings }
+}
+
+fn checked_text(parsed: Parsed, planned: Plan, inherited: Map<Size, Inherited>) -> Text {
+  // This holds because of the check below, which no test can make fail. The claim keeps it there.
+  claim read_back.matches(result, planned)
+
+  written = rewrite.tree_text(parsed, planned, inherited)
+  if not read_back.matches(written, planned) { panic("the new text isn't the planned tree") }
+  written
 }
 
 fn identify(list: SpeciesList, parsed: Parsed) -> List<Taxon> {

@@ -19,6 +19,7 @@ test "a spreadsheet's export is read" {
   text = "\u{feff}Status\tNote\tAccepted name\tName\r\nMerged\tx, y\t A \tB\r\n\t\t\t\r\n"
     + "accepted\t\t\tA\r\naccepted\tagain\t\tA\r\n"
   expect parse(text).current_name("B") == "A"
+  expect parse("\nname\tstatus\nW\twithdrawn").current_name("W") is none
   expect parse("name,status\n\"A, 1758\",withdrawn").current_name("A, 1758") is none
 }
 
@@ -32,6 +33,7 @@ test "a row that's wrong is refused" {
   expect error_in("{header}A,gone,") == "2: the status has to be accepted, merged or withdrawn"
   expect error_in("{header}_,accepted,") == "2: the name is missing"
   expect error_in("{header}\"A\nB\",accepted,") == "2: a name can't have a line break"
+  expect error_in("{header}\"A\rB\",accepted,") == "2: a name can't have a line break"
   expect error_in("{header}B,merged,A, 1758") == "2: this row has more cells than the header"
   expect error_in("{header}B,merged,") == "2: B is merged, but has no accepted_name"
   expect error_in("{header}B,accepted,A")

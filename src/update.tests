@@ -60,6 +60,15 @@ test "a tree on several lines keeps its layout" {
     == "(\n  B:1, [b]\n  A:2,\n  X:1 [x]\n);"
 }
 
+test "a branch that moves up several forks is indented like the topmost" {
+  expect updated("(\n B,\n (\n  W,\n  (\n   W,\n   A\n  )\n )\n);") == "(\n B,\n A\n);"
+}
+
+test "a comment that ends a line stays with its tip, however lines end" {
+  end = each("\n", "\r\n", "\r")
+  expect updated("(A, [on A]{end}W, [on W]{end}B);") == "(A, [on A]{end}B);"
+}
+
 test "a tree that would be left empty is refused" {
   expect updated("(A,B);\n (W,W);") fails scan.ParseError { line: 2, column: 2, .. }
 }
@@ -107,6 +116,10 @@ test "a name displaces a support value, which goes when its fork does" {
   expect updated("(((A,B)88.5/100,W)Apes,X);") == "((A,B)Apes [support 88.5/100],X);"
   expect updated("((((A,B),W)80%,W)Apes,X);") == "((A,B)Apes,X);"
   expect updated("(((A,B)90,W)80,(X,W)0.7);") == "((A,B)90,X);"
+}
+
+test "a name isn't taken for a support value, nor a curator's comment for a program's data" {
+  expect updated("((A,W)Clade/2[Smith & Jones],B);") == "(A [group Clade/2] [Smith & Jones],B);"
 }
 
 test "each label that moves or goes is reported" {

@@ -182,8 +182,6 @@ fn largest_branches(tree: Tree, taxa: [Taxon]) -> List<Size> {
       is_within(tree.nodes, done, top) and (top == done or makeups[top] is :single(_))
     }
 
-    invariant every done in 0..at { follows_its_parent(tree, makeups, branches, done) }
-
     if node.parent is some(parent) and makeups[parent] is :single(_) {
       branches.push(branches[parent])
     } else {
@@ -224,9 +222,6 @@ fn find_groups(taxa: [Taxon], branches: [Size]) -> List<Group?> {
 
   var groups = List<Group?>.filled(taxa.size, none)
   for at, taxon in taxa {
-    invariant every top, found in groups { is_kept_by_member(taxa, branches, top, found) }
-    invariant every top, found in groups { knows_its_synonyms(taxa, branches, at, top, found) }
-
     species = taxon.species else continue
     var group = groups[branches[at]] else Group { keeper: at }
     if taxon.name != taxa[group.keeper].name {

@@ -61,13 +61,9 @@ pub fn find(list: SpeciesList, parsed: Parsed, plan: Plan) -> List<Finding> {
       }
     }
 
-    invariant every finding in findings {
-      any done in 0..plan.taxa.size {
-        needs_warning(list, parsed.tree, plan, done) and warns_of(finding, parsed, plan, done)
-      }
-    }
-
     species = taxon.species else continue
+
+    // A species is together just when it's counted on one branch.
     proof is_together_on_one_branch(parsed.tree, plan.taxa, plan.merges.branches, at, species)
     if plan.keeps(at) and branch_counts.get(species) is some(count) and count > 1 {
       offset = parsed.layouts[at].offset

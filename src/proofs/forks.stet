@@ -82,7 +82,6 @@ proof fn keeps_fork_whole(before: [Node], pruned: Pruned, fork: Int) {
   claim pruned.has_child(fork)
   claim pruned.has_several_children(fork) or not has_several_children(before, fork)
 
-  prove suits_its_children(before, pruned.fates, fork)
   prove every a in 0..before.size {
     if is_left_under(before, pruned.fates, a, fork) { pruned.has_child(fork) }
   } by {

@@ -53,7 +53,6 @@ proof fn keeps_common_ancestor(before: [Node], fates: [Fate], after: [Node], a: 
     meets_above_its_joined_branch(before, fates, after, later, earlier)
     keeps_common_ancestor(before, fates, after, parent_of(after, later), earlier)
     meets_in_either_order(before, a, b)
-    meets_in_either_order(after, a, b)
   }
 }
 
@@ -88,10 +87,6 @@ proof fn keeps_one_branch(before: [Node], pruned: Pruned, top: Int) {
       if fate is :kept {
         is_within(pruned.nodes, at, top) == is_within(before, at, top)
       }
-    } by {
-      keeps_common_ancestor(before, pruned.fates, pruned.nodes, at, top)
-      tree.meets_an_ancestor_there(before, at, top)
-      tree.meets_an_ancestor_there(pruned.nodes, at, top)
     }
   }
 

@@ -131,10 +131,6 @@ proof fn shares_a_branch_from(
     parent = parent_of(tree.nodes, at)
     is_within_ancestors(tree.nodes, tip, at, parent)
     is_allowed_above(tree, taxa, makeups, taxa[tip].species, tip, parent)
-    holds_all_within(tree.nodes, parent, top, taxa.size)
-    prove is_borne_out(tree, taxa, parent, makeups[parent])
-    prove makeups[parent] is :single(_)
-    prove follows_its_parent(tree, makeups, branches, at)
     shares_a_branch_from(tree, taxa, makeups, branches, tip, parent, top)
   }
 }

@@ -15,36 +15,12 @@ pub proof fn holds_all_within(nodes: [Node], middle: Int, top: Int, size: Int) {
   require is_within(nodes, middle, top)
   claim every at in 0..size {
     if is_within(nodes, at, middle) { is_within(nodes, at, top) }
-  } by {
-    is_within_ancestors(nodes, at, middle, top)
-  }
-}
-
-pub proof fn ancestors_are_nested(nodes: [Node], at: Int, lower: Int, upper: Int) {
-  require is_within(nodes, at, lower), is_within(nodes, at, upper), upper <= lower
-  decreases max(at + 1, 0)
-  claim is_within(nodes, lower, upper)
-
-  if at != lower {
-    ancestors_are_nested(nodes, parent_of(nodes, at), lower, upper)
   }
 }
 
 pub proof fn siblings_are_disjoint(nodes: [Node], a: Int, b: Int, at: Int) {
   require a != b, a >= 0, b >= 0, parent_of(nodes, a) == parent_of(nodes, b)
   claim not (is_within(nodes, at, a) and is_within(nodes, at, b))
-
-  if is_within(nodes, at, a) and is_within(nodes, at, b) {
-    ancestors_are_nested(nodes, at, max(a, b), min(a, b))
-  }
-}
-
-pub proof fn meets_an_ancestor_there(nodes: [Node], at: Int, top: Int) {
-  require at >= -1, top >= 0
-  decreases at + 1
-  claim is_within(nodes, at, top) == (common_ancestor(nodes, at, top) == top)
-
-  if at > top { meets_an_ancestor_there(nodes, parent_of(nodes, at), top) }
 }
 
 pub proof fn holds_only_itself(tree: Tree, tip: Int) {

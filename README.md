@@ -31,21 +31,33 @@ The report goes to standard output, with each change at its line and column in t
 | 2 | The command line is wrong. |
 | 3 | The report couldn't be printed, so nothing was saved, or some file couldn't be saved. It's safe to run it again. |
 
-A tree of a million tips takes about 3 seconds and 1.5 GB of memory, whatever its depth.
+A tree of a million tips takes 3 to 5 seconds and 1.5 GB of memory, whatever its depth.
 
 ## What's proved, and what's tested
 
-**Proved** of the new tree as it's worked out in memory, given each tip's species:
+**Proved** of the new tree as it's worked out in memory, given the old tree and each tip's name and species:
 - The total branch length between any two tips that stay is exactly what it was.
-- A tip merges only into one of the same species, on a branch that has no other species left on it.
+- Any two tips that stay meet at the fork that they met at before, so they're grouped as they were, with or without lengths.
+- A tip merges only into one of the same species, on a branch that has no other species left on it, and has that one under more than one name. Just one tip stays on each such branch.
 - Withdrawn tips go. Any other tip stays, or merges into one that stays.
+- No fork is left empty, or with one child unless it had only one all along.
+- A fork's label stays on, or moves to, a fork with just the same surviving tips. Otherwise it's set aside to be quoted in the report.
+- A tip of a listed species that stays gets a warning if no branch holds all of that species and no other. No other tip gets one.
 
-It's also proved that a dry run writes no file, and that no file is written until a new text is ready for every one of them.
+**Proved** of the other steps:
+- Given a length's text, it's read as exactly the number that it spells, and is refused only if it isn't a number or is past the limit. Lengths are added and compared exactly.
+- Given a table's rows, and if it isn't refused, each merged name leads to the accepted name at the end of its chain. Accepted and unlisted names stay, and just the withdrawn ones go.
+- A dry run writes no file. No file is written until a new text is ready for every one of them, and its own report has been printed. It's only written by the library's call that replaces a file all at once, and not at all if its text is the same.
 
-**Checked on every run:** before anything is saved, each new tree's text is read back, and has to have the shape, tip names and lengths that were worked out.
+**Checked on every run:** before anything is saved, each new tree's text is read back, and has to have the shape, tip names and lengths that were worked out. That uses the program's own reader, and doesn't look at forks' labels or at comments.
 
-**Only tested:**
-- Reading trees, numbers and the table, finding each tip's species, and the report.
-- That every merge which should happen does, and that forks left with one child go. Generated trees are compared with a plain model.
-- That labels and comments move to the right place or are quoted, that untouched text and order are kept, and that a second run changes nothing.
+**Only tested,** mostly against a plain model on generated trees and tables, with names that need quotes and lengths in every spelling:
+- Dividing a tree's text into tips, forks, names and lengths, reading a table's rows, and looking up each tip's name.
+- Which tables are refused. Every table of four names is tried, with all their chains and cycles.
+- Which tip of a merged branch stays, and that a fork which had one child all along stays.
+- That labels and warnings get from memory into the new text and the printed report, which label wins a fork, where one goes as a comment, and the count in a warning.
+- That each comment is kept or quoted, that untouched text and order are kept, and that a second run changes nothing.
+
+**Only tested on examples:**
+- Where a comment moves to, how a changed branch is indented, and the lines and columns in the report.
 - That a kill, a power cut or a failing disk leaves a file with its old text or its new, and that two runs at once don't undo each other.

@@ -43,6 +43,11 @@ test "a row that's wrong is refused" {
   expect error_in("{header}\"A,accepted").starts_with("2: ")
 }
 
+test "ditto marks don't make one row out of two" {
+  text = "name\tsource\tstatus\nPan\tSmith\taccepted\nHomo\t\"\taccepted\nEo\t\"\twithdrawn\n"
+  expect error_in(text) == "3: a quote in this row isn't closed until a later row"
+}
+
 test "rows that don't fit together are refused" {
   expect error_in("{header}A,accepted\nA,withdrawn") == "3: this row for A contradicts line 2"
   expect error_in("{header}B,merged,A\nB,merged,C") == "3: this row for B contradicts line 2"

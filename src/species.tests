@@ -100,3 +100,48 @@ test "a drawn table is read or refused as the model says" (
     if model_list.is_valid(longer) { rows = longer }
   }
 }
+
+// What a curator may type in a column of their own, and whether its quotes are those of CSV.
+table Note | text: Str                                  | is_well_quoted: Bool {
+  blank    | ""                                         | true
+  verdict  | "withdrawn"                                | true
+  quoted   | `"a 5"" skull, withdrawn, in Leiden"`      | true
+  history  | "\"1912, named\naccepted\n1953,\ta hoax\"" | true
+  ditto    | `"`                                        | false
+  opened   | `"big ape`                                 | false
+  closed   | `skull of 5"`                              | false
+}
+
+data NotedRow { is_withdrawn: Bool, notes: [Note; 2] }
+
+type NotedRows = List<NotedRow> where it.size <= 4
+type ColumnPlace = Int where 0 <= it <= 2
+
+// The two columns of notes go in at `places`. The rows are shorter than the header, so that a row
+// with some cells too many isn't refused just for that.
+test "a note never changes what becomes of a species" (
+  rows: NotedRows,
+  places: [ColumnPlace; 2],
+  has_tabs: Bool,
+) {
+  var lines: List<List<Text>> = [["name", "status"]]
+  for at, row in rows {
+    lines.push(["S{at}", if row.is_withdrawn { "withdrawn" } else { "accepted" }])
+  }
+
+  for column, place in places {
+    lines[0].insert(place, "note")
+    for at, row in rows { lines[at + 1].insert(place, row.notes[column].text) }
+  }
+
+  lines[0].grow_by(4, "spare")
+  text = lines.map(cells => cells.join(if has_tabs { "\t" } else { "," })).join("\n")
+  list = parse(text) catch _ {
+    expect rows.any(row => row.notes.any(note => not note.is_well_quoted))
+    return
+  }
+
+  for at, row in rows {
+    expect list.has("S{at}") and (list.current_name("S{at}") is none) == row.is_withdrawn
+  }
+}

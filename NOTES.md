@@ -24,6 +24,7 @@
 - Names match exactly, including their case, except that an underscore counts as a space and spaces at the ends are ignored.
 - A new name is written with underscores, or in quotes if the old one was quoted or it needs them. Labels on forks are never renamed.
 - Chains of merges are followed to their end. The table is refused for a cycle, for rows that contradict each other, and for a merge into a name that's withdrawn or has no row.
+- Quotes in a table are those of CSV, even between tabs, and a stray one is refused. A quoted cell may have several lines, but not if they read as rows with a status each, as they do between two ditto marks.
 - A tree is taken to be rooted where it's written. If its root is left with one child, that child becomes the root, with the two lengths added.
 - A tip with no name, or one that isn't on the list, counts as another species and stops a merge.
 - A fork that had one child all along stays for as long as that child does.

@@ -129,13 +129,21 @@ fn Row.error(self, message: Str) -> TableError { TableError { line: @line, messa
 
 fn read_rows(text: Str) -> Map<Text, Row> {
   (first_line, _) = text.trim_start().cut('\n')
-  var reader = csv.reader(text, if first_line.has('\t') { '\t' } else { ',' })
+  separator: csv.Separator = if first_line.has('\t') { '\t' } else { ',' }
+  var reader = csv.reader(text, separator)
   if not reader.next() { fail TableError { line: 1, message: "the table is empty" } }
 
   columns = find_columns(reader.row, reader.line)
   var rows = Map<Text, Row>()
   while reader.next() {
     if reader.row.all(cell => cell.is_blank()) { continue }
+    if holds_several_rows(reader.row, separator, columns) {
+      fail TableError {
+        line: reader.line,
+        message: "a quote in this row isn't closed until a later row",
+      }
+    }
+
     (name, row) = read_row(reader.row, reader.line, columns)
     first = rows.get_or_insert(name, row)
     if first.status != row.status or first.target != row.target {
@@ -144,6 +152,26 @@ fn read_rows(text: Str) -> Map<Text, Row> {
   }
 
   rows
+}
+
+// To CSV, two stray quotes, such as ditto marks, enclose one cell, along with any rows between
+// them. Unlike a note of several lines, that cell makes another row if its quotes are ignored.
+fn holds_several_rows(cells: [Text], separator: csv.Separator, columns: Columns) -> Bool {
+  for at, cell in cells {
+    if not cell.has('\n') { continue }
+
+    lines = cell.split('\n').list()
+    last = lines.size - 1
+    own_line = if columns.status < at { 0 } else { last }
+    for index, line in lines {
+      var row = if index == 0 { copy cells[..at] } else { List<Text>() }
+      for part in line.split(separator) { row.push(part) }
+      if index == last { row.extend(cells[at + 1..]) }
+      if index != own_line and row.size > 1 and status_in(row, columns) is not none { return true }
+    }
+  }
+
+  false
 }
 
 fn find_columns(header: [Text], line: Int) -> Columns {
@@ -163,7 +191,7 @@ fn find_columns(header: [Text], line: Int) -> Columns {
 fn read_row(cells: [Text], line: Int, columns: Columns) -> (Text, Row) {
   name = cell_at(cells, columns.name)
   target = cell_at(cells, columns.target)
-  status = Status.from_name(cell_at(cells, columns.status).lower_ascii())
+  status = status_in(cells, columns)
     else fail TableError { line, message: "the status has to be accepted, merged or withdrawn" }
   row = Row { line, status, target: if status is :merged { target } else { "" } }
 
@@ -181,6 +209,10 @@ fn read_row(cells: [Text], line: Int, columns: Columns) -> (Text, Row) {
   }
 
   (name, row)
+}
+
+fn status_in(cells: [Text], columns: Columns) -> Status? {
+  Status.from_name(cell_at(cells, columns.status).lower_ascii())
 }
 
 // A row may leave out the empty cells at its end.

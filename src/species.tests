@@ -48,6 +48,22 @@ test "ditto marks don't make one row out of two" {
   expect error_in(text) == "3: a quote in this row isn't closed until a later row"
 }
 
+test "stray quotes are noticed among quotes that are right, and among other stray ones" {
+  text = each(
+    "name,source,status\n\"Homo, 1758\",\",accepted\nEo,\",withdrawn\n",
+    "note,source,name,status\n\"a\nb\",\",Homo,accepted\n,\",Eo,withdrawn\n",
+    "source,name,note,status\n\",Homo,,accepted\n\",Eo,\"a\nhoax\",withdrawn\n",
+    "a,b,name,status,c,d\n,\",Pan,accepted\n\",\"big,Homo,accepted\n\",withdrawn,Eo,accepted",
+  )
+
+  expect error_in(text) == "2: a quote in this row isn't closed until a later row"
+}
+
+test "a note may have several lines, and mention a status" {
+  text = "was,note,name,status\nwithdrawn,\"1912, named\naccepted\n1953, a hoax\",A,accepted"
+  expect parse(text).current_name("A") == "A"
+}
+
 test "rows that don't fit together are refused" {
   expect error_in("{header}A,accepted\nA,withdrawn") == "3: this row for A contradicts line 2"
   expect error_in("{header}B,merged,A\nB,merged,C") == "3: this row for B contradicts line 2"

@@ -69,6 +69,13 @@ test "a comment that ends a line stays with its tip, however lines end" {
   expect updated("(A, [on A]{end}W, [on W]{end}B);") == "(A, [on A]{end}B);"
 }
 
+test "a comment isn't left to read as a neighbor's when the tip between them goes" {
+  expect updated("(A, [on A]\n W, B);") == "(A, [on A]\n B);"
+  expect updated("(A,(W,\n [on B]\n B));") == "(A,\n [on B]\n B);"
+  expect updated("(W,\n [on B]\n B,A);") == "(\n [on B]\n B,A);"
+  expect updated("( B\n, A\n  [on A]\n, W\n);") == "( B\n, A [on A]\n\n);"
+}
+
 test "a tree that would be left empty is refused" {
   expect updated("(A,B);\n (W,W);") fails scan.ParseError { line: 2, column: 2, .. }
 }

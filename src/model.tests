@@ -123,22 +123,28 @@ pub fn Branch.untouched(self) -> List<Tip> {
   @groups().filter(group => group.all(tip => tip.name == tip.species)).flat_map(group => copy group)
 }
 
-// Each group's initial, with the tips of the new tree that its name has to be on, by their
-// positions. A tip that merged is counted as the one that it merged into.
-pub fn Branch.named_groups(self) -> List<(Text, List<Int>)> {
+// The tips of the new tree that stand for `tips`, by their positions. A tip that merged is counted
+// as the one that it merged into.
+pub fn Branch.new_positions(self, tips: [Tip]) -> List<Int> {
   staying = @staying()
   groups = @groups()
-  @named_forks().filter_map(((initial, tips)) => {
-    var positions = List<Int>()
-    for tip in tips {
-      group = groups.first_where(group => group.has(tip)) else continue
-      positions.push_unique(
-        staying.find(tip)
-          else staying.find_where(kept => group.has(kept))
-          else panic("a group keeps a tip")
-      )
-    }
+  var positions = List<Int>()
+  for tip in tips {
+    group = groups.first_where(group => group.has(tip)) else continue
+    positions.push_unique(
+      staying.find(tip)
+        else staying.find_where(kept => group.has(kept))
+        else panic("a group keeps a tip")
+    )
+  }
 
+  positions
+}
+
+// Each group's initial, with the tips of the new tree that its name has to be on.
+pub fn Branch.named_groups(self) -> List<(Text, List<Int>)> {
+  @named_forks().filter_map(((initial, tips)) => {
+    positions = @new_positions(tips)
     if positions.is_empty() { none } else { some((initial, positions)) }
   })
 }

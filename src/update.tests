@@ -157,6 +157,7 @@ table Gap | text: Str {
   newline | "\r\n  "
   note    | "[#]"
   remark  | " [#, (it's) [so];]\n"
+  apart   | "\n  [#]\n  "
   facts   | "[&#]"
 }
 
@@ -250,26 +251,54 @@ test "each comment, group name and support value is either kept or quoted, once"
   }
 }
 
-test "a group's name is on its surviving tips, as a label or as a comment" (sample: Sample) {
-  written = newick.read_first_tree(Sample { ..sample, gaps: [] }.update().text)
-  var tips_within = written.layouts.map(_ => List<Int>()), position = 0
-  for at, node in written.tree.nodes {
+// The positions of the tips under each node.
+fn tips_within(parsed: Parsed) -> List<List<Int>> {
+  var tips = parsed.layouts.map(_ => List<Int>()), position = 0
+  for at, node in parsed.tree.nodes {
     if not node.is_tip { continue }
     var above: Size? = at
     while above is some(branch) {
-      tips_within[branch].push(position)
-      above = written.tree.nodes[branch].parent
+      tips[branch].push(position)
+      above = parsed.tree.nodes[branch].parent
     }
 
     position += 1
   }
 
+  tips
+}
+
+// Each comment of a tree, with the tips of the branch that it's read as being about.
+fn comment_subjects(text: Str) -> Map<Text, List<Int>> {
+  parsed = newick.read_first_tree(text)
+  tips = tips_within(parsed)
+  var subjects = Map<Text, List<Int>>()
+  for at, layout in parsed.layouts {
+    front = layout.lead + layout.opening + layout.closing
+    back = layout.label_gap + layout.colon + layout.trail + layout.remark
+    for comment in newick.comments_in(front + back) { subjects[comment] = tips[at] }
+  }
+
+  subjects
+}
+
+test "a comment that's kept is still about the same tips" (sample: Sample) {
+  tree = sample.tree()
+  old_tips = tree.tips()
+  subjects = comment_subjects(sample.update().text)
+  for comment, positions in comment_subjects(sample.text()) {
+    subject = subjects.get(comment) else continue
+    expect subject == tree.new_positions(positions.map(position => old_tips[position]))
+  }
+}
+
+test "a group's name is on its surviving tips, as a label or as a comment" (sample: Sample) {
+  written = newick.read_first_tree(Sample { ..sample, gaps: [] }.update().text)
+  tips = tips_within(written)
   var found = List<(Text, List<Int>)>()
   for at, layout in written.layouts {
     for initial in ["G", "H"] {
-      for _ in 0..(layout.label + layout.trail).count(initial) {
-        found.push((initial, tips_within[at]))
-      }
+      for _ in 0..(layout.label + layout.trail).count(initial) { found.push((initial, tips[at])) }
     }
   }
 

@@ -19,6 +19,7 @@
 8. A tip of a listed species that stays is warned of if, and only if, the smallest branch that holds all of that species' tips has another species in it too.
 9. A branch that has become one species is collapsed to one tip, and a fork that's left with one child is removed.
 10. The tips that stay are grouped as they were, whether or not the tree has lengths.
+11. A comment that's kept is still read as being about the same surviving tips.
 
 ## Other rules
 - Names match exactly, including their case, except that an underscore counts as a space and spaces at the ends are ignored.
@@ -33,6 +34,7 @@
 - When several labels meet on one fork, a name wins over a support value such as `95` or `88.5/100`, and otherwise the innermost wins. A name that loses becomes `[group NAME]`. A support value that loses becomes `[support 95]` if it was that fork's own, and is otherwise removed.
 - A comment that ends a line belongs to the node before it, even after a comma. Comments may nest.
 - The comments of a merged tip or a removed fork move to the branch that replaces it, except for programs' data, such as `[&height=2]`, which is removed. Those on withdrawn branches are removed. Those outside a tree always stay.
+- A line break is kept where a comment would otherwise read as a neighbor's. A comment below a node moves up to its line if the node becomes the last in its fork, since it would then read as the fork's.
 - Lines inside a branch that moves up aren't indented again.
 - Files have to be UTF-8 and plain Newick, not NEXUS. A name with spaces needs quotes, and every tree needs its semicolon.
 - Files are saved one at a time, so an interrupted run may have changed only some. A file that someone has changed since it was read is reported and not saved.

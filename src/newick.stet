@@ -23,6 +23,7 @@ pub data Layout {
   length: Str = "",
   trail: Str = "",
   remark: Str = "",
+  next_indent: Str = "",  // This is the indent of the next node, if a comma comes before it.
 }
 
 // `preface` is all the whitespace and comments since the previous tree.
@@ -66,6 +67,24 @@ pub fn comments_in(piece: Str) -> List<Str> {
   }
 }
 
+pub fn has_line_break(piece: Str) -> Bool { piece.find_in(line_breaks) is not none }
+
+// Whether a piece starts with comments that end their line. After a comma or an opening parenthesis
+// on that line, they'd belong to what's before them.
+pub fn starts_with_remark(piece: Str) -> Bool {
+  var input = scan.new(piece)
+  not read_line_end_comments(edit input).is_empty()
+}
+
+// Moves all of a piece's comments up to its first line. After a fork's last child, those on later
+// lines would belong to the fork.
+pub fn with_comments_on_first_line(piece: Str) -> Text {
+  size = first_line_comments_size(piece)
+  var text: Text = piece[..size]
+  for comment in comments_in(piece[size..]) { text.add(" {comment}") }
+  text + piece[piece.trim_end().size..]
+}
+
 fn read_tree(edit input: scan.Scanner, preface: Str) -> Parsed {
   var nodes = List<Node>(), layouts = List<Layout>(), open_forks = List<Size>()
   loop {
@@ -89,6 +108,7 @@ fn read_tree(edit input: scan.Scanner, preface: Str) -> Parsed {
 
       if input.eat(",") {
         layouts[at].remark = read_line_end_comments(edit input)
+        layouts[at].next_indent = input.rest[..input.rest.skip(0, whitespace)]
         break
       }
 
@@ -138,7 +158,7 @@ fn read_label(edit input: scan.Scanner) -> Str {
   start = input.offset()
   while input.eat("'") {
     quoted = input.eat_until('\'')
-    if quoted.find_in(line_breaks) is not none or not input.eat("'") {
+    if has_line_break(quoted) or not input.eat("'") {
       fail input.error_at(start, "this quote isn't closed on its line")
     }
   }

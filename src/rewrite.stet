@@ -20,13 +20,14 @@ pub fn tree_text(parsed: Parsed, plan: Plan, inherited: Map<Size, Inherited>) ->
   for at, node in plan.pruned.nodes {
     if not plan.keeps(at) { continue }
 
-    is_first_child = unfinished.last() == node.parent
+    var previous_sibling: Size? = none
     while unfinished.last() != node.parent {
       done = unfinished.pop() else panic("a node's parent is started before it")
       writer.finish(done, has_next_sibling: unfinished.last() == node.parent)
+      previous_sibling = done
     }
 
-    writer.start(at, is_first_child)
+    writer.start(at, previous_sibling)
     unfinished.push(at)
   }
 
@@ -35,8 +36,8 @@ pub fn tree_text(parsed: Parsed, plan: Plan, inherited: Map<Size, Inherited>) ->
   writer.text
 }
 
-fn Writer.start(edit self, at: Size, is_first_child: Bool) {
-  @text.add(@parsed.layouts[@place_taken_by(at, is_first_child)].indent)
+fn Writer.start(edit self, at: Size, previous_sibling: Size?) {
+  @text.add(@indent_of(at, previous_sibling))
   if @inherited.get(at) is some(given) {
     for comment in given.before { @text.add("{comment} ") }
   }
@@ -48,6 +49,21 @@ fn Writer.start(edit self, at: Size, is_first_child: Bool) {
     @text.add(layout.opening)
   }
 }
+
+// A line break is kept wherever a comment would otherwise be read as another node's.
+fn Writer.indent_of(self, at: Size, previous_sibling: Size?) -> Text {
+  usual = @parsed.layouts[@place_taken_by(at, is_first_child: previous_sibling is none)].indent
+  if newick.has_line_break(usual) or @is_root(at) { return usual }
+
+  if previous_sibling is some(before) and not @parsed.layouts[before].remark.is_empty() {
+    return @parsed.layouts[before].next_indent
+  }
+
+  layout = @parsed.layouts[at]
+  if newick.starts_with_remark(layout.lead) { layout.indent } else { usual }
+}
+
+fn Writer.is_root(self, at: Size) -> Bool { @plan.pruned.nodes[at].parent is none }
 
 // A node is indented like the one whose place it takes. That's its fork's old first child if it's
 // now the first, and otherwise the topmost fork that it replaces, if there is one.
@@ -71,9 +87,14 @@ fn Writer.finish(edit self, at: Size, has_next_sibling: Bool) {
   @text.add(layout.label_gap)
   @add_label(at)
   @add_length(at)
-  @add_trail(at)
-  if has_next_sibling { @text.add(",") }
-  @text.add(layout.remark)
+  trail = @trail_of(at)
+  if has_next_sibling {
+    @text.add("{trail},{layout.remark}")
+  } else if @is_root(at) {
+    @text.add(trail + layout.remark)
+  } else {
+    @text.add(newick.with_comments_on_first_line(trail + layout.remark))
+  }
 }
 
 fn Writer.add_label(edit self, at: Size) {
@@ -101,11 +122,11 @@ fn Writer.add_length(edit self, at: Size) {
 }
 
 // A node's own comments come first, since a program may expect its data right after the length.
-fn Writer.add_trail(edit self, at: Size) {
+fn Writer.trail_of(self, at: Size) -> Text {
   trail = @parsed.layouts[at].trail
-  given = @inherited.get(at) else return @text.add(trail)
+  given = @inherited.get(at) else return trail
   own_comments = trail.trim_end()
-  @text.add(own_comments)
-  for comment in given.after { @text.add(" {comment}") }
-  @text.add(trail[own_comments.size..])
+  var text: Text = own_comments
+  for comment in given.after { text.add(" {comment}") }
+  text + trail[own_comments.size..]
 }

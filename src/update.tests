@@ -125,6 +125,13 @@ test "a name displaces a support value, which goes when its fork does" {
   expect updated("(((A,B)90,W)80,(X,W)0.7);") == "((A,B)90,X);"
 }
 
+test "a support value or an empty label isn't taken for a name, however it's spelled" {
+  expect updated("(((A,B)'88.5/100',W)Apes,X);") == "((A,B)Apes [support 88.5/100],X);"
+  expect updated("(((A,B)/100,W)Apes,X);") == "((A,B)Apes [support /100],X);"
+  expect updated("(((A,B)'',W)Apes,X);") == "((A,B)Apes,X);"
+  expect updated(each("((A,W)'95',X);", "((A,W)95/-,X);", "((A,W)'',X);")) == "(A,X);"
+}
+
 test "a name isn't taken for a support value, nor a curator's comment for a program's data" {
   expect updated("((A,W)Clade/2[Smith & Jones],B);") == "(A [group Clade/2] [Smith & Jones],B);"
 }

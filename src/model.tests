@@ -4,13 +4,24 @@ import ./model_list { Name, Revision, Row }
 
 type Spelling = usual | quoted | padded
 
-table ForkLabel | text: Str {
-  blank         | ""
-  first         | "G"
-  second        | "H"
-  quoted        | "'H''s [kin]'"
-  support       | "95"
-  percentage    | "80%"
+// Of two labels that meet on a fork, the outer one only wins if it has a higher rank.
+table ForkLabel   | text: Str      | rank: Int {
+  blank           | ""             | 0
+  first           | "G"            | 3
+  second          | "H"            | 3
+  quoted          | "'H''s [kin]'" | 3
+  numbered        | "G/2"          | 3
+  support         | "95"           | 2
+  percentage      | "80%"          | 2
+  quoted_support  | "'80% / 0.9'"  | 2
+  partial_support | "/100"         | 2
+  marked_support  | "*/95/-"       | 2
+  empty_quotes    | "''"           | 1
+  underscore      | "_"            | 1
+}
+
+fn rank_of(label: Str) -> Int {
+  ForkLabel.all.first_where(known => known.text == label)?.rank else panic("it's a fork's label")
 }
 
 type ChildCount = Int where 1 <= it <= 3
@@ -211,8 +222,6 @@ fn Branch.keeping(self, staying: [Tip]) -> Branch? {
 
   var only = try children.pop()
   if @length is some(length) { only.joined.push(length) }
-  is_name = @label is not "" | "95" | "80%"
-  is_free = only.label == "" or (only.label is "95" | "80%" and is_name)
-  if not only.children.is_empty() and is_free { only.label = @label }
+  if not only.children.is_empty() and rank_of(@label) > rank_of(only.label) { only.label = @label }
   only
 }

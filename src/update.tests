@@ -312,6 +312,11 @@ test "a group's name is on its surviving tips, as a label or as a comment" (samp
   expect found.sorted() == sample.tree().named_groups().sorted()
 }
 
+test "only a group's name is called a group" (sample: Sample) {
+  text = sample.update().text
+  expect text.count("[group ") == text.count("[group G") + text.count("[group H")
+}
+
 test "the trees of one file don't affect each other" (sample: Sample, other: List<model.Step>) {
   second = Sample { ..sample, steps: other }
   text = "{sample.text()}\n{second.text()}"

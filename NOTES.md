@@ -31,7 +31,7 @@
 - A fork that had one child all along stays for as long as that child does.
 - A missing length counts as zero in a sum. A sum is written in full, with no exponent, to as many places as its most precise part. A length whose value doesn't change keeps its spelling.
 - A length is refused if its last digit is over 9,999 places from the units, as in `1e10000` or `0.1e-9999`, since exact sums need every digit.
-- When several labels meet on one fork, a name wins over a support value such as `95` or `88.5/100`, and otherwise the innermost wins. A name that loses becomes `[group NAME]`. A support value that loses becomes `[support 95]` if it was that fork's own, and is otherwise removed.
+- When several labels meet on one fork, a name wins over a support value such as `95`, `'88.5/100'` or `*/95/-`, and either wins over an empty label such as `''`, which is then removed. Otherwise the innermost wins. A name that loses becomes `[group NAME]`. A support value that loses becomes `[support 95]` if it was that fork's own, and is otherwise removed.
 - A comment that ends a line belongs to the node before it, even after a comma. Comments may nest.
 - The comments of a merged tip or a removed fork move to the branch that replaces it, except for programs' data, such as `[&height=2]`, which is removed. Those on withdrawn branches are removed. Those outside a tree always stay.
 - A line break is kept where a comment would otherwise read as a neighbor's. A comment below a node moves up to its line if the node becomes the last in its fork, since it would then read as the fork's.

@@ -10,6 +10,9 @@ import ./report { Event, Finding }
 // What a node that stays is given: a label in place of its own, and comments to go on each side.
 pub data Inherited { label: Text? = none, before: List<Text> = [], after: List<Text> = [] }
 
+// What a fork's label says. Where labels meet, a later kind wins over an earlier one.
+type LabelKind = blank | support | name
+
 // Whether the kept fork `to` may have `label`: it holds just the surviving tips of a fork that had
 // it.
 pub spec fn may_have_label(parsed: Parsed, plan: Plan, to: Int, label: Str) -> Bool {
@@ -141,8 +144,8 @@ fn find_heirs(parsed: Parsed, plan: Plan) -> List<Size?> {
   heirs
 }
 
-// Maps each kept fork that will have a label to the fork that the label comes from. A name wins
-// over a support value, and otherwise the innermost wins, as it's the most specific.
+// Maps each kept fork that will have a label to the fork that the label comes from. Among labels
+// of one kind the innermost wins, as it's the most specific.
 fn choose_labels(parsed: Parsed, heirs: [Size?]) -> Map<Size, Size> {
   claim every to, from in result { is_source(parsed, heirs, to, from) }
 
@@ -152,7 +155,7 @@ fn choose_labels(parsed: Parsed, heirs: [Size?]) -> Map<Size, Size> {
     if parsed.tree.nodes[heir].is_tip or layout.label.is_empty() { continue }
 
     edit source = sources.get_or_insert(heir, at)
-    if source != at and is_support(parsed.layouts[source].label) and not is_support(layout.label) {
+    if source != at and Int(kind_of(layout.label)) > Int(kind_of(parsed.layouts[source].label)) {
       source = at
     }
   }
@@ -176,15 +179,25 @@ fn place_label(
   }
 
   // A support value means nothing once its fork has gone.
-  if is_support(label) and to != at { return :label_removed(label) }
+  kind = kind_of(label)
+  if kind is :blank or (kind is :support and to != at) { return :label_removed(label) }
 
   inherited.get_or_insert(to, Inherited {}).after.push(as_comment(label))
   :label_commented(label)
 }
 
-// Whether a fork's label is a measure of confidence, such as 95, 0.98, 80% or 88.5/100.
-fn is_support(label: Str) -> Bool {
-  label.split('/').all(part => is_number(part.trim_suffix("%")))
+// Quotes are only spelling, so '95' is a support value and '' is blank.
+fn kind_of(label: Str) -> LabelKind {
+  text = names.of_label(label)
+  if text.is_empty() { :blank } else if is_support(text) { :support } else { :name }
+}
+
+// Whether a text is a measure of confidence, such as 95, 0.98, 80% or 88.5/100. Of several
+// measures, some may be left out or marked, as in /100 or */95/-.
+fn is_support(text: Str) -> Bool {
+  parts = text.split('/').map(part => part.trim())
+  measures = parts.filter(part => part is not "" | "-" | "*")
+  not measures.is_empty() and measures.all(measure => is_number(measure.trim_suffix("%")))
 }
 
 fn is_number(text: Str) -> Bool {
@@ -193,6 +206,6 @@ fn is_number(text: Str) -> Bool {
 }
 
 fn as_comment(label: Str) -> Text {
-  kind = if is_support(label) { "support" } else { "group" }
-  "[{kind} {names.of_label(label).replace("[", "(").replace("]", ")")}]"
+  word = if kind_of(label) is :support { "support" } else { "group" }
+  "[{word} {names.of_label(label).replace("[", "(").replace("]", ")")}]"
 }

@@ -7,6 +7,9 @@
 - **Do tips merge if they had the same name all along?** Here they don't, since that group hasn't *become* one species. They may be separate specimens.
 - **Where does a group's label go if no fork is free for it?** It's kept as a comment, when the group is down to one tip or its fork has a name already.
 - **What if every tip of a tree is withdrawn?** The run is refused, and no file is changed.
+- **Is an underscore ever part of a name?** Here it's always a space, so the table's `Bacillus_A cereus` replaces a quoted name as `'Bacillus A cereus'`. Other programs keep an underscore that's in quotes, and wouldn't match that tip to the table. The alternative is to quote the table's own spelling.
+- **Can a group be named by a number, or in a program's data?** Here a label such as `2` is a support value, and `[&!name="Apes"]` is data, so either can be removed with its fork, and is then only in the report. The other way round, a support value in brackets, as in `:0.2[95]`, is a curator's comment, and moves to the branch that replaces its fork.
+- **Should a tree's other hard links change too?** Here they keep the old text, with no warning, since the file is replaced to make saving safe. A symbolic link is followed.
 
 ## Rules that must always hold
 1. The total branch length between any two tips that stay is exactly what it was.
@@ -19,7 +22,7 @@
 8. A tip of a listed species that stays is warned of if, and only if, the smallest branch that holds all of that species' tips has another species in it too.
 9. A branch that has become one species is collapsed to one tip, and a fork that's left with one child is removed.
 10. The tips that stay are grouped as they were, whether or not the tree has lengths.
-11. A comment that's kept is still read as being about the same surviving tips.
+11. A comment that's kept is still read as being about the same surviving tips, unless its tip has neither a name nor a length to hold it there.
 
 ## Other rules
 - Names match exactly, including their case, except that an underscore counts as a space and spaces at the ends are ignored.
@@ -37,4 +40,5 @@
 - A line break is kept where a comment would otherwise read as a neighbor's. A comment below a node moves up to its line if the node becomes the last in its fork, since it would then read as the fork's.
 - Lines inside a branch that moves up aren't indented again.
 - Files have to be UTF-8 and plain Newick, not NEXUS. A name with spaces needs quotes, and every tree needs its semicolon.
+- Lines in the report and in errors are counted by line feeds, so a file whose lines end in CR alone counts as one line.
 - Files are saved one at a time, so an interrupted run may have changed only some. A file that someone has changed since it was read is reported and not saved.

@@ -41,7 +41,7 @@ A tree of a million tips takes 3 to 5 seconds and 1.5 GB of memory, whatever its
 - A tip merges only into one of the same species, on a branch that has no other species left on it, and has that one under more than one name. Just one tip stays on each such branch.
 - Withdrawn tips go. Any other tip stays, or merges into one that stays.
 - No fork is left empty, or with one child unless it had only one all along.
-- A fork's label stays on, or moves to, a fork with just the same surviving tips. Otherwise it's set aside to be quoted in the report.
+- A fork's label stays on, or moves to, a fork with just the same surviving tips. Otherwise it's set aside to be quoted in the report. That it's only set aside when no fork is free for it is only tested.
 - A tip of a listed species that stays gets a warning if no branch holds all of that species and no other. No other tip gets one.
 
 **Proved** of the other steps:
@@ -53,11 +53,11 @@ A tree of a million tips takes 3 to 5 seconds and 1.5 GB of memory, whatever its
 
 **Only tested,** mostly against a plain model on generated trees and tables, with names that need quotes and lengths in every spelling:
 - Dividing a tree's text into tips, forks, names and lengths, reading a table's rows, and looking up each tip's name.
-- Which tables are refused. Every table of four names is tried, with all their chains and cycles.
+- Which tables are refused. Every table of four names is tried, with all their chains and cycles, and so are drawn notes with stray quotes.
 - Which tip of a merged branch stays, and that a fork which had one child all along stays.
 - That labels and warnings get from memory into the new text and the printed report, which label wins a fork, where one goes as a comment, and the count in a warning.
-- That each comment is kept or quoted, that untouched text and order are kept, and that a second run changes nothing.
+- That each comment stays with the same tips or is quoted, that untouched text and order are kept, and that a second run changes nothing.
 
 **Only tested on examples:**
-- Where a comment moves to, how a changed branch is indented, and the lines and columns in the report.
+- Which side of its branch a comment moves to, how a changed branch is indented, and the lines and columns in the report.
 - That a kill, a power cut or a failing disk leaves a file with its old text or its new, and that two runs at once don't undo each other.

@@ -1,15 +1,8 @@
 # Notes
 
 ## Open questions about the spec
-- **How long is the branch of a merged tip?** The spec doesn't say. One of the group's tips stays where it was, so that its distance to every other tip is unchanged. It's the first that already had the accepted name, or else the first of all.
-- **Does a withdrawn species stop a merge?** Here it doesn't: withdrawn tips go first. Otherwise a second run would merge what the first had left.
-- **Are synonyms that can't merge still renamed?** Here they are, so the tree then has two tips of one name, and each run warns of them. That includes two synonyms that share a fork with a third species.
-- **Do tips merge if they had the same name all along?** Here they don't, since that group hasn't *become* one species. They may be separate specimens.
-- **Where does a group's label go if no fork is free for it?** It's kept as a comment, when the group is down to one tip or its fork has a name already.
-- **What if every tip of a tree is withdrawn?** The run is refused, and no file is changed.
 - **Is an underscore ever part of a name?** Here it's always a space, so the table's `Bacillus_A cereus` replaces a quoted name as `'Bacillus A cereus'`. Other programs keep an underscore that's in quotes, and wouldn't match that tip to the table. The alternative is to quote the table's own spelling.
-- **Can a group be named by a number, or in a program's data?** Here a label such as `2` is a support value, and `[&!name="Apes"]` is data, so either can be removed with its fork, and is then only in the report. The other way round, a support value in brackets, as in `:0.2[95]`, is a curator's comment, and moves to the branch that replaces its fork.
-- **Should a tree's other hard links change too?** Here they keep the old text, with no warning, since the file is replaced to make saving safe. A symbolic link is followed.
+- **Is a number in brackets a support value?** Here `:0.2[95]` is a curator's comment, and moves to the branch that replaces its fork.
 
 ## Rules that must always hold
 1. The total branch length between any two tips that stay is exactly what it was.
@@ -30,10 +23,16 @@
 - Chains of merges are followed to their end. The table is refused for a cycle, for rows that contradict each other, and for a merge into a name that's withdrawn or has no row.
 - Quotes in a table are those of CSV, even between tabs, and a stray one is refused. A quoted cell may have several lines, but not if they read as rows with a status each, as they do between two ditto marks.
 - A tree is taken to be rooted where it's written. If its root is left with one child, that child becomes the root, with the two lengths added.
+- When tips merge, one of them stays where it was, so that its distance to every other tip is unchanged. It's the first that already had the accepted name, or else the first of all.
+- Withdrawn tips go first, so they don't stop a merge. If every tip of a tree is withdrawn, the run is refused, and no file is changed.
+- Synonyms that can't merge are still renamed, so the tree then has two tips of one name, and each run warns of them. That includes two synonyms that share a fork with a third species.
+- Tips that had the same name all along don't merge, since they may be separate specimens.
 - A tip with no name, or one that isn't on the list, counts as another species and stops a merge.
 - A fork that had one child all along stays for as long as that child does.
 - A missing length counts as zero in a sum. A sum is written in full, with no exponent, to as many places as its most precise part. A length whose value doesn't change keeps its spelling.
 - A length is refused if its last digit is over 9,999 places from the units, as in `1e10000` or `0.1e-9999`, since exact sums need every digit.
+- A group's name is kept as a comment if no fork is free for it, because the group is down to one tip or its fork has a name already.
+- A label that's a number, such as `2`, is a support value, and `[&!name="Apes"]` is a program's data. Neither names a group, so either can be removed with its fork, and is then only in the report.
 - When several labels meet on one fork, a name wins over a support value such as `95`, `'88.5/100'` or `*/95/-`, and either wins over an empty label such as `''`, which is then removed. Otherwise the innermost wins. A name that loses becomes `[group NAME]`. A support value that loses becomes `[support 95]` if it was that fork's own, and is otherwise removed.
 - A comment that ends a line belongs to the node before it, even after a comma. Comments may nest.
 - The comments of a merged tip or a removed fork move to the branch that replaces it, except for programs' data, such as `[&height=2]`, which is removed. Those on withdrawn branches are removed. Those outside a tree always stay.
@@ -42,3 +41,4 @@
 - Files have to be UTF-8 and plain Newick, not NEXUS. A name with spaces needs quotes, and every tree needs its semicolon.
 - Lines in the report and in errors are counted by line feeds, so a file whose lines end in CR alone counts as one line.
 - Files are saved one at a time, so an interrupted run may have changed only some. A file that someone has changed since it was read is reported and not saved.
+- A file is saved by replacing it, so its other hard links keep the old text, with no warning. A symbolic link is followed.

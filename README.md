@@ -24,6 +24,8 @@ That table turns the first of these trees into the second:
 
 The report goes to standard output, with each change at its line and column in the old file. Synonyms that aren't a whole branch are renamed but not merged, and each gets a `warning:` line. No backup is made, and the report is the only record of the labels and comments that were removed. NOTES.md has the finer rules.
 
+A file is saved by replacing it, so any other hard links to it keep the old text. A symbolic link is followed.
+
 | Exit code | Meaning |
 |-|-|
 | 0 | Done, with or without warnings. |

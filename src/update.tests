@@ -136,6 +136,10 @@ test "a name isn't taken for a support value, nor a curator's comment for a prog
   expect updated("((A,W)Clade/2[Smith & Jones],B);") == "(A [group Clade/2] [Smith & Jones],B);"
 }
 
+test "neither a number nor a program's data names a group" {
+  expect updated(each("((A,W)2,B);", `((A,W)[&!name="Apes"],B);`)) == "(A,B);"
+}
+
 test "each label that moves or goes is reported" {
   lines = reported("(((A,B),W)Apes,(W,W)Gone,(New_name,W)Lone);")
   expect lines.filter(line => line.contains("label")) == [

@@ -7,6 +7,7 @@ mkdir store
 printf '((A1:1,A:2):3,(B:0.1,W:5):0.2);\r\n' > store/tree.nwk
 chmod 640 store/tree.nwk
 ln -s store/tree.nwk link.nwk
+ln store/tree.nwk hard.nwk
 
 # The file behind a link is edited, and keeps its permissions and its line endings.
 "$PROGRAM" list.csv link.nwk > out
@@ -14,6 +15,9 @@ printf '(A:5,B:0.3);\r\n' | cmp - store/tree.nwk
 test -L link.nwk
 ls -l store/tree.nwk | grep -q '^-rw-r-----'
 test "$(ls -A store)" = tree.nwk
+
+# Another hard link to it keeps the old text.
+printf '((A1:1,A:2):3,(B:0.1,W:5):0.2);\r\n' | cmp - hard.nwk
 
 # A file with nothing to change isn't written again.
 before=$(ls -i store/tree.nwk)

@@ -118,3 +118,68 @@ test "nothing is saved if the report can't be printed" with scenarios {
     expect read_file("one") == old_tree
   })
 }
+
+// Applies a table to the file a.nwk, and checks all that's printed and what's left in the file.
+fn expect_run(table_rows: Str, lines: [Str], tree: Str, options: Str = "") {
+  write_file("t.csv", "name,status,accepted_name\n{table_rows}")
+  expect run_command("{options}t.csv a.nwk") == CommandResult { stdout: "{lines.join("\n")}\n" }
+  expect read_file("a.nwk") == "{tree}\n"
+}
+
+test "a new name in quotes keeps the list's underscores" with scenarios {
+  with_tool(() => {
+    list = "Bacillus cereus,merged,Bacillus_A cereus\nBacillus_A cereus,accepted,\n"
+      + "Escherichia coli,accepted,\n"
+    renamed = "('Bacillus_A cereus':1,Escherichia_coli:2);"
+    write_file("a.nwk", "('Bacillus cereus':1,Escherichia_coli:2);\n")
+    expect_run(
+      list,
+      ["a.nwk:1:2: renamed Bacillus cereus to Bacillus_A cereus", "1 of 1 file changed"],
+      renamed,
+    )
+    expect_run(list, ["0 of 1 file changed"], renamed)
+  })
+}
+
+test "the report spells each listed name as its own row does" with scenarios {
+  with_tool(() => {
+    write_file(
+      "a.nwk",
+      "((Clostridium_welchii:1,'Clostridium P perfringens':1):1,Bacillus_B_dubius:1,Vibrio_x:1,"
+        + "'Clostridium welchii':3);\n",
+    )
+    listed = "Clostridium_P perfringens"
+    expect_run(
+      "Clostridium welchii,merged,Clostridium P perfringens\n{listed},accepted,\n"
+        + "Bacillus_B dubius,withdrawn,\n",
+      [
+        "a.nwk:1:2: removed a fork that was left with one child",
+        "a.nwk:1:3: merged Clostridium welchii into {listed}",
+        "a.nwk:1:25: warning: {listed} is one of 2 separate branches of {listed}",
+        "a.nwk:1:58: removed Bacillus_B dubius, which is withdrawn",
+        "a.nwk:1:78: Vibrio x isn't on the list",
+        "a.nwk:1:89: renamed Clostridium welchii to {listed}",
+        "a.nwk:1:89: warning: Clostridium welchii is one of 2 separate branches of {listed}",
+        "1 of 1 file changed",
+      ],
+      "('Clostridium P perfringens':2,Vibrio_x:1,'{listed}':3);",
+      options: "--unlisted ",
+    )
+  })
+}
+
+test "a name is spelled as in its first row, without the spaces at its ends" with scenarios {
+  with_tool(() => {
+    write_file("a.nwk", "(Old_one:1,Old_two:1);\n")
+    expect_run(
+      "Old_one,merged,Aus B (Bus) cus\n Aus_B (Bus) cus ,accepted,\nAus B (Bus)_cus,accepted,\n"
+        + "Old two,merged,Dus_C eus\nDus_C eus,accepted,\n",
+      [
+        "a.nwk:1:2: renamed Old_one to Aus_B (Bus) cus",
+        "a.nwk:1:12: renamed Old two to Dus_C eus",
+        "1 of 1 file changed",
+      ],
+      "('Aus_B (Bus) cus':1,Dus_C_eus:1);",
+    )
+  })
+}

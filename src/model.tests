@@ -175,21 +175,22 @@ pub fn Branch.tip_report(self, rows: [Row]) -> List<Text> {
   staying = @staying()
   var lines = List<Text>()
   for tip in @tips() {
-    name = tip.name.text
+    name = model_list.spelling_of(rows, tip.name)
     species = tip.species else {
       lines.push("removed {name}, which is withdrawn")
       continue
     }
 
+    accepted = model_list.spelling_of(rows, species)
     if model_list.status_of(rows, tip.name) is none {
       lines.push("{name} isn't on the list")
     } else if not staying.has(tip) {
-      lines.push("merged {name} into {species.text}")
+      lines.push("merged {name} into {accepted}")
     } else {
-      if species != tip.name { lines.push("renamed {name} to {species.text}") }
+      if species != tip.name { lines.push("renamed {name} to {accepted}") }
       count = groups.count(group => group[0].species == species)
       if count > 1 {
-        lines.push("warning: {name} is one of {count} separate branches of {species.text}")
+        lines.push("warning: {name} is one of {count} separate branches of {accepted}")
       }
     }
   }
@@ -197,25 +198,26 @@ pub fn Branch.tip_report(self, rows: [Row]) -> List<Text> {
   lines
 }
 
-pub fn Branch.updated(self) -> Branch {
-  @keeping(@staying()) else panic("a drawn tree has a tip that isn't withdrawn")
+pub fn Branch.updated(self, rows: [Row]) -> Branch {
+  @keeping(@staying(), rows) else panic("a drawn tree has a tip that isn't withdrawn")
 }
 
 // Returns none if no tip is left.
-fn Branch.keeping(self, staying: [Tip]) -> Branch? {
+fn Branch.keeping(self, staying: [Tip], rows: [Row]) -> Branch? {
   if @tip is some(tip) {
     species = try tip.species
     if not staying.has(tip) { return none }
     if species == tip.name { return self }
-    return Branch {
-      ..self,
-      label: if @label.starts_with("'") { species.quoted } else { species.written },
+    if not @label.starts_with("'") and not species.written.starts_with("'") {
+      return Branch { ..self, label: species.written }
     }
+
+    return Branch { ..self, label: model_list.style_of(rows, species).respell(species.quoted) }
   }
 
   var children = List<Branch>()
   for child in @children {
-    if child.keeping(staying) is some(kept) { children.push(kept) }
+    if child.keeping(staying, rows) is some(kept) { children.push(kept) }
   }
 
   if children.size > 1 or children.size == @children.size { return Branch { ..self, children } }

@@ -14,12 +14,30 @@ pub table Name | text: Str    | written: Str      | quoted: Str       | csv: Str
 }
 
 pub type Status = accepted | withdrawn | merged(into: Name)
-pub data Row { name: Name, status: Status }
+pub data Row { name: Name, status: Status, style: Style = :spaced }
+
+// How a row spells its own name. `mixed` has an underscore for just the first space.
+pub type Style = spaced | underscored | mixed | padded
+
+// Respells one of a name's columns. Padding is no part of a spelling.
+pub fn Style.respell(self, spaced: Str) -> Text {
+  match self {
+    :spaced | :padded => spaced
+    :underscored => spaced.replace(" ", "_")
+    :mixed => if spaced.cut(' ') is (first, some(rest)) { "{first}_{rest}" } else { spaced }
+  }
+}
+
+fn Row.name_cell(self) -> Text {
+  cell = @style.respell(@name.csv)
+  if @style is not :padded { return cell }
+  if cell.starts_with("\"") { "\" {cell[1..cell.size - 1]} \"" } else { " {cell} " }
+}
 
 // The ways that a table may be written.
 pub data Format {
   has_tabs: Bool = false,
-  has_underscores: Bool = false,
+  target_style: Style = :spaced,  // This is for the accepted_name column.
   is_from_windows: Bool = false,
   is_backwards: Bool = false,  // The columns are in the opposite order.
 }
@@ -27,11 +45,11 @@ pub data Format {
 pub fn text(rows: [Row], format: Format) -> Text {
   var lines: List<List<Text>> = [["name", "status", "accepted_name"]]
   for row in rows {
-    name = if format.has_underscores { row.name.csv.replace(" ", "_") } else { row.name.csv }
+    name = row.name_cell()
     lines.push(match row.status {
       :accepted => [name, "accepted", ""]
       :withdrawn => [name, "withdrawn", ""]
-      :merged(into) => [name, "merged", into.csv]
+      :merged(into) => [name, "merged", format.target_style.respell(into.csv)]
     })
   }
 
@@ -48,6 +66,13 @@ pub fn text(rows: [Row], format: Format) -> Text {
 pub fn status_of(rows: [Row], name: Name) -> Status? {
   rows.first_where(row => row.name == name)?.status
 }
+
+// A name's first row decides. One that isn't on the list has spaces.
+pub fn style_of(rows: [Row], name: Name) -> Style {
+  rows.first_where(row => row.name == name)?.style else :spaced
+}
+
+pub fn spelling_of(rows: [Row], name: Name) -> Text { style_of(rows, name).respell(name.text) }
 
 // Follows the merges from a name. If it's still on a merged name at the end, they form a cycle.
 fn end_of_chain(rows: [Row], start: Name) -> Name {
@@ -74,13 +99,21 @@ pub fn species_of(rows: [Row], name: Name) -> Name? {
 // What a revision does with a name. Half of these merge it, so that trees have many synonyms.
 type Verdict = accepted | withdrawn | unlisted | into_first | into_latest | into_second_latest
 
-// A valid list, with a verdict for each name.
-pub data Revision { verdicts: [Verdict; 8], first: Name, is_reversed: Bool, format: Format }
+// A valid list, with a verdict and a style for each name. `repeats` has the style of its second
+// row.
+pub data Revision {
+  verdicts: [Verdict; 8],
+  styles: [Style; 8],
+  repeats: [Style?; 8],
+  first: Name,
+  is_reversed: Bool,
+  format: Format,
+}
 
 // The names are taken in turn from `first`, which is always accepted. Each can only merge into an
 // earlier one that's in use, which makes chains and no cycles.
 pub fn Revision.rows(self) -> List<Row> {
-  var rows: List<Row> = [Row { name: @first, status: :accepted }]
+  var rows: List<Row> = [Row { name: @first, status: :accepted, style: @styles[Int(@first)] }]
   var in_use: List<Name> = [@first]
   for turn in 1..Name.all.size {
     name = Name.all[(Int(@first) + turn) % Name.all.size]
@@ -93,8 +126,12 @@ pub fn Revision.rows(self) -> List<Row> {
       :into_second_latest => :merged(in_use[max(in_use.size - 2, 0)])
     }
 
-    rows.push(Row { name, status })
+    rows.push(Row { name, status, style: @styles[Int(name)] })
     if status is not :withdrawn { in_use.push(name) }
+  }
+
+  for row in copy rows {
+    if @repeats[Int(row.name)] is some(style) { rows.push(Row { ..row, style }) }
   }
 
   if @is_reversed { rows.reversed() } else { rows }

@@ -215,7 +215,7 @@ fn is_about_a_tip(line: Str) -> Bool {
 }
 
 test "the new tree is the model's" (sample: Sample) {
-  expect bare(sample.update().text) == sample.tree().updated().plain_text()
+  expect bare(sample.update().text) == sample.tree().updated(sample.revision.rows()).plain_text()
 }
 
 test "what's reported of each tip, and each warning, is the model's" (sample: Sample) {
@@ -328,7 +328,8 @@ test "the trees of one file don't affect each other" (sample: Sample, other: Lis
   expect sample.report_on(text) == sample.report_on(sample.text()) + second.report_on(second.text())
 }
 
-// The new name ends up as the first text of its file, and as a tip among others.
+// The new name ends up as the first text of its file, and as a tip among others. In quotes, it has
+// to be just as the list spells it.
 fn expect_a_rename_to_last(name: Str) {
   cell = "\"{name.replace("\"", "\"\"")}\""
   list =
@@ -337,6 +338,7 @@ fn expect_a_rename_to_last(name: Str) {
     once = apply(list, text).text
     twice = apply(list, once)
     expect twice.text == once
+    if text.contains("'Old'") { expect once.contains(",'{name.trim().replace("'", "''")}',") }
     expect twice.findings.count(finding => finding.event is :unlisted(_)) == text.count("Other")
   }
 }
@@ -345,7 +347,7 @@ test "a new name may have any character but a line break" {
   for char in List.filled_by(128, code => Char(u8(code)))
       + "\u{85}\u{a0}\u{2028}\u{feff}🦍".char_list() {
     if char is '\n' | '\r' { continue }
-    for name in ["{char}x", "x{char}y", "x{char}", "{char}x{char}"] {
+    for name in ["{char}x", "x{char}y", "x{char}", "{char}x{char}", "_{char}x{char}_"] {
       expect_a_rename_to_last(name)
     }
   }

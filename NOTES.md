@@ -1,7 +1,6 @@
 # Notes
 
 ## Open questions about the spec
-- **Is an underscore ever part of a name?** Here it's always a space, so the table's `Bacillus_A cereus` replaces a quoted name as `'Bacillus A cereus'`. Other programs keep an underscore that's in quotes, and wouldn't match that tip to the table. The alternative is to quote the table's own spelling.
 - **Is a number in brackets a support value?** Here `:0.2[95]` is a curator's comment, and moves to the branch that replaces its fork.
 
 ## Rules that must always hold
@@ -16,10 +15,12 @@
 9. A branch that has become one species is collapsed to one tip, and a fork that's left with one child is removed.
 10. The tips that stay are grouped as they were, whether or not the tree has lengths.
 11. A comment that's kept is still read as being about the same surviving tips, unless its tip has neither a name nor a length to hold it there.
+12. A renamed tip in quotes has exactly the list's spelling.
 
 ## Other rules
 - Names match exactly, including their case, except that an underscore counts as a space and spaces at the ends are ignored.
-- A new name is written with underscores, or in quotes if the old one was quoted or it needs them. Labels on forks are never renamed.
+- A name's spelling is that of the `name` cell in its first row, without spaces at the ends. The report gives every listed name in that spelling. Unlisted names, and names in a table's errors, have a space for each underscore.
+- A new name is written in quotes if the old one was quoted or it needs them, and otherwise with an underscore for each space. A tip that already has its accepted name, however spelled, keeps its text. Labels on forks are never renamed.
 - Chains of merges are followed to their end. The table is refused for a cycle, for rows that contradict each other, and for a merge into a name that's withdrawn or has no row.
 - Quotes in a table are those of CSV, even between tabs, and a stray one is refused. A quoted cell may have several lines, but not if they read as rows with a status each, as they do between two ditto marks.
 - A tree is taken to be rooted where it's written. If its root is left with one child, that child becomes the root, with the two lengths added.

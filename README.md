@@ -10,7 +10,7 @@ Applies a revised species list to evolutionary trees in the Newick format, and e
 
 Name the table, and then any number of tree files, each with one or more trees. `--dry-run` prints the report and saves nothing. `--unlisted` names the tips that aren't on the list, which are otherwise just counted. They're left alone either way.
 
-The table is CSV or TSV, and may have other columns too. To rename a species, mark its old name as merged into the new one, which needs a row of its own.
+The table is CSV or TSV, and may have other columns too. To rename a species, mark its old name as merged into the new one, which needs a row of its own. An underscore matches a space, but a name is reported, and written in quotes, just as its own row spells it, as in `'Bacillus_A cereus'`.
 
     name,status,accepted_name
     Homo sapiens,accepted,

@@ -83,7 +83,7 @@ fn prepare_all(options: Options) -> List<Edit> {
       fail BadInput { message: "{path}:{e.line}:{e.column}: {e.message}" }
     }
 
-    lines = report.format("{path}", original, take updated.findings, options.unlisted)
+    lines = report.format(list, "{path}", original, take updated.findings, options.unlisted)
     edits.push(Edit { path, original, text: take updated.text, report: lines })
   }
 

@@ -1,5 +1,6 @@
 // Tells the curators what was changed, and what they should look at.
 import printf
+import ./species { SpeciesList }
 
 pub type Event =
   | renamed(name: Text, species: Text)
@@ -16,22 +17,31 @@ pub type Event =
 // `offset` is a place in the file as it was before the update.
 pub data Finding { offset: Size, event: Event }
 
-table describe(event: Event) -> Text {
-  :renamed(name, species)      => "renamed {name} to {species}"
-  :merged(name, species)       => "merged {name} into {species}"
-  :withdrawn(name)             => "removed {name}, which is withdrawn"
-  :apart(name, species, count) => "warning: {name} is one of {count} separate branches of {species}"
-  :unlisted(name)              => "{name} isn't on the list"
-  :fork_removed                => "removed a fork that was left with one child"
-  :label_moved(label)          => "moved the label {label} to the fork that now holds its group"
-  :label_commented(label)      => "kept the label {label} as a comment, since no fork is free for it"
-  :label_removed(label)        => "removed the label {label}"
-  :comment_removed(comment)    => "removed the comment {comment.words().list().join(" ")}"
+fn describe(event: Event, list: SpeciesList) -> Text {
+  match event {
+    :renamed(name, species) => "renamed {list.spelling(name)} to {list.spelling(species)}"
+    :merged(name, species) => "merged {list.spelling(name)} into {list.spelling(species)}"
+    :withdrawn(name) => "removed {list.spelling(name)}, which is withdrawn"
+    :apart(name, species, count) => "warning: {list.spelling(name)} is one of {count} "
+      + "separate branches of {list.spelling(species)}"
+    :unlisted(name) => "{name} isn't on the list"
+    :fork_removed => "removed a fork that was left with one child"
+    :label_moved(label) => "moved the label {label} to the fork that now holds its group"
+    :label_commented(label) => "kept the label {label} as a comment, since no fork is free for it"
+    :label_removed(label) => "removed the label {label}"
+    :comment_removed(comment) => "removed the comment {comment.words().list().join(" ")}"
+  }
 }
 
 // Returns a line for each finding, in the order of the file. A list may cover only a few of a
 // tree's species, so the tips that aren't on it are just counted unless `names_unlisted` is set.
-pub fn format(file: Str, text: Str, take findings: List<Finding>, names_unlisted: Bool) -> Text {
+pub fn format(
+  list: SpeciesList,
+  file: Str,
+  text: Str,
+  take findings: List<Finding>,
+  names_unlisted: Bool,
+) -> Text {
   findings.sort_by_int(finding => finding.offset)
   var lines = "", position = Position {}, unlisted = 0
   for finding in findings {
@@ -41,7 +51,10 @@ pub fn format(file: Str, text: Str, take findings: List<Finding>, names_unlisted
     }
 
     position.advance(text, finding.offset)
-    add_line(edit lines, "{file}:{position.line}:{position.column}: {describe(finding.event)}")
+    add_line(
+      edit lines,
+      "{file}:{position.line}:{position.column}: {describe(finding.event, list)}",
+    )
   }
 
   if unlisted > 0 {

@@ -3,8 +3,10 @@ import ./annotations { Inherited }
 import ./names
 import ./newick { Parsed }
 import ./plan { Plan }
+import ./species { SpeciesList }
 
 type Writer {
+  list: read SpeciesList,
   parsed: read Parsed,
   plan: read Plan,
   inherited: read Map<Size, Inherited>,
@@ -12,8 +14,13 @@ type Writer {
 }
 
 // Returns the new text of the tree, from its first token to its semicolon.
-pub fn tree_text(parsed: Parsed, plan: Plan, inherited: Map<Size, Inherited>) -> Text {
-  var writer = Writer { parsed, plan, inherited }
+pub fn tree_text(
+  list: SpeciesList,
+  parsed: Parsed,
+  plan: Plan,
+  inherited: Map<Size, Inherited>,
+) -> Text {
+  var writer = Writer { list, parsed, plan, inherited }
 
   // This is the path from the root to the last node that was started.
   var unfinished = List<Size>()
@@ -101,7 +108,7 @@ fn Writer.add_label(edit self, at: Size) {
   label = @parsed.layouts[at].label
   taxon = @plan.taxa[at]
   if taxon.species is some(species) and species != taxon.name {
-    @text.add(names.to_label(species, label))
+    @text.add(names.to_label(@list.spelling(species), label))
   } else if @inherited.get(at) is some(given) and given.label is some(moved) {
     @text.add(moved)
   } else {

@@ -6,13 +6,14 @@ import ./names
 
 type Status = accepted | merged | withdrawn
 
-// `target` is empty unless the name was merged.
-data Row { line: Int, status: Status, target: Text }
+// `spelling` is the row's name as it's written. `target` is empty unless the name was merged.
+data Row { line: Int, spelling: Text, status: Status, target: Text }
 
 data Columns { count: Size, name: Size, status: Size, target: Size? }
 
-// Each name leads straight to its accepted name, or to none if it's withdrawn.
-pub type SpeciesList { current: Map<Text, Text?> }
+// Each name leads straight to its accepted name, or to none if it's withdrawn. `spellings`
+// has just the names that the table spells with an underscore.
+pub type SpeciesList { current: Map<Text, Text?>, spellings: Map<Text, Text> }
 
 pub data TableError { line: Int, message: Text }
 
@@ -22,6 +23,10 @@ pub fn SpeciesList.has(self, name: Str) -> Bool { @current.has(name) }
 pub fn SpeciesList.current_name(self, name: Str) -> Text? {
   if @current.get(name) is some(listed) { listed } else { some(name) }
 }
+
+// Names are compared with a space for each underscore, but this is how to write one. A name that
+// isn't on the list stays as it is.
+pub fn SpeciesList.spelling(self, name: Str) -> Text { @spellings.get(name) else name }
 
 // The cells are separated by tabs if the first line has one, and otherwise by commas.
 pub fn parse(text: Str) -> SpeciesList {
@@ -59,6 +64,13 @@ fn follow_merges(rows: Map<Text, Row>) -> SpeciesList {
     }
   }
 
+  // A name is spelled as in its own row, and one without a row is left as it is.
+  claim if succeeds {
+    every name: Text {
+      result.spelling(name) == (rows.get(name)?.spelling else name)
+    }
+  }
+
   var current = Map<Text, Text?>()
   for name, row in rows {
     invariant every done: Text {
@@ -79,7 +91,12 @@ fn follow_merges(rows: Map<Text, Row>) -> SpeciesList {
     resolve(name, rows, edit current)
   }
 
-  SpeciesList { current }
+  var spellings = Map<Text, Text>()
+  for name, row in rows {
+    if row.spelling != name { spellings[name] = row.spelling }
+  }
+
+  SpeciesList { current, spellings }
 }
 
 // Follows a chain of merges to its accepted name, and records that for each name on the way.
@@ -189,15 +206,16 @@ fn find_columns(header: [Text], line: Int) -> Columns {
 }
 
 fn read_row(cells: [Text], line: Int, columns: Columns) -> (Text, Row) {
-  name = cell_at(cells, columns.name)
-  target = cell_at(cells, columns.target)
+  spelling = cell_at(cells, columns.name).trim()
+  name = names.normalize(spelling)
+  target = names.normalize(cell_at(cells, columns.target))
   status = status_in(cells, columns)
     else fail TableError { line, message: "the status has to be accepted, merged or withdrawn" }
-  row = Row { line, status, target: if status is :merged { target } else { "" } }
+  row = Row { line, spelling, status, target: if status is :merged { target } else { "" } }
 
   if cells.size > columns.count { fail row.error("this row has more cells than the header") }
   if name.is_empty() { fail row.error("the name is missing") }
-  if name.has('\n') or name.has('\r') { fail row.error("a name can't have a line break") }
+  if spelling.has('\n') or spelling.has('\r') { fail row.error("a name can't have a line break") }
   if status is :merged and target.is_empty() {
     fail row.error("{name} is merged, but has no accepted_name")
   }
@@ -212,10 +230,10 @@ fn read_row(cells: [Text], line: Int, columns: Columns) -> (Text, Row) {
 }
 
 fn status_in(cells: [Text], columns: Columns) -> Status? {
-  Status.from_name(cell_at(cells, columns.status).lower_ascii())
+  Status.from_name(names.normalize(cell_at(cells, columns.status)).lower_ascii())
 }
 
 // A row may leave out the empty cells at its end.
-fn cell_at(cells: [Text], column: Size?) -> Text {
-  if column is some(at) and at < cells.size { names.normalize(cells[at]) } else { "" }
+fn cell_at(cells: [Text], column: Size?) -> Str {
+  if column is some(at) and at < cells.size { cells[at] } else { "" }
 }

@@ -34,6 +34,7 @@ test "a row that's wrong is refused" {
   expect error_in("{header}_,accepted,") == "2: the name is missing"
   expect error_in("{header}\"A\nB\",accepted,") == "2: a name can't have a line break"
   expect error_in("{header}\"A\rB\",accepted,") == "2: a name can't have a line break"
+  expect error_in("{header}\"A\n_\",accepted,") == "2: a name can't have a line break"
   expect error_in("{header}B,merged,A, 1758") == "2: this row has more cells than the header"
   expect error_in("{header}B,merged,") == "2: B is merged, but has no accepted_name"
   expect error_in("{header}B,accepted,A")

@@ -25,7 +25,7 @@ pub fn apply(list: SpeciesList, text: Str) -> Update {
     report_nodes(list, parsed, planned, edit findings)
     findings.append(warnings.find(list, parsed, planned))
     inherited = annotations.move(parsed, planned, edit findings)
-    written = checked_text(parsed, planned, inherited)
+    written = checked_text(list, parsed, planned, inherited)
     output.add(parsed.preface)
 
     // At the very start of a file, this part of a tip's name would be read as a byte-order mark.
@@ -37,11 +37,16 @@ pub fn apply(list: SpeciesList, text: Str) -> Update {
   Update { text: output, findings }
 }
 
-fn checked_text(parsed: Parsed, planned: Plan, inherited: Map<Size, Inherited>) -> Text {
+fn checked_text(
+  list: SpeciesList,
+  parsed: Parsed,
+  planned: Plan,
+  inherited: Map<Size, Inherited>,
+) -> Text {
   // This holds because of the check below, which no test can make fail. The claim keeps it there.
   claim read_back.matches(result, planned)
 
-  written = rewrite.tree_text(parsed, planned, inherited)
+  written = rewrite.tree_text(list, parsed, planned, inherited)
   if not read_back.matches(written, planned) { panic("the new text isn't the planned tree") }
   written
 }

@@ -15,8 +15,9 @@ const rows = """
 fn updated(text: Str) -> Text { apply(species.parse(rows), text).text }
 
 fn reported(text: Str, names_unlisted: Bool = false) -> List<Text> {
-  findings = apply(species.parse(rows), text).findings
-  report.format("t", text, findings, names_unlisted).lines().map(line => "{line}")
+  list = species.parse(rows)
+  findings = apply(list, text).findings
+  report.format(list, "t", text, findings, names_unlisted).lines().map(line => "{line}")
 }
 
 test "a tip is renamed in its own style, and a fork isn't" {
@@ -206,7 +207,8 @@ fn Sample.text(self) -> Text {
 
 // The lines of the report, without their places.
 fn Sample.report_on(self, text: Str) -> List<Text> {
-  printed = report.format("t", text, apply(@list(), text).findings, names_unlisted: true)
+  list = @list()
+  printed = report.format(list, "t", text, apply(list, text).findings, names_unlisted: true)
   printed.lines().map(line => "{line.cut(' ').1 else panic("a line starts with its place")}")
 }
 

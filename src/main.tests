@@ -183,3 +183,53 @@ test "a name is spelled as in its first row, without the spaces at its ends" wit
     )
   })
 }
+
+test "a support value in brackets goes when its fork does" with scenarios {
+  with_tool(() => {
+    (before, support, column, after) = each(
+      ("((A:1,W:1):1[80],C:1);", 80, 7, "(A:2,C:1);"),
+      ("(((A:1,B:1):1[90],W:1):1[20],C:1);", 20, 19, "((A:1,B:1):2[90],C:1);"),
+    )
+
+    write_file("a.nwk", "{before}\n")
+    expect_run(
+      "A,accepted,\nB,accepted,\nC,accepted,\nW,withdrawn,\n",
+      [
+        "a.nwk:1:2: removed a fork that was left with one child",
+        "a.nwk:1:2: removed the comment [{support}]",
+        "a.nwk:1:{column}: removed W, which is withdrawn",
+        "1 of 1 file changed",
+      ],
+      after,
+    )
+  })
+}
+
+test "a number on a tip or after a space is a curator's comment" with scenarios {
+  with_tool(() => {
+    write_file("a.nwk", "((A1:1[1998],A:1):1[88.5/100],(B:1,W:1):1 [12],C:1,D:1);\n")
+    expect_run(
+      "A,accepted,\nB,accepted,\nC,accepted,\nW,withdrawn,\nD,accepted,\nA1,merged,A\n",
+      [
+        "a.nwk:1:2: removed a fork that was left with one child",
+        "a.nwk:1:2: removed the comment [88.5/100]",
+        "a.nwk:1:3: merged A1 into A",
+        "a.nwk:1:31: removed a fork that was left with one child",
+        "a.nwk:1:36: removed W, which is withdrawn",
+        "1 of 1 file changed",
+      ],
+      "(A:2 [1998],B:2 [12],C:1,D:1);",
+    )
+    expect_run(
+      "A,withdrawn,\nB,withdrawn,\nC,accepted,\nD,accepted,\n",
+      [
+        "a.nwk:1:2: removed A, which is withdrawn",
+        "a.nwk:1:2: removed the comment [1998]",
+        "a.nwk:1:13: removed B, which is withdrawn",
+        "a.nwk:1:13: removed the comment [12]",
+        "1 of 1 file changed",
+      ],
+      "(C:1,D:1);",
+    )
+  })
+}

@@ -163,6 +163,24 @@ test "a withdrawn tip's comments, and a program's data, are removed and quoted" 
     == ["t:1:2: removed the comment [&h=1]", "t:1:13: removed the comment [lost in 1944]"]
 }
 
+test "a comment is a support value if it would be one as a label" {
+  expect updated("((A,W):1[{each("0.98", "80%", "*/95/-", "'95'", " 80 / 0.9 ")}],B);")
+    == "(A:1,B);"
+  note = each("[]", "[-]", "[95a]", "[fig. 2]", "[1998, 2004]", "[[95]]")
+  expect updated("((A,W):1{note},B);") == "(A:1 {note},B);"
+}
+
+test "only the comment that touches a fork's length is its support" {
+  expect updated("((A,W)[7]:[7]1[7][7],B);") == "(A:1 [7] [7] [7],B);"
+  expect updated(each("((A:1,W)[7],B);", "((A,W):1[&h=1][7],B);")) == "(A:1 [7],B);"
+  expect updated("((A,W):1,[7]\nB);") == "(A:1 [7],\nB);"
+}
+
+test "a fork's support stays next to its length, whatever else the fork is given" {
+  expect updated("(((A,B)95:1[90],W)Apes:1[20][c],X);") == "((A,B)Apes:2[90] [c] [support 95],X);"
+  expect updated("((A,B):1[90],W):0[20];") == "(A,B):1[90];"
+}
+
 table Gap | text: Str {
   nothing | ""
   space   | " "

@@ -82,7 +82,12 @@ fn Step.tip(self, id: Int, rows: [Row]) -> Branch {
 
 // Puts one of `gaps` at each place where whitespace and comments are allowed, while they last.
 // `forks` gets the tips of each fork, and its text from one parenthesis to the other.
-pub data Writer { gaps: List<Text> = [], forks: List<(List<Tip>, Text)> = [] }
+// `supports` gets each comment that starts with a digit right after a fork's length, and that fork.
+pub data Writer {
+  gaps: List<Text> = [],
+  forks: List<(List<Tip>, Text)> = [],
+  supports: Map<Text, Branch> = Map(),
+}
 
 pub fn Writer.write(edit self, branch: Branch) -> Text {
   var text = @next_gap()
@@ -96,7 +101,12 @@ pub fn Writer.write(edit self, branch: Branch) -> Text {
 
   text.add(branch.label + @next_gap())
   if model_length.joined_text(branch.length, branch.joined) is some(length) {
-    text.add(":{@next_gap()}{length}{@next_gap()}")
+    text.add(":{@next_gap()}{length}")
+    gap = @next_gap()
+    text.add(gap)
+    if branch.tip is none and gap.bytes is ['[', '0'..='9', ..] {
+      @supports["{gap.cut(']').0}]"] = branch
+    }
   }
 
   text
@@ -150,6 +160,13 @@ pub fn Branch.new_positions(self, tips: [Tip]) -> List<Int> {
   }
 
   positions
+}
+
+// A fork goes if it loses a child, and is left with fewer than two.
+pub fn Branch.keeps_fork(self, fork: Branch) -> Bool {
+  staying = @staying()
+  left = fork.children.count(child => child.tips().any(tip => staying.has(tip)))
+  left > 1 or left == fork.children.size
 }
 
 // Each group's initial, with the tips of the new tree that its name has to be on.

@@ -189,12 +189,17 @@ table Gap | text: Str {
   remark  | " [#, (it's) [so];]\n"
   apart   | "\n  [#]\n  "
   facts   | "[&#]"
+  figure  | "[$/100]"
+  figures | "[$/100][$.5]"
+  aside   | " [$/100]"
 }
 
-// Each comment gets its own number, as in [<7>].
+// Each comment gets its own number, as in [<7>] or [7/100].
 fn writer_with(gaps: [Gap]) -> model.Writer {
   model.Writer {
-    gaps: List.filled_by(gaps.size * 4, at => gaps[at % gaps.size].text.replace("#", "<{at}>")),
+    gaps: List.filled_by(gaps.size * 4, at => {
+      gaps[at % gaps.size].text.replace("#", "<$>").replace("$", "{at}")
+    }),
   }
 }
 
@@ -277,9 +282,9 @@ test "each comment, group name and support value is either kept or quoted, once"
   text = sample.text()
   removed = sample.report_on(text).filter(line => line.starts_with("removed the "))
   accounted = sample.update().text + removed.join(" ")
-  for mark in List.filled_by(sample.gaps.size * 4, at => "<{at}>") + ["G", "H", "80%"] {
-    expect accounted.count(mark) == text.count(mark)
-  }
+  var marks: List<Text> = ["G", "H", "80%"]
+  for at in 0..sample.gaps.size * 4 { marks.extend(["<{at}>", "[{at}/100]", "[{at}.5]"]) }
+  for mark in marks { expect accounted.count(mark) == text.count(mark) }
 }
 
 // The positions of the tips under each node.
@@ -320,6 +325,40 @@ test "a comment that's kept is still about the same tips" (sample: Sample) {
   for comment, positions in comment_subjects(sample.text()) {
     subject = subjects.get(comment) else continue
     expect subject == tree.new_positions(positions.map(position => old_tips[position]))
+  }
+}
+
+test "a fork's support stays right after its length, or goes with it and is quoted" (
+  sample: Sample,
+) {
+  var writer = writer_with(sample.gaps)
+  tree = sample.tree()
+  text = "{writer.write(tree)};"
+  result = apply(sample.list(), text).text
+  written = newick.read_first_tree(result)
+  lines = sample.report_on(text)
+  for support, fork in writer.supports {
+    if not tree.keeps_fork(fork) {
+      expect not result.contains(support) and lines.has("removed the comment {support}")
+      continue
+    }
+
+    at = written.layouts.find_where(layout => layout.trail.starts_with(support))
+      else panic("{support} has left its place")
+    expect not written.tree.nodes[at].is_tip and not written.layouts[at].length.is_empty()
+    expect tips_within(written)[at] == tree.new_positions(fork.tips())
+  }
+}
+
+test "a curator's comment, even a number, is kept for as long as any of its tips" (sample: Sample) {
+  var writer = writer_with(sample.gaps)
+  tree = sample.tree()
+  text = "{writer.write(tree)};"
+  result = apply(sample.list(), text).text
+  old_tips = tree.tips()
+  for comment, positions in comment_subjects(text) {
+    if comment.starts_with("[&") or writer.supports.has(comment) { continue }
+    expect result.contains(comment) == positions.any(at => old_tips[at].species is not none)
   }
 }
 

@@ -1,7 +1,7 @@
 # Notes
 
 ## Open questions about the spec
-- **Is a number in brackets a support value?** Here `:0.2[95]` is a curator's comment, and moves to the branch that replaces its fork.
+None.
 
 ## Rules that must always hold
 1. The total branch length between any two tips that stay is exactly what it was.
@@ -16,6 +16,7 @@
 10. The tips that stay are grouped as they were, whether or not the tree has lengths.
 11. A comment that's kept is still read as being about the same surviving tips, unless its tip has neither a name nor a length to hold it there.
 12. A renamed tip in quotes has exactly the list's spelling.
+13. A fork's bracketed support never ends up on another node. It stays directly after that fork's length, or it's quoted in the report.
 
 ## Other rules
 - Names match exactly, including their case, except that an underscore counts as a space and spaces at the ends are ignored.
@@ -36,7 +37,8 @@
 - A label that's a number, such as `2`, is a support value, and `[&!name="Apes"]` is a program's data. Neither names a group, so either can be removed with its fork, and is then only in the report.
 - When several labels meet on one fork, a name wins over a support value such as `95`, `'88.5/100'` or `*/95/-`, and either wins over an empty label such as `''`, which is then removed. Otherwise the innermost wins. A name that loses becomes `[group NAME]`. A support value that loses becomes `[support 95]` if it was that fork's own, and is otherwise removed.
 - A comment that ends a line belongs to the node before it, even after a comma. Comments may nest.
-- The comments of a merged tip or a removed fork move to the branch that replaces it, except for programs' data, such as `[&height=2]`, which is removed. Those on withdrawn branches are removed. Those outside a tree always stay.
+- The comments of a merged tip or a removed fork move to the branch that replaces it, except for programs' data, such as `[&height=2]`, and the fork's bracketed support, which are removed. Those on withdrawn branches are removed. Those outside a tree always stay.
+- A fork that stays keeps its own comments as they're spaced. So if it gains a length, as when `((A,B)[95],W):1` becomes `(A,B):1[95]`, or loses the comma after one, a number may come to touch the length, and is its support from then on.
 - A line break is kept where a comment would otherwise read as a neighbor's. A comment below a node moves up to its line if the node becomes the last in its fork, since it would then read as the fork's.
 - Lines inside a branch that moves up aren't indented again.
 - Files have to be UTF-8 and plain Newick, not NEXUS. A name with spaces needs quotes, and every tree needs its semicolon.

@@ -24,6 +24,8 @@ That table turns the first of these trees into the second:
 
 The report goes to standard output, with each change at its line and column in the old file. Synonyms that aren't a whole branch are renamed but not merged, and each gets a `warning:` line. No backup is made, and the report is the only record of the labels and comments that were removed. NOTES.md has the finer rules.
 
+A comment is a fork's support if it follows that fork's length with nothing between, not even a space, and its whole text would be a support value as a label, as in `(A,B):0.2[95]` or `(A,B):0.2[88.5/100]`. It stays with that fork, directly after the length. If the fork goes, it goes too, and the report says `removed the comment [95]`. Any other number in brackets, such as one on a tip or after a space, is a curator's comment, and moves to the branch that replaces its own.
+
 A file is saved by replacing it, so any other hard links to it keep the old text. A symbolic link is followed.
 
 | Exit code | Meaning |

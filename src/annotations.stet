@@ -86,7 +86,7 @@ pub fn move(parsed: Parsed, plan: Plan, edit findings: List<Finding>) -> Map<Siz
     }
 
     if not plan.keeps(at) {
-      move_comments(layout, heirs[at], edit inherited, edit findings)
+      move_comments(layout, parsed.tree.nodes[at].is_tip, heirs[at], edit inherited, edit findings)
     }
   }
 
@@ -94,9 +94,11 @@ pub fn move(parsed: Parsed, plan: Plan, edit findings: List<Finding>) -> Map<Siz
 }
 
 // A comment stays on the side of the branch that it was on. One that starts with & is a program's
-// data about one node, such as its age, so it would be false on any other.
+// data about one node, such as its age, so it would be false on any other. So would a fork's
+// support.
 fn move_comments(
   layout: Layout,
+  is_tip: Bool,
   heir: Size?,
   edit inherited: Map<Size, Inherited>,
   edit findings: List<Finding>,
@@ -106,17 +108,26 @@ fn move_comments(
   claim (old findings).is_prefix_of(findings)
 
   front = newick.comments_in(layout.lead + layout.opening)
-  back = newick.comments_in(
-    layout.closing + layout.label_gap + layout.colon + layout.trail + layout.remark
-  )
-  for index, comment in front + back {
-    if heir is some(to) and not comment.starts_with("[&") {
+  middle = newick.comments_in(layout.closing + layout.label_gap + layout.colon)
+  back = newick.comments_in(layout.trail + layout.remark)
+  has_support = not is_tip and has_support_after_length(layout)
+  for index, comment in front + middle + back {
+    is_forks_support = has_support and index == front.size + middle.size
+    if heir is some(to) and not comment.starts_with("[&") and not is_forks_support {
       edit given = inherited.get_or_insert(to, Inherited {})
       if index < front.size { given.before.push(comment) } else { given.after.push(comment) }
     } else {
       findings.push(Finding { offset: layout.offset, event: :comment_removed(comment) })
     }
   }
+}
+
+// RAxML writes support as in `:0.2[95]`. Anywhere else, a number may be a curator's year or
+// footnote.
+fn has_support_after_length(layout: Layout) -> Bool {
+  not layout.length.is_empty()
+    and layout.trail.strip_prefix("[") is some(rest)
+    and kind_of(rest.cut(']').0) is :support
 }
 
 // A node's heir is the kept node that now stands for its tips. It has none if they were all

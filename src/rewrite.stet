@@ -128,7 +128,8 @@ fn Writer.add_length(edit self, at: Size) {
   }
 }
 
-// A node's own comments come first, since a program may expect its data right after the length.
+// A node's own comments come first, since a fork's support or a program's data belongs right after
+// the length.
 fn Writer.trail_of(self, at: Size) -> Text {
   trail = @parsed.layouts[at].trail
   given = @inherited.get(at) else return trail

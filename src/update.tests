@@ -181,6 +181,11 @@ test "a fork's support stays next to its length, whatever else the fork is given
   expect updated("((A,B):1[90],W):0[20];") == "(A,B):1[90];"
 }
 
+test "a fork that gains a length keeps its own comments as they're spaced" {
+  comment = each("[95]", " [1998]")
+  expect updated("(((A,B){comment},W):1,X);") == "((A,B):1{comment},X);"
+}
+
 table Gap | text: Str {
   nothing | ""
   space   | " "

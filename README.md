@@ -35,7 +35,7 @@ A file is saved by replacing it, so any other hard links to it keep the old text
 | 2 | The command line is wrong. |
 | 3 | The report couldn't be printed, so nothing was saved, or some file couldn't be saved. It's safe to run it again. |
 
-A tree of a million tips takes 3 to 5 seconds and 1.5 GB of memory, whatever its depth.
+A tree of a million tips takes 3 to 6 seconds and about 1.5 GB of memory, whatever its depth.
 
 ## What's proved, and what's tested
 
@@ -50,17 +50,19 @@ A tree of a million tips takes 3 to 5 seconds and 1.5 GB of memory, whatever its
 
 **Proved** of the other steps:
 - Given a length's text, it's read as exactly the number that it spells, and is refused only if it isn't a number or is past the limit. Lengths are added and compared exactly.
-- Given a table's rows, and if it isn't refused, each merged name leads to the accepted name at the end of its chain. Accepted and unlisted names stay, and just the withdrawn ones go.
+- Given a table's rows, and if it isn't refused, each merged name leads to the accepted name at the end of its chain. Accepted and unlisted names stay, and just the withdrawn ones go. The spelling that's looked up for a name is the one that was read for it.
 - A dry run writes no file. No file is written until a new text is ready for every one of them, and its own report has been printed. It's only written by the library's call that replaces a file all at once, and not at all if its text is the same.
 
-**Checked on every run:** before anything is saved, each new tree's text is read back, and has to have the shape, tip names and lengths that were worked out. That uses the program's own reader, and doesn't look at forks' labels or at comments.
+**Checked on every run:** before anything is saved, each new tree's text is read back, and has to have the shape, tip names and lengths that were worked out. That uses the program's own reader, and doesn't look at forks' labels, at comments, or at whether a name has an underscore or a space.
 
 **Only tested,** mostly against a plain model on generated trees and tables, with names that need quotes and lengths in every spelling:
 - Dividing a tree's text into tips, forks, names and lengths, reading a table's rows, and looking up each tip's name.
+- That a name's spelling is read from its first row, and gets into a renamed tip and the report.
 - Which tables are refused. Every table of four names is tried, with all their chains and cycles, and so are drawn notes with stray quotes.
 - Which tip of a merged branch stays, and that a fork which had one child all along stays.
 - That labels and warnings get from memory into the new text and the printed report, which label wins a fork, where one goes as a comment, and the count in a warning.
 - That each comment stays with the same tips or is quoted, that untouched text and order are kept, and that a second run changes nothing.
+- That a fork's bracketed support stays right after its length, or goes with it and is quoted.
 
 **Only tested on examples:**
 - Which side of its branch a comment moves to, how a changed branch is indented, and the lines and columns in the report.

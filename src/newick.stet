@@ -34,6 +34,7 @@ const spaces = ascii_set(" \t")
 const brackets = ascii_set("[]")
 const line_breaks = ascii_set("\r\n")
 const word_ends = ascii_set(" \t\r\n()[]':;,")
+const skip_stops = ascii_set("[';")
 
 // Passes each tree of a file to `handle`, and returns the text that follows the last one.
 pub fn read_trees<E>(text: Str, handle: fn(Parsed) fails E) -> Text {
@@ -56,6 +57,16 @@ pub fn read_trees<E>(text: Str, handle: fn(Parsed) fails E) -> Text {
 pub fn read_first_tree(text: Str) -> Parsed {
   var input = scan.new(text)
   read_tree(edit input, "")
+}
+
+// Moves past a tree's semicolon without reading its nodes, so it misses most mistakes.
+pub fn skip_tree(edit input: scan.Scanner) {
+  loop {
+    _ = input.eat_until_one_of(skip_stops)
+    if input.eat(";") { return }
+    if input.is_at_end() { fail unexpected(input, "a semicolon") }
+    _ = if input.peek() == '[' { read_filler(edit input) } else { read_label(edit input) }
+  }
 }
 
 // Returns the comments in a piece of a Layout, with their brackets.
@@ -152,7 +163,7 @@ fn read_label_and_length(edit input: scan.Scanner, edit layout: Layout) -> Lengt
 }
 
 // Inside quotes, a quote is written twice.
-fn read_label(edit input: scan.Scanner) -> Str {
+pub fn read_label(edit input: scan.Scanner) -> Str {
   if input.peek() != '\'' { return input.eat_until_one_of(word_ends) }
 
   start = input.offset()
@@ -167,7 +178,7 @@ fn read_label(edit input: scan.Scanner) -> Str {
 }
 
 // Reads any whitespace and comments.
-fn read_filler(edit input: scan.Scanner) -> Str {
+pub fn read_filler(edit input: scan.Scanner) -> Str {
   start = input.offset()
   loop {
     input.skip_while(whitespace)

@@ -1,0 +1,142 @@
+// Finds the trees of a NEXUS file. That's a series of blocks, each a series of commands, as in
+// `#NEXUS BEGIN TREES; TREE one = (A,B); END;`.
+import scan
+import ./newick
+
+// `text` is as it's written, with any quotes.
+pub data Word { offset: Size, text: Str }
+
+// `start` is at the tree's first token, and `end` is just past its semicolon.
+pub data TreeText { start: scan.Scanner, end: Size }
+
+pub data Document {
+  text: Str,
+  trees: List<TreeText> = [],
+  dependent_block: Word? = none,  // This is the name of the first of `dependent_blocks`.
+}
+
+// These blocks refer to names, or to their positions, so a change would leave them wrong.
+const dependent_blocks: List<Text> = ["DATA", "CHARACTERS", "UNALIGNED", "DISTANCES", "SETS"]
+
+const signature = "#NEXUS"
+const keyword_ends = ascii_set(" \t\r\n()[]'\";,=*")
+const tree_name_ends = ascii_set(" \t\r\n[;=")
+const punctuation = ascii_set(" \t\r\n()[]\{}/\\,;:=*`+-<>")
+const string_ends = ascii_set("\"\r\n")
+
+pub fn is_nexus(text: Str) -> Bool {
+  start = text.trim_prefix("\u{feff}").trim_start()
+  start.first_bytes(signature.size).equals_no_case_ascii(signature)
+}
+
+// Fails for any mistake outside the trees themselves. A file may have thousands of those, so
+// they're left to be read one at a time.
+pub fn read(text: Str) -> Document {
+  var input = scan.new(text), document = Document { text }, blocks = Set<Text>()
+  _ = input.eat("\u{feff}")
+  expect_keyword(edit input, signature)
+  while not input.is_at_end() {
+    expect_keyword(edit input, "BEGIN")
+    name = read_keyword(edit input)
+    if name.text.is_empty() { fail input.error("expected the name of a block") }
+    expect_semicolon(edit input)
+
+    block = name.text.upper_ascii()
+    if block is "TAXA" | "TREES" and blocks.has(block) {
+      fail input.error_at(name.offset, "this is a second {block} block")
+    }
+
+    blocks.add(block)
+    if dependent_blocks.has(block) and document.dependent_block is none {
+      document.dependent_block = name
+    }
+
+    document.read_block(edit input, block)
+    _ = newick.read_filler(edit input)
+  }
+
+  if document.trees.is_empty() { fail input.error("there's no tree in this file") }
+  document
+}
+
+fn Document.read_block(edit self, edit input: scan.Scanner, block: Str) {
+  loop {
+    keyword = read_keyword(edit input)
+    command = keyword.text.upper_ascii()
+    if command == "BEGIN" or (command.is_empty() and input.is_at_end()) {
+      fail input.error_at(keyword.offset, "expected the END of the {block} block")
+    }
+
+    match (block, command[..]) {
+      (_, "END" | "ENDBLOCK") => return expect_semicolon(edit input)
+      ("TREES", "TREE" | "UTREE") => @trees.push(read_tree_command(edit input))
+      ("TAXA" | "TREES", "") => if not input.eat(";") { fail input.error("expected a command") }
+      else => skip_command(edit input)
+    }
+  }
+}
+
+// A star marks the default tree.
+fn read_tree_command(edit input: scan.Scanner) -> TreeText {
+  _ = input.eat("*")
+  _ = newick.read_filler(edit input)
+  is_quoted = input.peek() == '\''
+  name = if is_quoted {
+    newick.read_label(edit input)
+  } else {
+    input.eat_until_one_of(tree_name_ends)
+  }
+
+  if name.is_empty() { fail input.error("expected the name of a tree") }
+  expect_equals_sign(edit input)
+
+  start = input
+  newick.skip_tree(edit input)
+  TreeText { start, end: input.offset() }
+}
+
+// Other programs' commands may have quotes of several lines, or an apostrophe inside a word.
+fn skip_command(edit input: scan.Scanner) {
+  loop {
+    _ = newick.read_filler(edit input)
+    start = input.offset()
+    if input.is_at_end() or input.peek() == ';' { return expect_semicolon(edit input) }
+
+    if input.eat("'") {
+      _ = input.eat_until('\'')
+      if not input.eat("'") { fail input.error_at(start, "this quote isn't closed") }
+    } else if input.eat("\"") {
+      // FigTree puts strings in these. To NEXUS they're just punctuation, so one may be alone.
+      var ahead = input
+      _ = ahead.eat_until_one_of(string_ends)
+      if ahead.eat("\"") { input = ahead }
+    } else if input.eat_until_one_of(punctuation).is_empty() {
+      _ = input.next()
+    }
+  }
+}
+
+// Reads the whitespace and comments on both sides of it too.
+fn read_keyword(edit input: scan.Scanner) -> Word {
+  _ = newick.read_filler(edit input)
+  keyword = Word { offset: input.offset(), text: input.eat_until_one_of(keyword_ends) }
+  _ = newick.read_filler(edit input)
+  keyword
+}
+
+fn expect_keyword(edit input: scan.Scanner, expected: Str) {
+  keyword = read_keyword(edit input)
+  if not keyword.text.equals_no_case_ascii(expected) {
+    fail input.error_at(keyword.offset, "expected {expected}")
+  }
+}
+
+fn expect_equals_sign(edit input: scan.Scanner) {
+  _ = newick.read_filler(edit input)
+  if not input.eat("=") { fail input.error("expected an equals sign") }
+  _ = newick.read_filler(edit input)
+}
+
+fn expect_semicolon(edit input: scan.Scanner) {
+  if not input.eat(";") { fail input.error("expected a semicolon") }
+}

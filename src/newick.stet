@@ -202,7 +202,7 @@ fn read_comment(edit input: scan.Scanner) -> Str? {
 }
 
 // Reads the comments that come next, if there's nothing else on the rest of the line.
-fn read_line_end_comments(edit input: scan.Scanner) -> Str {
+pub fn read_line_end_comments(edit input: scan.Scanner) -> Str {
   rest = input.rest
   size = first_line_comments_size(rest)
   if size == 0 { return "" }
@@ -212,7 +212,7 @@ fn read_line_end_comments(edit input: scan.Scanner) -> Str {
 }
 
 // Returns where the comments that `text` starts with end, not counting those on later lines.
-fn first_line_comments_size(text: Str) -> Size {
+pub fn first_line_comments_size(text: Str) -> Size {
   var input = scan.new(text), size = 0
   loop {
     input.skip_while(spaces)
@@ -221,7 +221,7 @@ fn first_line_comments_size(text: Str) -> Size {
   }
 }
 
-fn unexpected(input: scan.Scanner, expected: Str) -> scan.ParseError {
+pub fn unexpected(input: scan.Scanner, expected: Str) -> scan.ParseError {
   next = input.peek_byte() else return input.error("expected {expected}, but the file ends")
   may_be_name = next == '\'' or not word_ends.has(next)
   hint = if may_be_name { " (a name with spaces or punctuation needs single quotes)" } else { "" }

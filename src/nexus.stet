@@ -1,10 +1,9 @@
-// Finds the trees of a NEXUS file. That's a series of blocks, each a series of commands, as in
-// `#NEXUS BEGIN TREES; TREE one = (A,B); END;`.
+// Finds the trees of a NEXUS file, and the names that it declares. It's a series of blocks, each a
+// series of commands, as in `#NEXUS BEGIN TREES; TREE one = (A,B); END;`.
 import scan
+import ./name_list { NameList }
 import ./newick
-
-// `text` is as it's written, with any quotes.
-pub data Word { offset: Size, text: Str }
+import ./splice { Piece }
 
 // `start` is at the tree's first token, and `end` is just past its semicolon.
 pub data TreeText { start: scan.Scanner, end: Size }
@@ -12,7 +11,11 @@ pub data TreeText { start: scan.Scanner, end: Size }
 pub data Document {
   text: Str,
   trees: List<TreeText> = [],
-  dependent_block: Word? = none,  // This is the name of the first of `dependent_blocks`.
+  ntax: Piece? = none,  // This is the number that the TAXA block gives.
+  taxlabels: NameList? = none,
+  translate: NameList? = none,
+  declared: Map<Text, Size> = Map(),  // Each name has the place where it's first declared.
+  dependent_block: Piece? = none,     // This is the name of the first of `dependent_blocks`.
 }
 
 // These blocks refer to names, or to their positions, so a change would leave them wrong.
@@ -56,7 +59,29 @@ pub fn read(text: Str) -> Document {
   }
 
   if document.trees.is_empty() { fail input.error("there's no tree in this file") }
+  document.check_declarations()
   document
+}
+
+pub fn Document.error_at(self, offset: Size, message: Str) -> scan.ParseError {
+  scan.new(@text).error_at(offset, message)
+}
+
+fn Document.check_declarations(self) {
+  count = @taxlabels?.entries.size else 0
+  if @ntax is some(ntax) and ntax.text.parse_digits(10) != count {
+    fail @error_at(
+      ntax.offset,
+      "NTAX is wrong, since TAXLABELS has {count.with_noun("name", "names")}",
+    )
+  }
+
+  taxlabels = @taxlabels else return
+  translate = @translate else return
+  known = Set.of(taxlabels.entries.map(entry => entry.name()))
+  if translate.entries.first_where(entry => not known.has(entry.name())) is some(stray) {
+    fail @error_at(stray.label.offset, "{stray.label.text} isn't in TAXLABELS")
+  }
 }
 
 fn Document.read_block(edit self, edit input: scan.Scanner, block: Str) {
@@ -69,11 +94,44 @@ fn Document.read_block(edit self, edit input: scan.Scanner, block: Str) {
 
     match (block, command[..]) {
       (_, "END" | "ENDBLOCK") => return expect_semicolon(edit input)
+      ("TAXA", "DIMENSIONS") if @ntax is none => @ntax = read_ntax(edit input)
+      ("TAXA", "TAXLABELS") if @taxlabels is none => {
+        @taxlabels = read_names(edit input, keyword, edit @declared, has_keys: false)
+      }
+      ("TREES", "TRANSLATE") if @translate is none => {
+        if not @trees.is_empty() {
+          fail input.error_at(keyword.offset, "TRANSLATE has to come before the trees")
+        }
+
+        @translate = read_names(edit input, keyword, edit @declared, has_keys: true)
+      }
+      ("TAXA", "DIMENSIONS" | "TAXLABELS") | ("TREES", "TRANSLATE") => {
+        fail input.error_at(keyword.offset, "this is a second {command}")
+      }
       ("TREES", "TREE" | "UTREE") => @trees.push(read_tree_command(edit input))
       ("TAXA" | "TREES", "") => if not input.eat(";") { fail input.error("expected a command") }
       else => skip_command(edit input)
     }
   }
+}
+
+fn read_ntax(edit input: scan.Scanner) -> Piece {
+  expect_keyword(edit input, "NTAX")
+  expect_equals_sign(edit input)
+  number = read_keyword(edit input)
+  expect_semicolon(edit input)
+  number
+}
+
+fn read_names(
+  edit input: scan.Scanner,
+  keyword: Piece,
+  edit declared: Map<Text, Size>,
+  has_keys: Bool,
+) -> NameList {
+  list = name_list.read(edit input, keyword, has_keys)
+  for entry in list.entries { _ = declared.get_or_insert(entry.name(), entry.label.offset) }
+  list
 }
 
 // A star marks the default tree.
@@ -117,9 +175,9 @@ fn skip_command(edit input: scan.Scanner) {
 }
 
 // Reads the whitespace and comments on both sides of it too.
-fn read_keyword(edit input: scan.Scanner) -> Word {
+fn read_keyword(edit input: scan.Scanner) -> Piece {
   _ = newick.read_filler(edit input)
-  keyword = Word { offset: input.offset(), text: input.eat_until_one_of(keyword_ends) }
+  keyword = Piece { offset: input.offset(), text: input.eat_until_one_of(keyword_ends) }
   _ = newick.read_filler(edit input)
   keyword
 }

@@ -56,3 +56,42 @@ test "a file needs a tree, and can't have two TAXA or TREES blocks" {
   expect error_in("begin trees; end; begin Trees;") == "2:25: this is a second TREES block"
   expect error_in("begin taxa; end; begin taxa;") == "2:24: this is a second TAXA block"
 }
+
+// The commands of the TAXA block are on line 3, and those before the tree are on line 5.
+fn error_with(taxa: Str, translate: Str = "") -> Text {
+  error_in("begin taxa;\n{taxa}\nend; begin trees;\n{translate}\ntree t = A; end;")
+}
+
+test "each name is known by where it's first declared" {
+  taxa = "begin taxa; Dimensions NTax [c] = 3 ; TaxLabels A[c]'B b' C-1; end;"
+  trees = "begin trees; Translate 1 B_b, x [c] 'A' ; tree t = A; end;"
+  places = ["#NEXUS\n{taxa}\n{trees}", "#NEXUS\n{trees}\n{taxa}"].map(text => {
+    read(text).declared.map((name, offset) => "{name}@{scan.position(text, offset).line}")
+  })
+
+  expect places == [["A@2", "B b@2", "C-1@2"], ["B b@2", "A@2", "C-1@3"]]
+}
+
+test "declarations that disagree are refused" {
+  expect error_with(
+    "dimensions ntax={each("1", "3", "x", "", "99999999999999999999")}; taxlabels A B;"
+  ) == "3:17: NTAX is wrong, since TAXLABELS has 2 names"
+  expect error_with("dimensions ntax=1;") == "3:17: NTAX is wrong, since TAXLABELS has 0 names"
+  expect error_with("taxlabels A_b 'A b';") == "3:15: the name 'A b' is in this list twice"
+  expect error_with("", "translate 1 A, 2 A;") == "5:18: the name A is in this list twice"
+  expect error_with("", "translate 1 A, '1' B;") == "5:16: the key '1' is in this list twice"
+  expect error_with("taxlabels A;", "translate 1 A, 2 B;") == "5:18: B isn't in TAXLABELS"
+}
+
+test "broken declarations are refused" {
+  expect error_with("dimensions nchar=1;") == "3:12: expected NTAX"
+  expect error_with("dimensions ntax=1; dimensions ntax=1;") == "3:20: this is a second DIMENSIONS"
+  expect error_with("taxlabels A; taxlabels B;") == "3:14: this is a second TAXLABELS"
+  expect error_with("taxlabels {each(";", "'';", ", A;")}") == "3:11: expected a name"
+  expect error_with("", "translate 1 A,;") == "5:15: expected a key"
+  expect error_with("", "translate 1, 2 B;") == "5:12: expected a name"
+  expect error_with("", "translate 1 A 2 B;").starts_with("5:15: expected a comma or a semicolon")
+  expect error_with("", "translate 1 A; translate 2 B;") == "5:16: this is a second TRANSLATE"
+  expect error_with("", "tree s = A; translate 1 A;")
+    == "5:13: TRANSLATE has to come before the trees"
+}

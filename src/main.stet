@@ -11,8 +11,9 @@ const program = "retip"
 
 type TreeFiles = List<cli.File> where it.size > 0
 
-// Applies a revised species list to Newick trees, and edits their files in place. The list is a
-// CSV or TSV table with the columns name, status (accepted, merged or withdrawn) and accepted_name.
+// Applies a revised species list to Newick or NEXUS trees, and edits their files in place. The list
+// is a CSV or TSV table with the columns name, status (accepted, merged or withdrawn) and
+// accepted_name.
 data Options {
   list: cli.File,
   trees: TreeFiles,

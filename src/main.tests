@@ -233,3 +233,48 @@ test "a number on a tip or after a space is a curator's comment" with scenarios 
     )
   })
 }
+
+const nexus_rows = "name,status,accepted_name\nA,accepted,\nA1,merged,A\nA2,merged,A\nB,accepted,\n"
+  + "C,accepted,\nW,withdrawn,\nOld,merged,Poa x-y\nPoa x-y,accepted,\n"
+
+fn with_nexus(text: Str, scene: fn()) {
+  files = [("t.csv", nexus_rows.bytes), ("a.nex", text.bytes)]
+  scenarios.run(main, autostart: false, files: files, scene)
+}
+
+fn printed(lines: [Str]) -> CommandResult { CommandResult { stdout: "{lines.join("\n")}\n" } }
+
+test "each file's format decides which names need quotes" with scenarios {
+  with_nexus("#NEXUS\nBEGIN TREES;\nTREE t = ((A1:1,W:1):1,Old:1);\nEND;\n", () => {
+    write_file("b.nwk", "(Old,B);\n")
+    expect run_command("t.csv a.nex b.nwk") == printed([
+      "a.nex:3:11: removed a fork that was left with one child",
+      "a.nex:3:12: renamed A1 to A",
+      "a.nex:3:17: removed W, which is withdrawn",
+      "a.nex:3:24: renamed Old to Poa x-y",
+      "b.nwk:1:2: renamed Old to Poa x-y",
+      "2 of 2 files changed",
+    ])
+    expect read_file("a.nex") == "#NEXUS\nBEGIN TREES;\nTREE t = (A:2,'Poa x-y':1);\nEND;\n"
+    expect read_file("b.nwk") == "(Poa_x-y,B);\n"
+  })
+}
+
+test "a NEXUS file with characters isn't changed" with scenarios {
+  text = """
+    #NEXUS
+    BEGIN CHARACTERS; DIMENSIONS NCHAR=2; FORMAT DATATYPE=DNA;
+    MATRIX
+    A1 AC
+    B AG
+    ;
+    END;
+    BEGIN TREES; TREE t = (A1:1,B:1); END;
+
+    """
+  with_nexus(text, () => {
+    expect run_command("t.csv a.nex")
+      == refusal("a.nex:2:7: this file would change, but its CHARACTERS block refers to names")
+    expect read_file("a.nex") == text
+  })
+}

@@ -1,6 +1,14 @@
 // Converts between a species' name and the ways that a tree or a table may spell it.
 
-const needs_quotes = ascii_set("\t()[]':;,")
+pub type Format = newick | nexus
+
+const newick_punctuation = ascii_set("\t()[]':;,")
+const nexus_punctuation = ascii_set("\{}/\\=*\"`+-<>")
+
+fn needs_quotes(name: Str, format: Format) -> Bool {
+  name.find_in(newick_punctuation) is not none
+    or (format is :nexus and name.find_in(nexus_punctuation) is not none)
+}
 
 // Newick writes a space as an underscore, and people mix the two, so they count as the same.
 pub fn normalize(spelling: Str) -> Text { spelling.replace("_", " ").trim() }
@@ -11,9 +19,9 @@ pub fn of_label(label: Str) -> Text {
   normalize(quoted.replace("''", "'"))
 }
 
-// Spells a name as a Newick label. It has quotes if it needs them, or if the old label had them.
-pub fn to_label(name: Str, old_label: Str) -> Text {
-  if old_label.starts_with("'") or name.find_in(needs_quotes) is not none {
+// Spells a name as a label. It has quotes if it needs them, or if the old label had them.
+pub fn to_label(name: Str, old_label: Str, format: Format) -> Text {
+  if old_label.starts_with("'") or needs_quotes(name, format) {
     "'{name.replace("'", "''")}'"
   } else {
     name.replace(" ", "_")
@@ -26,7 +34,17 @@ test "a name is the same however it's spelled" {
 }
 
 test "a new label follows the style of the old one" {
-  expect to_label("Pan paniscus", "Old_name") == "Pan_paniscus"
-  expect to_label("Pan paniscus", "'Old name'") == "'Pan paniscus'"
-  expect to_label("Darwin's finch (large)", "Old_name") == "'Darwin''s finch (large)'"
+  expect to_label("Pan paniscus", "Old_name", :newick) == "Pan_paniscus"
+  expect to_label("Pan paniscus", "'Old name'", :newick) == "'Pan paniscus'"
+  expect to_label("Darwin's finch (large)", "Old_name", :newick) == "'Darwin''s finch (large)'"
+}
+
+test "NEXUS needs quotes for more punctuation than Newick does" {
+  for char in "\{}/\\=*\"`+-<>".chars {
+    expect to_label("Poa x{char}y", "Old", :nexus) == "'Poa x{char}y'"
+    expect to_label("Poa x{char}y", "Old", :newick) == "Poa_x{char}y"
+  }
+
+  expect to_label("Poa sp. #2", "Old", :nexus) == "Poa_sp._#2"
+  expect to_label("Poa (x)", "Old", :nexus) == "'Poa (x)'"
 }

@@ -54,10 +54,9 @@ pub fn read_trees<E>(text: Str, handle: fn(Parsed) fails E) -> Text {
 }
 
 // Reads the tree that `text` starts with.
-pub fn read_first_tree(text: Str) -> Parsed {
-  var input = scan.new(text)
-  read_tree(edit input, "")
-}
+pub fn read_first_tree(text: Str) -> Parsed { read_tree_at(scan.new(text)) }
+
+pub fn read_tree_at(take input: scan.Scanner) -> Parsed { read_tree(edit input, "") }
 
 // Moves past a tree's semicolon without reading its nodes, so it misses most mistakes.
 pub fn skip_tree(edit input: scan.Scanner) {

@@ -1,12 +1,13 @@
 // Writes the nodes that a plan keeps, from the pieces of their original text.
 import ./annotations { Inherited }
-import ./names
+import ./names { Format }
 import ./newick { Parsed }
 import ./plan { Plan }
 import ./species { SpeciesList }
 
 type Writer {
   list: read SpeciesList,
+  format: Format,
   parsed: read Parsed,
   plan: read Plan,
   inherited: read Map<Size, Inherited>,
@@ -16,11 +17,12 @@ type Writer {
 // Returns the new text of the tree, from its first token to its semicolon.
 pub fn tree_text(
   list: SpeciesList,
+  format: Format,
   parsed: Parsed,
   plan: Plan,
   inherited: Map<Size, Inherited>,
 ) -> Text {
-  var writer = Writer { list, parsed, plan, inherited }
+  var writer = Writer { list, format, parsed, plan, inherited }
 
   // This is the path from the root to the last node that was started.
   var unfinished = List<Size>()
@@ -108,7 +110,7 @@ fn Writer.add_label(edit self, at: Size) {
   label = @parsed.layouts[at].label
   taxon = @plan.taxa[at]
   if taxon.species is some(species) and species != taxon.name {
-    @text.add(names.to_label(@list.spelling(species), label))
+    @text.add(names.to_label(@list.spelling(species), label, @format))
   } else if @inherited.get(at) is some(given) and given.label is some(moved) {
     @text.add(moved)
   } else {

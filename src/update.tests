@@ -186,6 +186,32 @@ test "a fork that gains a length keeps its own comments as they're spaced" {
   expect updated("(((A,B){comment},W):1,X);") == "((A,B):1{comment},X);"
 }
 
+fn nexus_of(trees: Str) -> Text { "#NEXUS begin trees;\n{trees}\nend;" }
+
+test "the text around a NEXUS tree is kept" {
+  before =
+    "\u{feff}#NEXUS\r\n[A1 W]\r\nbegin paup; outgroup W; end; begin trees;\r\ntree A1 [W] = [&R] "
+  after = " [W]\r\nend;\r\n[A1]"
+  expect updated("{before}((A1,B),W);{after}") == "{before}(A,B);{after}"
+}
+
+test "a mistake in a NEXUS tree is reported at its place in the file" {
+  expect updated(nexus_of("tree t = (A:x,B);")) fails scan.ParseError { line: 2, column: 13, .. }
+  expect updated(nexus_of("tree t = (W,W);")) fails scan.ParseError { line: 2, column: 10, .. }
+}
+
+test "a block that refers to names is only refused if the file would change" {
+  block = "\nbegin {each("data", "Characters", "UNALIGNED", "distances", "sets")}; end;"
+  expect updated(nexus_of("tree t = (A1,B);") + block) fails scan.ParseError {
+    line: 4,
+    column: 7,
+    ..,
+  }
+
+  unchanged = nexus_of("tree t = (A,B);") + block
+  expect updated(unchanged) == unchanged
+}
+
 table Gap | text: Str {
   nothing | ""
   space   | " "
@@ -390,6 +416,12 @@ test "the trees of one file don't affect each other" (sample: Sample, other: Lis
   text = "{sample.text()}\n{second.text()}"
   expect apply(sample.list(), text).text == "{sample.update().text}\n{second.update().text}"
   expect sample.report_on(text) == sample.report_on(sample.text()) + second.report_on(second.text())
+}
+
+test "a NEXUS tree with no declared names is treated and reported as in Newick" (sample: Sample) {
+  text = nexus_of("tree t = {sample.text()}")
+  expect apply(sample.list(), text).text == nexus_of("tree t = {sample.update().text}")
+  expect sample.report_on(text) == sample.report_on(sample.text())
 }
 
 // The new name ends up as the first text of its file, and as a tip among others. In quotes, it has

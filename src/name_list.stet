@@ -2,17 +2,20 @@
 import scan
 import ./names
 import ./newick
-import ./splice { Piece }
+import ./report { Finding }
+import ./splice { Change, Piece }
 
 // An entry is written in this order, and in TAXLABELS it has no key and no comma:
 //
-//   key label comments , remark
+//   key gap label trail , remark
 //
 // As in a tree, a comment that ends the entry's line belongs to it, even after the comma.
 pub data Entry {
   key: Piece?,
+  gap: Str,
   label: Piece,
-  whole: Piece,  // This is the key, the label and the comments that follow on the label's line.
+  trail: Str,    // This has just the comments on the label's line.
+  whole: Piece,  // This is all of the above.
   comma: Piece? = none,
   is_comma_on_its_line: Bool = false,
   remark: Piece? = none,
@@ -21,6 +24,50 @@ pub data Entry {
 pub fn Entry.name(self) -> Text { names.of_label(@label.text) }
 
 pub data NameList { keyword: Piece, entries: List<Entry>, semicolon: Piece }
+
+// Gives each entry its new label, and removes those that have none.
+pub fn NameList.changes(self, labels: [Text?], edit findings: List<Finding>) -> List<Change> {
+  require labels.size == @entries.size
+
+  var changes = List<Change>()
+  kept_commas = @commas_to_keep(labels)
+  for at, entry in @entries {
+    if entry.comma is some(comma) and not kept_commas.has(at) { changes.push(comma.removed()) }
+    if labels[at] is some(label) {
+      if label != entry.label.text { changes.push(entry.label.replaced_by(label)) }
+      continue
+    }
+
+    changes.push(entry.whole.removed())
+    if entry.remark is some(remark) { changes.push(remark.removed()) }
+    for comment in newick.comments_in(entry.gap + entry.trail + (entry.remark?.text else "")) {
+      findings.push(Finding { offset: entry.label.offset, event: :comment_removed(comment) })
+    }
+  }
+
+  // NEXUS has no empty lists.
+  if labels.all(label => label is none) {
+    changes.extend([@keyword.removed(), @semicolon.removed()])
+  }
+
+  changes
+}
+
+// One comma is left between two entries that stay. It's the one after the first, unless the list
+// starts its lines with commas. A comma is known by the position of the entry before it.
+fn NameList.commas_to_keep(self, labels: [Text?]) -> Set<Size> {
+  var kept = Set<Size>(), previous: Size? = none
+  for at, label in labels {
+    if label is none { continue }
+    if previous is some(first) {
+      kept.add(if @entries[first].is_comma_on_its_line { first } else { at - 1 })
+    }
+
+    previous = at
+  }
+
+  kept
+}
 
 // Reads what follows the keyword. Fails if that has a name or a key twice.
 pub fn read(edit input: scan.Scanner, keyword: Piece, has_keys: Bool) -> NameList {
@@ -44,14 +91,16 @@ fn read_entry(edit input: scan.Scanner, has_key: Bool) -> Entry {
   _ = newick.read_filler(edit input)
   start = input.offset()
   key = if has_key { some(read_word(edit input, "key")) } else { none }
-  _ = newick.read_filler(edit input)
-  label = read_word(edit input, "name")
-  _ = input.eat(input.rest[..newick.first_line_comments_size(input.rest)])
-  var entry = Entry { key, label, whole: Piece { offset: start, text: input.text_since(start) } }
-
   gap = newick.read_filler(edit input)
+  label = read_word(edit input, "name")
+  trail = input.rest[..newick.first_line_comments_size(input.rest)]
+  _ = input.eat(trail)
+  whole = Piece { offset: start, text: input.text_since(start) }
+  var entry = Entry { key, gap, label, trail, whole }
+
+  before_comma = newick.read_filler(edit input)
   if has_key { entry.comma = read_mark(edit input, ",") }
-  if entry.comma is not none and not newick.has_line_break(gap) {
+  if entry.comma is not none and not newick.has_line_break(before_comma) {
     entry.is_comma_on_its_line = true
     remark = Piece { offset: input.offset(), text: newick.read_line_end_comments(edit input) }
     if not remark.text.is_empty() { entry.remark = remark }

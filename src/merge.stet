@@ -5,8 +5,17 @@ import ./tree {
   Tree, holds_all_within, holds_only_itself, is_within, is_within_ancestors, parent_of,
 }
 
+// What a file that declares its names has settled for one of them. A chosen name is the one that
+// stays for its species. One that's held back is neither renamed nor merged.
+pub type Standing = ordinary | chosen | held_back
+
 // What a node was called, and its species now. A fork or a withdrawn tip has no species.
-pub data Taxon { name: Text = "", species: Text? = none }
+pub data Taxon { name: Text = "", species: Text? = none, standing: Standing = :ordinary }
+
+pub fn Taxon.new_name(self) -> Str? {
+  species = try @species
+  if @standing is :held_back { @name } else { species }
+}
 
 // Both lists have an item for each node. `branches` gives each tip the top of the largest branch
 // that holds it and no other species. `keepers` gives each merged tip the one that it merges into.
@@ -81,9 +90,12 @@ pub fn find_merges(tree: Tree, taxa: [Taxon]) -> Merges {
     }
   }
 
-  // A tip merges only where there are synonyms, and there all but one do.
+  // A tip merges only where there are synonyms, and there all but one do, unless they're held back.
   claim every at, merged_into in result.keepers {
-    if merged_into is not none { has_become_one_species(tree, taxa, result.branches[at]) }
+    if merged_into is not none {
+      has_become_one_species(tree, taxa, result.branches[at])
+        and taxa[at].standing is not :held_back
+    }
   }
 
   claim every top in 0..taxa.size {
@@ -91,7 +103,9 @@ pub fn find_merges(tree: Tree, taxa: [Taxon]) -> Merges {
       every b in 0..a {
         if has_become_one_species(tree, taxa, top)
             and is_living_within(tree, taxa, a, top)
-            and is_living_within(tree, taxa, b, top) {
+            and is_living_within(tree, taxa, b, top)
+            and taxa[a].standing is not :held_back
+            and taxa[b].standing is not :held_back {
           result.keepers[a] is not none or result.keepers[b] is not none
         }
       }
@@ -115,12 +129,14 @@ pub fn find_merges(tree: Tree, taxa: [Taxon]) -> Merges {
     invariant every done, merged_into in keepers {
       (merged_into is not none)
         == (taxa[done].species is not none
+          and taxa[done].standing is not :held_back
           and groups[branches[done]] is some(group)
           and group.has_synonyms
           and group.keeper != done)
     }
 
     if taxon.species is not none
+        and taxon.standing is not :held_back
         and groups[branches[at]] is some(group)
         and group.has_synonyms
         and group.keeper != at {
@@ -213,8 +229,8 @@ fn largest_branches(tree: Tree, taxa: [Taxon]) -> List<Size> {
   branches
 }
 
-// Lists each group at the top of its branch. Its keeper is the first tip that already had the
-// accepted name, or else the first of all.
+// Lists each group at the top of its branch. Its keeper is the chosen tip, or the first that
+// already had the accepted name, or else the first of all.
 fn find_groups(taxa: [Taxon], branches: [Size]) -> List<Group?> {
   claim result.size == taxa.size
   claim every top, found in result { is_kept_by_member(taxa, branches, top, found) }
@@ -226,7 +242,7 @@ fn find_groups(taxa: [Taxon], branches: [Size]) -> List<Group?> {
     var group = groups[branches[at]] else Group { keeper: at }
     if taxon.name != taxa[group.keeper].name {
       group.has_synonyms = true
-      if taxon.name == species { group.keeper = at }
+      if taxon.name == species or taxon.standing is :chosen { group.keeper = at }
     }
 
     groups[branches[at]] = group

@@ -1,12 +1,21 @@
 import ./newick
 
-// A tip's species is its first letter, and W is withdrawn. Lists each merge as tip>keeper.
+// A tip's species is its first letter, and W is withdrawn. A name with ! is chosen, and one with ?
+// is held back. Lists each merge as tip>keeper.
 fn merges_in(text: Str) -> Text {
   var parts = List<Text>()
   _ = newick.read_trees(text, parsed => {
     taxa = parsed.layouts.map(layout => {
       name = layout.label
-      if name is "" | "W" { Taxon {} } else { Taxon { name, species: name[..1] } }
+      standing: Standing = if name.has('!') {
+        :chosen
+      } else if name.has('?') {
+        :held_back
+      } else {
+        :ordinary
+      }
+
+      if name is "" | "W" { Taxon {} } else { Taxon { name, species: name[..1], standing } }
     })
 
     for at, merged_into in find_merges(parsed.tree, taxa).keepers {
@@ -30,3 +39,11 @@ test "tips don't merge if another species is on their branch" {
 test "a withdrawn tip doesn't stop a merge" { expect merges_in("(((A,W),A1),B);") == "A1>A" }
 
 test "tips that had one name all along don't merge" { expect merges_in("((A,A),(B1,B1));") == "" }
+
+test "a branch merges into its chosen tip, wherever that is" {
+  expect merges_in(each("(A!,A1,A2);", "(A1,(A!,A2));", "(A1,A2,A!);")) == "A1>A! A2>A!"
+}
+
+test "tips that are held back don't merge, but still stop another species' merge" {
+  expect merges_in("((A?,A1?),(B,B1),(C,C1,A2?));") == "B1>B"
+}

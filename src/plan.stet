@@ -41,7 +41,12 @@ pub fn make(tree: Tree, take taxa: List<Taxon>) -> Plan {
     }
   }
 
-  // No two tips stay on a branch that has become one species.
+  // A tip that's held back stays.
+  claim every at, taxon in result.taxa {
+    if taxon.species is not none and taxon.standing is :held_back { result.keeps(at) }
+  }
+
+  // No two others stay on a branch that has become one species.
   claim every top in 0..tree.nodes.size {
     every a in 0..tree.nodes.size {
       every b in 0..a {
@@ -49,7 +54,9 @@ pub fn make(tree: Tree, take taxa: List<Taxon>) -> Plan {
             and tree.nodes[a].is_tip
             and is_within(tree.nodes, a, top)
             and tree.nodes[b].is_tip
-            and is_within(tree.nodes, b, top) {
+            and is_within(tree.nodes, b, top)
+            and result.taxa[a].standing is not :held_back
+            and result.taxa[b].standing is not :held_back {
           not (result.keeps(a) and result.keeps(b))
         }
       }

@@ -1,12 +1,12 @@
 // The proofs are about the plan, and it's the text that gets saved. This checks that they agree.
 import ./length { Length }
-import ./names
 import ./newick
+import ./notation { Notation }
 import ./plan { Plan }
 
 // Whether `text` has just the nodes that the plan keeps, with their order, parents, lengths and
-// species.
-pub fn matches(text: Str, plan: Plan) -> Bool {
+// names.
+pub fn matches(text: Str, notation: Notation, plan: Plan) -> Bool {
   written = newick.read_first_tree(text) catch _ { return false }
   var kept = List<Size>()
   for at in 0..plan.taxa.size {
@@ -16,9 +16,9 @@ pub fn matches(text: Str, plan: Plan) -> Bool {
   if written.tree.nodes.size != kept.size { return false }
   for index, node in written.tree.nodes {
     planned = plan.pruned.nodes[kept[index]]
-    name = if node.is_tip { some(names.of_label(written.layouts[index].label)) } else { none }
+    name = if node.is_tip { some(notation.name_of(written.layouts[index].label)) } else { none }
     if node.parent.map(fork => kept[fork]) != planned.parent { return false }
-    if name != plan.taxa[kept[index]].species { return false }
+    if name != plan.taxa[kept[index]].new_name() { return false }
     if not is_same_length(node.length, planned.length) { return false }
   }
 

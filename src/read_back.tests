@@ -10,7 +10,7 @@ fn matches_the_sample(text: Str) -> Bool {
     }
   })
 
-  matches(text, plan.make(sample.tree, taxa))
+  matches(text, Notation(:newick), plan.make(sample.tree, taxa))
 }
 
 test "spelling and comments don't matter" {

@@ -1,13 +1,13 @@
 // Writes the nodes that a plan keeps, from the pieces of their original text.
 import ./annotations { Inherited }
-import ./names { Format }
 import ./newick { Parsed }
+import ./notation { Notation }
 import ./plan { Plan }
 import ./species { SpeciesList }
 
 type Writer {
   list: read SpeciesList,
-  format: Format,
+  notation: read Notation,
   parsed: read Parsed,
   plan: read Plan,
   inherited: read Map<Size, Inherited>,
@@ -17,12 +17,12 @@ type Writer {
 // Returns the new text of the tree, from its first token to its semicolon.
 pub fn tree_text(
   list: SpeciesList,
-  format: Format,
+  notation: Notation,
   parsed: Parsed,
   plan: Plan,
   inherited: Map<Size, Inherited>,
 ) -> Text {
-  var writer = Writer { list, format, parsed, plan, inherited }
+  var writer = Writer { list, notation, parsed, plan, inherited }
 
   // This is the path from the root to the last node that was started.
   var unfinished = List<Size>()
@@ -109,8 +109,8 @@ fn Writer.finish(edit self, at: Size, has_next_sibling: Bool) {
 fn Writer.add_label(edit self, at: Size) {
   label = @parsed.layouts[at].label
   taxon = @plan.taxa[at]
-  if taxon.species is some(species) and species != taxon.name {
-    @text.add(names.to_label(@list.spelling(species), label, @format))
+  if taxon.new_name() is some(name) and name != taxon.name {
+    @text.add(@notation.new_label(@list.spelling(name), label, taxon.name))
   } else if @inherited.get(at) is some(given) and given.label is some(moved) {
     @text.add(moved)
   } else {

@@ -2,9 +2,10 @@
 import scan
 import ./annotations { Inherited }
 import ./merge { Taxon }
-import ./names { Format }
+import ./names
 import ./newick { Parsed }
 import ./nexus
+import ./notation { Notation }
 import ./plan { Plan }
 import ./read_back
 import ./report { Event, Finding }
@@ -23,7 +24,7 @@ pub fn apply(list: SpeciesList, text: Str) -> Update {
 fn apply_to_newick(list: SpeciesList, text: Str) -> Update {
   var output = "", findings = List<Finding>()
   rest = newick.read_trees(text, parsed => {
-    written = update_tree(list, :newick, text, parsed, edit findings)
+    written = update_tree(list, Notation(:newick), text, parsed, edit findings)
     output.add(parsed.preface)
 
     // At the very start of a file, this part of a tip's name would be read as a byte-order mark.
@@ -43,7 +44,8 @@ fn apply_to_nexus(list: SpeciesList, text: Str) -> Update {
 
   var changes = List<Change>(), findings = List<Finding>()
   for tree in document.trees {
-    written = update_tree(list, :nexus, text, newick.read_tree_at(tree.start), edit findings)
+    written =
+      update_tree(list, Notation(:nexus), text, newick.read_tree_at(tree.start), edit findings)
     changes.push(Change { start: tree.start.offset(), end: tree.end, text: written })
   }
 
@@ -62,7 +64,7 @@ fn apply_to_nexus(list: SpeciesList, text: Str) -> Update {
 // Returns the new text of one of the trees in `text`. Fails if nothing would be left of it.
 fn update_tree(
   list: SpeciesList,
-  format: Format,
+  notation: Notation,
   text: Str,
   parsed: Parsed,
   edit findings: List<Finding>,
@@ -75,21 +77,24 @@ fn update_tree(
   report_nodes(list, parsed, planned, edit findings)
   findings.append(warnings.find(list, parsed, planned))
   inherited = annotations.move(parsed, planned, edit findings)
-  checked_text(list, format, parsed, planned, inherited)
+  checked_text(list, notation, parsed, planned, inherited)
 }
 
 fn checked_text(
   list: SpeciesList,
-  format: Format,
+  notation: Notation,
   parsed: Parsed,
   planned: Plan,
   inherited: Map<Size, Inherited>,
 ) -> Text {
   // This holds because of the check below, which no test can make fail. The claim keeps it there.
-  claim read_back.matches(result, planned)
+  claim read_back.matches(result, notation, planned)
 
-  written = rewrite.tree_text(list, format, parsed, planned, inherited)
-  if not read_back.matches(written, planned) { panic("the new text isn't the planned tree") }
+  written = rewrite.tree_text(list, notation, parsed, planned, inherited)
+  if not read_back.matches(written, notation, planned) {
+    panic("the new text isn't the planned tree")
+  }
+
   written
 }
 

@@ -263,6 +263,7 @@ test "each file's format decides which names need quotes" with scenarios {
 test "a NEXUS file with characters isn't changed" with scenarios {
   text = """
     #NEXUS
+    BEGIN TAXA; DIMENSIONS NTAX=2; TAXLABELS A1 B; END;
     BEGIN CHARACTERS; DIMENSIONS NCHAR=2; FORMAT DATATYPE=DNA;
     MATRIX
     A1 AC
@@ -274,7 +275,167 @@ test "a NEXUS file with characters isn't changed" with scenarios {
     """
   with_nexus(text, () => {
     expect run_command("t.csv a.nex")
-      == refusal("a.nex:2:7: this file would change, but its CHARACTERS block refers to names")
+      == refusal("a.nex:3:7: this file would change, but its CHARACTERS block refers to names")
+    expect read_file("a.nex") == text
+  })
+}
+
+test "declared names change in both lists, and are reported once" with scenarios {
+  before = """
+    #NEXUS
+    Begin taxa;
+    \tDimensions ntax=4;
+    \tTaxlabels
+    \t\tA1
+    \t\tW[&!color=#ff0000]
+    \t\tB
+    \t\tZ
+    \t\t;
+    End;
+    Begin trees;
+    \tTranslate
+    \t\t1 A1,
+    \t\t2 W,
+    \t\t3 B,
+    \t\t4 Z
+    \t\t;
+    tree STATE_0 [&lnP=-9.5] = [&R] (((1:1,2[&rate=2]:1):0.5,3:1.5)2:1,4:2.5);
+    tree STATE_1 = [&R] ((1:1,3:1):1,(2:1,4:1):1);
+    End;
+    begin figtree;
+    \tset tipLabels.fontName="sansserif";
+    end;
+
+    """
+  after = """
+    #NEXUS
+    Begin taxa;
+    \tDimensions ntax=3;
+    \tTaxlabels
+    \t\tA
+    \t\tB
+    \t\tZ
+    \t\t;
+    End;
+    Begin trees;
+    \tTranslate
+    \t\t1 A,
+    \t\t3 B,
+    \t\t4 Z
+    \t\t;
+    tree STATE_0 [&lnP=-9.5] = [&R] ((1:1.5,3:1.5)2:1,4:2.5);
+    tree STATE_1 = [&R] ((1:1,3:1):1,4:2);
+    End;
+    begin figtree;
+    \tset tipLabels.fontName="sansserif";
+    end;
+
+    """
+  with_nexus(before, () => {
+    expect run_command("t.csv a.nex") == printed([
+      "a.nex:5:3: renamed A1 to A",
+      "a.nex:6:3: removed W, which is withdrawn",
+      "a.nex:6:3: removed the comment [&!color=#ff0000]",
+      "a.nex:18:35: removed a fork that was left with one child",
+      "a.nex:18:40: removed the comment [&rate=2]",
+      "a.nex:19:34: removed a fork that was left with one child",
+      "a.nex: 1 tip isn't on the list",
+      "1 of 1 file changed",
+    ])
+    expect run_command("--unlisted t.csv a.nex")
+      == printed(["a.nex:7:3: Z isn't on the list", "0 of 1 file changed"])
+    expect read_file("a.nex") == after
+  })
+}
+
+test "synonyms that are one branch in every tree merge into one key" with scenarios {
+  before = """
+    #nexus
+    [ID: 42]
+    begin trees;
+       translate
+          1 A2,
+          2 B,
+          3 A1,
+          4 Old,
+          5 W;
+       tree one = ((1:1,3:2)Pair:1,2:1,4:1,5:1);
+       tree * two = [&U] ((3:3,5:1,1:4):1,(2:1,4:1):1);
+       tree 'no A2; = (W)' = (3:7,2:1,4:1);
+    end;
+
+    """
+  after = """
+    #nexus
+    [ID: 42]
+    begin trees;
+       translate
+          1 A,
+          2 B,
+          4 'Poa x-y';
+       tree one = (1:2 [group Pair],2:1,4:1);
+       tree * two = [&U] (1:5,(2:1,4:1):1);
+       tree 'no A2; = (W)' = (1:7,2:1,4:1);
+    end;
+
+    """
+  with_nexus(before, () => {
+    expect run_command("t.csv a.nex") == printed([
+      "a.nex:5:9: renamed A2 to A",
+      "a.nex:7:9: merged A1 into A",
+      "a.nex:8:9: renamed Old to Poa x-y",
+      "a.nex:9:9: removed W, which is withdrawn",
+      "a.nex:10:16: removed a fork that was left with one child",
+      "a.nex:10:16: kept the label Pair as a comment, since no fork is free for it",
+      "a.nex:11:23: removed a fork that was left with one child",
+      "1 of 1 file changed",
+    ])
+    expect read_file("a.nex") == after
+  })
+}
+
+test "synonyms that are apart in one tree keep their names in all" with scenarios {
+  before = """
+    #NEXUS
+    begin taxa; dimensions ntax=5; taxlabels A A1 B C W; end;
+    begin trees;
+    tree one = ((A:1,A1:1):1,(B:1,W:1):1,C:1);
+    tree two = ((A:1,B:1):1,(A1:1,C:1):1,W:1);
+    end;
+
+    """
+  after = """
+    #NEXUS
+    begin taxa; dimensions ntax=4; taxlabels A A1 B C; end;
+    begin trees;
+    tree one = ((A:1,A1:1):1,B:2,C:1);
+    tree two = ((A:1,B:1):1,(A1:1,C:1):1);
+    end;
+
+    """
+  with_nexus(before, () => {
+    expect run_command("t.csv a.nex") == printed([
+      "a.nex:2:44: kept the name A1, since A isn't one branch in every tree",
+      "a.nex:2:51: removed W, which is withdrawn",
+      "a.nex:4:26: removed a fork that was left with one child",
+      "a.nex:5:14: warning: A is one of 2 separate branches of A",
+      "a.nex:5:26: warning: A1 is one of 2 separate branches of A",
+      "1 of 1 file changed",
+    ])
+    expect run_command("t.csv a.nex") == printed([
+      "a.nex:2:44: kept the name A1, since A isn't one branch in every tree",
+      "a.nex:5:14: warning: A is one of 2 separate branches of A",
+      "a.nex:5:26: warning: A1 is one of 2 separate branches of A",
+      "0 of 1 file changed",
+    ])
+    expect read_file("a.nex") == after
+  })
+}
+
+test "an undeclared tip is refused" with scenarios {
+  text = "#NEXUS\nbegin trees;\ntranslate 1 A1, 2 B;\ntree t = (1:1,2:1,3:1);\nend;\n"
+  with_nexus(text, () => {
+    expect run_command("t.csv a.nex") == refusal("a.nex:4:19: this tip isn't declared")
     expect read_file("a.nex") == text
   })
 }

@@ -185,7 +185,7 @@ fn combine(taxa: [Taxon], first: Makeup, second: Makeup) -> Makeup {
   }
 }
 
-fn largest_branches(tree: Tree, taxa: [Taxon]) -> List<Size> {
+pub fn largest_branches(tree: Tree, taxa: [Taxon]) -> List<Size> {
   require taxa.size == tree.nodes.size
   proved require every at, node in tree.nodes { node.is_tip or taxa[at].species is none }
   claim are_largest_branches(tree, taxa, result)

@@ -2,7 +2,8 @@
 // series of commands, as in `#NEXUS BEGIN TREES; TREE one = (A,B); END;`.
 import scan
 import ./name_list { NameList }
-import ./newick
+import ./newick { Parsed }
+import ./notation { Notation }
 import ./splice { Piece }
 
 // `start` is at the tree's first token, and `end` is just past its semicolon.
@@ -10,6 +11,7 @@ pub data TreeText { start: scan.Scanner, end: Size }
 
 pub data Document {
   text: Str,
+  notation: Notation,
   trees: List<TreeText> = [],
   ntax: Piece? = none,  // This is the number that the TAXA block gives.
   taxlabels: NameList? = none,
@@ -35,7 +37,8 @@ pub fn is_nexus(text: Str) -> Bool {
 // Fails for any mistake outside the trees themselves. A file may have thousands of those, so
 // they're left to be read one at a time.
 pub fn read(text: Str) -> Document {
-  var input = scan.new(text), document = Document { text }, blocks = Set<Text>()
+  var input = scan.new(text), blocks = Set<Text>()
+  var document = Document { text, notation: Notation(:nexus) }
   _ = input.eat("\u{feff}")
   expect_keyword(edit input, signature)
   while not input.is_at_end() {
@@ -67,6 +70,29 @@ pub fn Document.error_at(self, offset: Size, message: Str) -> scan.ParseError {
   scan.new(@text).error_at(offset, message)
 }
 
+// Returns the declared name that each node of a tree stands for, which is none for a fork. Fails if
+// a tip has no such name, or the same one as another tip.
+pub fn Document.tip_names(self, parsed: Parsed) -> List<Text?> {
+  var tips = List<Text?>(), seen = Set<Size>()
+  for at, layout in parsed.layouts {
+    if not parsed.tree.nodes[at].is_tip {
+      tips.push(none)
+      continue
+    }
+
+    name = @notation.name_of(layout.label)
+    declaration = @declared.get(name) else fail @error_at(layout.offset, "this tip isn't declared")
+    if seen.has(declaration) {
+      fail @error_at(layout.offset, "{name} is in this tree twice")
+    }
+
+    seen.add(declaration)
+    tips.push(name)
+  }
+
+  tips
+}
+
 fn Document.check_declarations(self) {
   count = @taxlabels?.entries.size else 0
   if @ntax is some(ntax) and ntax.text.parse_digits(10) != count {
@@ -96,14 +122,14 @@ fn Document.read_block(edit self, edit input: scan.Scanner, block: Str) {
       (_, "END" | "ENDBLOCK") => return expect_semicolon(edit input)
       ("TAXA", "DIMENSIONS") if @ntax is none => @ntax = read_ntax(edit input)
       ("TAXA", "TAXLABELS") if @taxlabels is none => {
-        @taxlabels = read_names(edit input, keyword, edit @declared, has_keys: false)
+        @taxlabels = @read_names(edit input, keyword, has_keys: false)
       }
       ("TREES", "TRANSLATE") if @translate is none => {
         if not @trees.is_empty() {
           fail input.error_at(keyword.offset, "TRANSLATE has to come before the trees")
         }
 
-        @translate = read_names(edit input, keyword, edit @declared, has_keys: true)
+        @translate = @read_names(edit input, keyword, has_keys: true)
       }
       ("TAXA", "DIMENSIONS" | "TAXLABELS") | ("TREES", "TRANSLATE") => {
         fail input.error_at(keyword.offset, "this is a second {command}")
@@ -123,14 +149,19 @@ fn read_ntax(edit input: scan.Scanner) -> Piece {
   number
 }
 
-fn read_names(
+fn Document.read_names(
+  edit self,
   edit input: scan.Scanner,
   keyword: Piece,
-  edit declared: Map<Text, Size>,
   has_keys: Bool,
 ) -> NameList {
   list = name_list.read(edit input, keyword, has_keys)
-  for entry in list.entries { _ = declared.get_or_insert(entry.name(), entry.label.offset) }
+  for entry in list.entries {
+    name = entry.name()
+    _ = @declared.get_or_insert(name, entry.label.offset)
+    if entry.key is some(key) { @notation.add_key(key.text, name) }
+  }
+
   list
 }
 

@@ -14,6 +14,8 @@ pub fn Notation.add_key(edit self, key: Str, name: Str) {
   @keys_by_name[name] = key
 }
 
+pub fn Notation.key_of(self, name: Str) -> read Text? { @keys_by_name.get(name) }
+
 // A label that could be a key or a name is a key.
 pub fn Notation.name_of(self, label: Str) -> Text {
   word = names.of_label(label)
@@ -34,7 +36,7 @@ pub fn Notation.new_label(self, spelling: Str, old_label: Str, old_name: Str) ->
   name = names.normalize(spelling)
   if @name_of(old_label) == name { return old_label }
 
-  key = @keys_by_name.get(name) else return spelled_out
+  key = @key_of(name) else return spelled_out
   was_key = names.of_label(old_label) != old_name
   if was_key or @name_of(spelled_out) != name { key } else { spelled_out }
 }

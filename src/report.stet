@@ -1,11 +1,13 @@
 // Tells the curators what was changed, and what they should look at.
 import printf
+import ./merge { Taxon }
 import ./species { SpeciesList }
 
 pub type Event =
   | renamed(name: Text, species: Text)
   | merged(name: Text, species: Text)
   | withdrawn(name: Text)
+  | held_back(name: Text, species: Text)
   | apart(name: Text, species: Text, branch_count: Int)
   | unlisted(name: Text)
   | fork_removed
@@ -17,11 +19,27 @@ pub type Event =
 // `offset` is a place in the file as it was before the update.
 pub data Finding { offset: Size, event: Event }
 
+// What there is to say of a name, at a tip or where it's declared.
+pub fn event_for(list: SpeciesList, taxon: Taxon, stays: Bool) -> Event? {
+  name = taxon.name
+  if name.is_empty() { return none }
+
+  species = taxon.species else return :withdrawn(name)
+  if not stays { return :merged(name, species) }
+  if species == name {
+    return if list.has(name) { none } else { :unlisted(name) }
+  }
+
+  if taxon.standing is :held_back { :held_back(name, species) } else { :renamed(name, species) }
+}
+
 fn describe(event: Event, list: SpeciesList) -> Text {
   match event {
     :renamed(name, species) => "renamed {list.spelling(name)} to {list.spelling(species)}"
     :merged(name, species) => "merged {list.spelling(name)} into {list.spelling(species)}"
     :withdrawn(name) => "removed {list.spelling(name)}, which is withdrawn"
+    :held_back(name, species) => "kept the name {list.spelling(name)}, since "
+      + "{list.spelling(species)} isn't one branch in every tree"
     :apart(name, species, count) => "warning: {list.spelling(name)} is one of {count} "
       + "separate branches of {list.spelling(species)}"
     :unlisted(name) => "{name} isn't on the list"

@@ -1,14 +1,15 @@
 // Applies the species list to the text of one file.
 import scan
 import ./annotations { Inherited }
+import ./declared { Declared }
 import ./merge { Taxon }
 import ./names
 import ./newick { Parsed }
-import ./nexus
+import ./nexus { Document }
 import ./notation { Notation }
 import ./plan { Plan }
 import ./read_back
-import ./report { Event, Finding }
+import ./report { Finding }
 import ./rewrite
 import ./species { SpeciesList }
 import ./splice { Change }
@@ -18,13 +19,18 @@ pub data Update { text: Text, findings: List<Finding> }
 
 // Fails if the text is neither Newick nor NEXUS, or if the list can't be applied to it.
 pub fn apply(list: SpeciesList, text: Str) -> Update {
-  if nexus.is_nexus(text) { apply_to_nexus(list, text) } else { apply_to_newick(list, text) }
+  if nexus.is_nexus(text) {
+    apply_to_nexus(list, nexus.read(text))
+  } else {
+    apply_to_newick(list, text)
+  }
 }
 
 fn apply_to_newick(list: SpeciesList, text: Str) -> Update {
   var output = "", findings = List<Finding>()
   rest = newick.read_trees(text, parsed => {
-    written = update_tree(list, Notation(:newick), text, parsed, edit findings)
+    planned = plan_by_tips(list, text, parsed, edit findings)
+    written = carry_out(list, Notation(:newick), parsed, planned, edit findings)
     output.add(parsed.preface)
 
     // At the very start of a file, this part of a tip's name would be read as a byte-order mark.
@@ -36,20 +42,26 @@ fn apply_to_newick(list: SpeciesList, text: Str) -> Update {
   Update { text: output, findings }
 }
 
-fn apply_to_nexus(list: SpeciesList, text: Str) -> Update {
-  document = nexus.read(text)
-  if document.declared.values().first() is some(offset) {
-    fail document.error_at(offset, "declared names can't be updated yet")
-  }
-
-  var changes = List<Change>(), findings = List<Finding>()
+fn apply_to_nexus(list: SpeciesList, document: Document) -> Update {
+  text = document.text
+  settled = Declared(list, document)
+  var findings = List<Finding>()
+  var changes = settled.changes(edit findings)
   for tree in document.trees {
-    written =
-      update_tree(list, Notation(:nexus), text, newick.read_tree_at(tree.start), edit findings)
+    parsed = newick.read_tree_at(tree.start)
+    planned = if document.declared.is_empty() {
+      plan_by_tips(list, text, parsed, edit findings)
+    } else {
+      plan_tree(text, parsed, settled.identify(parsed))
+    }
+
+    written = carry_out(list, settled.notation, parsed, planned, edit findings)
     changes.push(Change { start: tree.start.offset(), end: tree.end, text: written })
   }
 
   output = splice.apply(text, changes)
+  if not settled.matches(output) { panic("the new text doesn't declare the settled names") }
+
   if output != text and document.dependent_block is some(block) {
     name = block.text.upper_ascii()
     fail document.error_at(
@@ -61,20 +73,50 @@ fn apply_to_nexus(list: SpeciesList, text: Str) -> Update {
   Update { text: output, findings }
 }
 
-// Returns the new text of one of the trees in `text`. Fails if nothing would be left of it.
-fn update_tree(
+// Where no names are declared, each tree is planned by itself, and names are reported at its tips.
+fn plan_by_tips(
   list: SpeciesList,
-  notation: Notation,
   text: Str,
   parsed: Parsed,
   edit findings: List<Finding>,
-) -> Text {
-  planned = plan.make(parsed.tree, identify(list, parsed))
+) -> Plan {
+  planned = plan_tree(text, parsed, identify(list, parsed))
+  for at, taxon in planned.taxa {
+    if report.event_for(list, taxon, stays: planned.keeps(at)) is some(event) {
+      findings.push(Finding { offset: parsed.layouts[at].offset, event })
+    }
+  }
+
+  planned
+}
+
+// Fails if nothing would be left of the tree. `text` is that of its whole file.
+fn plan_tree(text: Str, parsed: Parsed, take taxa: List<Taxon>) -> Plan {
+  planned = plan.make(parsed.tree, taxa)
   if planned.pruned.fates[0] is :removed {
     fail scan.new(text).error_at(parsed.layouts[0].offset, "every tip of this tree is withdrawn")
   }
 
-  report_nodes(list, parsed, planned, edit findings)
+  planned
+}
+
+// Returns the tree's new text, and reports its forks, warnings, labels and comments.
+fn carry_out(
+  list: SpeciesList,
+  notation: Notation,
+  parsed: Parsed,
+  planned: Plan,
+  edit findings: List<Finding>,
+) -> Text {
+  proved require planned.fits(parsed.tree)
+  require parsed.layouts.size == parsed.tree.nodes.size
+
+  for at, fate in planned.pruned.fates {
+    if fate is :bypassed(_) {
+      findings.push(Finding { offset: parsed.layouts[at].offset, event: :fork_removed })
+    }
+  }
+
   findings.append(warnings.find(list, parsed, planned))
   inherited = annotations.move(parsed, planned, edit findings)
   checked_text(list, notation, parsed, planned, inherited)
@@ -104,22 +146,4 @@ fn identify(list: SpeciesList, parsed: Parsed) -> List<Taxon> {
     name = names.of_label(parsed.layouts[at].label)
     Taxon { species: list.current_name(name), name }
   })
-}
-
-fn report_nodes(list: SpeciesList, parsed: Parsed, planned: Plan, edit findings: List<Finding>) {
-  for at in 0..planned.taxa.size {
-    offset = parsed.layouts[at].offset
-    if what_happened(list, planned, at) is some(event) { findings.push(Finding { offset, event }) }
-  }
-}
-
-fn what_happened(list: SpeciesList, planned: Plan, at: Size) -> Event? {
-  if planned.pruned.fates[at] is :bypassed(_) { return :fork_removed }
-  name = planned.taxa[at].name
-  if name.is_empty() { return none }
-
-  species = planned.taxa[at].species else return :withdrawn(name)
-  if not planned.keeps(at) { return :merged(name, species) }
-  if species != name { return :renamed(name, species) }
-  if list.has(name) { none } else { :unlisted(name) }
 }

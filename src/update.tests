@@ -212,6 +212,30 @@ test "a block that refers to names is only refused if the file would change" {
   expect updated(unchanged) == unchanged
 }
 
+fn declaring(taxlabels: Str, trees: Str) -> Text {
+  "#NEXUS begin taxa; taxlabels {taxlabels}; end; begin trees;\n{trees}\nend;"
+}
+
+test "where names are declared, each tip has to be one of them, once" {
+  text = declaring("A B", "translate 1 A;\ntree t = (1,{each("2", "X", "", "1", "A")});")
+  expect updated(text) fails scan.ParseError { line: 3, column: 13, .. }
+}
+
+test "a tip is spelled out if the name that stays has no key" {
+  expect updated(declaring("A1 A B", "translate 1 A1;\ntree t = (1,B);"))
+    == declaring("A B", "tree t = (A,B);")
+}
+
+test "a renamed tip never comes to be read as another name's key" {
+  expect updated(nexus_of("translate 1 A1, A B; tree t = (A1,A);"))
+    == nexus_of("translate 1 A, A B; tree t = (1,A);")
+  expect updated(declaring("A1 B", "translate A B; tree t = (A1,A);")) fails scan.ParseError {
+    line: 2,
+    column: 26,
+    ..,
+  }
+}
+
 table Gap | text: Str {
   nothing | ""
   space   | " "

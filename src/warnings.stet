@@ -74,6 +74,18 @@ pub fn find(list: SpeciesList, parsed: Parsed, plan: Plan) -> List<Finding> {
   findings
 }
 
+pub fn species_apart(list: SpeciesList, tree: Tree, taxa: [Taxon]) -> Set<Text> {
+  require taxa.size == tree.nodes.size
+  require every at, node in tree.nodes { node.is_tip or taxa[at].species is none }
+
+  var apart = Set<Text>()
+  for species, count in count_branches(list, taxa, merge.largest_branches(tree, taxa)) {
+    if count > 1 { apart.add(species) }
+  }
+
+  apart
+}
+
 // Counts the separate branches that each species on the list is found on.
 fn count_branches(list: SpeciesList, taxa: [Taxon], branches: [Size]) -> Map<Text, Int> {
   proved require branches.size == taxa.size, has_one_species_each(taxa, branches)

@@ -1,0 +1,114 @@
+// Applies the species list to the names that a NEXUS file declares.
+import ./merge { Taxon }
+import ./name_list { Entry }
+import ./names
+import ./newick { Parsed }
+import ./nexus { Document }
+import ./notation { Notation }
+import ./report { Finding }
+import ./settle { stays_declared }
+import ./species { SpeciesList }
+import ./splice { Change }
+import ./warnings
+
+pub type Declared {
+  list: read SpeciesList,
+  document: read Document,
+  taxa: Map<Text, Taxon>,
+  pub readonly notation: Notation,  // This has the keys that stay, with their new names.
+}
+
+pub fn Declared.new(list: SpeciesList, document: Document) -> Declared {
+  taxa = settle.decide(list, document.declared.keys(), species_apart(list, document))
+  var notation = Notation(:nexus)
+  for name, taxon in taxa {
+    key = document.notation.key_of(name) else continue
+    if stays_declared(taxon) and taxon.new_name() is some(new) { notation.add_key(key, new) }
+  }
+
+  Declared { list, document, taxa, notation }
+}
+
+// Finds the species that aren't one whole branch in every tree.
+fn species_apart(list: SpeciesList, document: Document) -> Set<Text> {
+  var apart = Set<Text>()
+
+  // No tree may have a name twice, so without synonyms there's no need to read them an extra time.
+  species = document.declared.filter_map((name, _) => list.current_name(name))
+  if Set.of(species).size == species.size { return apart }
+
+  for tree in document.trees {
+    parsed = newick.read_tree_at(tree.start)
+    taxa = document.tip_names(parsed).map(tip => {
+      if tip is some(name) { Taxon { name, species: list.current_name(name) } } else { Taxon {} }
+    })
+
+    apart.add_all(warnings.species_apart(list, parsed.tree, taxa))
+  }
+
+  apart
+}
+
+fn Declared.taxon(self, name: Str) -> read Taxon {
+  @taxa.get(name) else panic("the name is declared")
+}
+
+// Fails if one of the tips couldn't be made to stand for its new name.
+pub fn Declared.identify(self, parsed: Parsed) -> List<Taxon> {
+  taxa =
+    @document.tip_names(parsed).map(tip => if tip is some(name) { @taxon(name) } else { Taxon {} })
+  for at, taxon in taxa {
+    if taxon.new_name() is some(name) and name != taxon.name and not @notation.can_write(name) {
+      message = "this tip's new name, {@list.spelling(name)}, is another name's key"
+      fail @document.error_at(parsed.layouts[at].offset, message)
+    }
+  }
+
+  taxa
+}
+
+// Returns the changes to the lists and to NTAX, and reports what becomes of each name.
+pub fn Declared.changes(self, edit findings: List<Finding>) -> List<Change> {
+  for name, offset in @document.declared {
+    taxon = @taxon(name)
+    if report.event_for(@list, taxon, stays: stays_declared(taxon)) is some(event) {
+      findings.push(Finding { offset, event })
+    }
+  }
+
+  var changes = List<Change>()
+  if @document.taxlabels is some(taxlabels) {
+    changes += taxlabels.changes(taxlabels.entries.map(entry => @new_label(entry)), edit findings)
+  }
+
+  if @document.translate is some(translate) {
+    changes += translate.changes(translate.entries.map(entry => @new_label(entry)), edit findings)
+  }
+
+  count = @taxa.count((_, taxon) => stays_declared(taxon))
+  if @document.ntax is some(ntax) and count != @taxa.size {
+    changes.push(ntax.replaced_by("{count}"))
+  }
+
+  changes
+}
+
+// Returns none if the entry goes.
+fn Declared.new_label(self, entry: Entry) -> Text? {
+  taxon = @taxon(entry.name())
+  if not stays_declared(taxon) { return none }
+
+  name = try taxon.new_name()
+  if name == taxon.name { return entry.label.text }
+  names.to_label(@list.spelling(name), entry.label.text, :nexus)
+}
+
+// Whether `text` is sound NEXUS that declares just the names that stay, with their keys.
+pub fn Declared.matches(self, text: Str) -> Bool {
+  written = nexus.read(text) catch _ { return false }
+  staying = @taxa.values().filter(stays_declared)
+  written.notation == @notation
+    and written.trees.size == @document.trees.size
+    and written.declared.size == staying.size
+    and staying.all(taxon => taxon.new_name() is some(name) and written.declared.has(name))
+}

@@ -5,19 +5,19 @@ import ./model_list { Name, Revision, Row }
 type Spelling = usual | quoted | padded
 
 // Of two labels that meet on a fork, the outer one only wins if it has a higher rank.
-table ForkLabel   | text: Str      | rank: Int {
-  blank           | ""             | 0
-  first           | "G"            | 3
-  second          | "H"            | 3
-  quoted          | "'H''s [kin]'" | 3
-  numbered        | "G/2"          | 3
-  support         | "95"           | 2
-  percentage      | "80%"          | 2
-  quoted_support  | "'80% / 0.9'"  | 2
-  partial_support | "/100"         | 2
-  marked_support  | "*/95/-"       | 2
-  empty_quotes    | "''"           | 1
-  underscore      | "_"            | 1
+pub table ForkLabel | text: Str      | rank: Int {
+  blank             | ""             | 0
+  first             | "G"            | 3
+  second            | "H"            | 3
+  quoted            | "'H''s [kin]'" | 3
+  numbered          | "G/2"          | 3
+  support           | "95"           | 2
+  percentage        | "80%"          | 2
+  quoted_support    | "'80% / 0.9'"  | 2
+  partial_support   | "/100"         | 2
+  marked_support    | "*/95/-"       | 2
+  empty_quotes      | "''"           | 1
+  underscore        | "_"            | 1
 }
 
 fn rank_of(label: Str) -> Int {
@@ -112,7 +112,7 @@ pub fn Writer.write(edit self, branch: Branch) -> Text {
   text
 }
 
-fn Writer.next_gap(edit self) -> Text { @gaps.pop() else "" }
+pub fn Writer.next_gap(edit self) -> Text { @gaps.pop() else "" }
 
 pub fn Branch.plain_text(self) -> Text {
   var writer = Writer {}
@@ -124,7 +124,7 @@ pub fn Branch.tips(self) -> List<Tip> {
 }
 
 // Divides the tips that aren't withdrawn into the largest branches that have just one species.
-fn Branch.groups(self) -> List<List<Tip>> {
+pub fn Branch.groups(self) -> List<List<Tip>> {
   living = @tips().filter(tip => tip.species is not none)
   if living.is_empty() { return [] }
   if living.all(tip => tip.species == living[0].species) { return [living] }
@@ -219,17 +219,18 @@ pub fn Branch.updated(self, rows: [Row]) -> Branch {
   @keeping(@staying(), rows) else panic("a drawn tree has a tip that isn't withdrawn")
 }
 
+pub fn new_label(rows: [Row], name: Name, old_label: Str) -> Text {
+  if not old_label.starts_with("'") and not name.written.starts_with("'") { return name.written }
+  model_list.style_of(rows, name).respell(name.quoted)
+}
+
 // Returns none if no tip is left.
-fn Branch.keeping(self, staying: [Tip], rows: [Row]) -> Branch? {
+pub fn Branch.keeping(self, staying: [Tip], rows: [Row]) -> Branch? {
   if @tip is some(tip) {
     species = try tip.species
     if not staying.has(tip) { return none }
     if species == tip.name { return self }
-    if not @label.starts_with("'") and not species.written.starts_with("'") {
-      return Branch { ..self, label: species.written }
-    }
-
-    return Branch { ..self, label: model_list.style_of(rows, species).respell(species.quoted) }
+    return Branch { ..self, label: new_label(rows, species, @label) }
   }
 
   var children = List<Branch>()

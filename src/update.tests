@@ -1,5 +1,6 @@
 import ./model
 import ./model_list { Revision }
+import ./model_nexus
 
 const rows = """
   name,status,accepted_name
@@ -446,6 +447,75 @@ test "a NEXUS tree with no declared names is treated and reported as in Newick" 
   text = nexus_of("tree t = {sample.text()}")
   expect apply(sample.list(), text).text == nexus_of("tree t = {sample.update().text}")
   expect sample.report_on(text) == sample.report_on(sample.text())
+}
+
+// A NEXUS file that declares its names, and a list to apply to it.
+data NexusSample { draw: model_nexus.Draw, gaps: List<Gap> }
+
+fn NexusSample.list(self) -> SpeciesList { species.parse(@draw.revision.text()) }
+fn NexusSample.text(self) -> Text { @draw.file().text(writer_with(@gaps)) }
+fn NexusSample.new_text(self) -> Text { apply(@list(), @text()).text }
+
+fn NexusSample.report_on(self, text: Str) -> List<Text> {
+  Sample { steps: [], gaps: [], revision: @draw.revision }.report_on(text)
+}
+
+test "the new NEXUS file is the model's" (sample: NexusSample) {
+  expect bare(sample.new_text()) == bare(sample.draw.file().updated().text(model.Writer {}))
+}
+
+test "what's reported of each declared name, and each warning, is the model's" (
+  sample: NexusSample,
+) {
+  expect sample.report_on(sample.text()).filter(is_about_a_tip) == sample.draw.file().name_report()
+}
+
+test "a second run on a NEXUS file changes nothing, and holds back the same names" (
+  sample: NexusSample,
+) {
+  once = sample.new_text()
+  expect apply(sample.list(), once).text == once
+  held = [sample.text(), once].map(text => {
+    sample.report_on(text).filter(line => line.starts_with("kept the name"))
+  })
+
+  expect held[0] == held[1]
+}
+
+test "each comment of a NEXUS file is either kept or quoted, once" (sample: NexusSample) {
+  text = sample.text()
+  accounted = sample.new_text() + sample.report_on(text).join(" ")
+  for at in 0..sample.gaps.size * 4 {
+    for mark in ["<{at}>", "[{at}/100]", "[{at}.5]"] {
+      expect accounted.count(mark) == text.count(mark)
+    }
+  }
+}
+
+// Fails if NTAX is wrong, a name is there twice or a tip isn't declared.
+fn names_in_each_tree(text: Str) -> List<Set<Text>> {
+  document = nexus.read(text)
+  var trees = List<Set<Text>>()
+  for tree in document.trees {
+    trees.push(Set.of(document.tip_names(newick.read_tree_at(tree.start)).filter_map(tip => tip)))
+  }
+
+  trees
+}
+
+test "each tree keeps its species, and trees that had the same tips still do" (
+  sample: NexusSample,
+) {
+  list = sample.list()
+  before = names_in_each_tree(sample.text())
+  after = names_in_each_tree(sample.new_text())
+  for at, tips in before {
+    expect Set.of(after[at].filter_map(name => list.current_name(name)))
+      == Set.of(tips.filter_map(name => list.current_name(name)))
+    for other in 0..at {
+      if before[other] == tips { expect after[other] == after[at] }
+    }
+  }
 }
 
 // The new name ends up as the first text of its file, and as a tip among others. In quotes, it has

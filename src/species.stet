@@ -14,6 +14,9 @@ data Columns { count: Size, name: Size, status: Size, target: Size? }
 // Each name leads straight to its accepted name, or to none if it's withdrawn. `spellings`
 // has just the names that the table spells with an underscore.
 pub type SpeciesList { current: Map<Text, Text?>, spellings: Map<Text, Text> }
+  claim every _, target in @current {
+    if target is some(accepted) { @current.get(accepted) is some(again) and again == accepted }
+  }
 
 pub data TableError { line: Int, message: Text }
 

@@ -43,6 +43,8 @@ fn apply_to_newick(list: SpeciesList, text: Str) -> Update {
 }
 
 fn apply_to_nexus(list: SpeciesList, document: Document) -> Update {
+  claim if succeeds and document.dependent_block is not none { result.text == document.text }
+
   text = document.text
   settled = Declared(list, document)
   var findings = List<Finding>()

@@ -77,10 +77,35 @@ pub fn find(list: SpeciesList, parsed: Parsed, plan: Plan) -> List<Finding> {
 pub fn species_apart(list: SpeciesList, tree: Tree, taxa: [Taxon]) -> Set<Text> {
   require taxa.size == tree.nodes.size
   require every at, node in tree.nodes { node.is_tip or taxa[at].species is none }
+  claim every taxon in taxa {
+    if taxon.species is some(species) {
+      result.has(species) == (list.has(species) and not is_together(tree, taxa, species))
+    }
+  }
 
+  claim every species in result {
+    any taxon in taxa { taxon.species == species }
+  }
+
+  branches = merge.largest_branches(tree, taxa)
+  counts = count_branches(list, taxa, branches)
   var apart = Set<Text>()
-  for species, count in count_branches(list, taxa, merge.largest_branches(tree, taxa)) {
+  for species, count in counts {
+    invariant every done: Text {
+      apart.has(done) == (not _rest.has(done) and counts.get(done) is some(found) and found > 1)
+    }
+
     if count > 1 { apart.add(species) }
+  }
+
+  prove every at, taxon in taxa {
+    if taxon.species is some(species) {
+      is_together(tree, taxa, species) == not is_split(taxa, branches, taxa.size, species)
+    }
+  } by {
+    if taxon.species is some(species) {
+      is_together_on_one_branch(tree, taxa, branches, at, species)
+    }
   }
 
   apart

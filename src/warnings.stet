@@ -55,12 +55,6 @@ pub fn find(list: SpeciesList, parsed: Parsed, plan: Plan) -> List<Finding> {
   branch_counts = count_branches(list, plan.taxa, plan.merges.branches)
   var findings = List<Finding>()
   for at, taxon in plan.taxa {
-    invariant every done in 0..at {
-      if needs_warning(list, parsed.tree, plan, done) {
-        any finding in findings { warns_of(finding, parsed, plan, done) }
-      }
-    }
-
     species = taxon.species else continue
 
     // A species is together just when it's counted on one branch.

@@ -61,9 +61,7 @@ fn apply_to_nexus(list: SpeciesList, document: Document) -> Update {
     changes.push(Change { start: tree.start.offset(), end: tree.end, text: written })
   }
 
-  output = splice.apply(text, changes)
-  if not settled.matches(output) { panic("the new text doesn't declare the settled names") }
-
+  output = checked_nexus_text(settled, text, changes)
   if output != text and document.dependent_block is some(block) {
     name = block.text.upper_ascii()
     fail document.error_at(
@@ -73,6 +71,15 @@ fn apply_to_nexus(list: SpeciesList, document: Document) -> Update {
   }
 
   Update { text: output, findings }
+}
+
+fn checked_nexus_text(settled: Declared, text: Str, take changes: List<Change>) -> Text {
+  // As in `checked_text`, this keeps the check there.
+  claim settled.matches(result)
+
+  output = splice.apply(text, changes)
+  if not settled.matches(output) { panic("the new text doesn't declare the settled names") }
+  output
 }
 
 // Where no names are declared, each tree is planned by itself, and names are reported at its tips.

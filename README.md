@@ -1,6 +1,6 @@
 # retip
 
-Applies a revised species list to evolutionary trees in the Newick format, and edits their files in place. It renames tips, merges synonyms, prunes withdrawn species and removes the forks that this leaves with one child. Distances between the tips that stay don't change, and nor does the text of any branch that the list doesn't touch.
+Applies a revised species list to evolutionary trees in the Newick or NEXUS format, and edits their files in place. It renames tips, merges synonyms, prunes withdrawn species and removes the forks that this leaves with one child. Distances between the tips that stay don't change, and nor does the text of any branch that the list doesn't touch.
 
 ## Running it
 
@@ -31,18 +31,42 @@ A file is saved by replacing it, so any other hard links to it keep the old text
 | Exit code | Meaning |
 |-|-|
 | 0 | Done, with or without warnings. |
-| 1 | An input is unreadable or wrong, or a tree would be left empty. No file was changed. |
+| 1 | An input is unreadable or wrong, a tree would be left empty, or a NEXUS file is past the limits below. No file was changed. |
 | 2 | The command line is wrong. |
 | 3 | The report couldn't be printed, so nothing was saved, or some file couldn't be saved. It's safe to run it again. |
 
 A tree of a million tips takes 3 to 6 seconds and about 1.5 GB of memory, whatever its depth.
 
+## NEXUS files
+
+A file that starts with `#NEXUS` is NEXUS, and keywords may be in any case. Each `TREE name = …;` in its TREES block is updated, and all other text stays, apart from the declarations below. A new name also gets quotes if it has any of ``{}/\=*"`+-<>``. If no names are declared, the trees are otherwise treated and reported as in Newick.
+
+Names are declared by TAXLABELS in a TAXA block, by TRANSLATE, or by both. A tip is then a TRANSLATE key, or else a declared name, and names are settled for the whole file:
+- A renaming changes each declaration, and the tips that spell the name out. Keys are never renumbered.
+- A withdrawn name leaves every tree and declaration.
+- A species' several names merge only if its tips are one whole branch in every tree that has any. The name that stays is the accepted one, or else the first declared, which is renamed. Its tip stays, and a tree without that tip keeps its first of the species, rewritten to stand for that name.
+- Otherwise they're held back: none is renamed or merged in any tree, and each run says `kept the name A1, since A isn't one branch in every tree`.
+- A removed entry takes the comments directly after it on its line, which are reported. NTAX is corrected.
+
+Each name is reported or counted once, where it's first declared. Forks, labels, comments and warnings are reported in each tree.
+
+**Limits.** These are refused with exit code 1 and a line and column, and no file is changed:
+- Broken NEXUS, no tree, or a second TAXA or TREES block.
+- A wrong NTAX, a name or key twice in one list, or a TRANSLATE name that TAXLABELS lacks.
+- Where names are declared, an undeclared tip, or one name twice in a tree.
+- A tip whose new name is another name's key, and has no key of its own.
+- A file that would change and has a DATA, CHARACTERS, UNALIGNED, DISTANCES or SETS block, since those refer to names. The error names the block.
+
+Names in any other block, such as an outgroup in a MRBAYES block, aren't updated.
+
+A sample of 10,000 trees with 100 tips each takes about 3 seconds. Two trees with half a million declared names take 8 seconds and 1.4 GB.
+
 ## What's proved, and what's tested
 
-**Proved** of the new tree as it's worked out in memory, given the old tree and each tip's name and species:
+**Proved** of the new tree as it's worked out in memory, given the old tree and each tip's name, its species and whether it's held back:
 - The total branch length between any two tips that stay is exactly what it was.
 - Any two tips that stay meet at the fork that they met at before, so they're grouped as they were, with or without lengths.
-- A tip merges only into one of the same species, on a branch that has no other species left on it, and has that one under more than one name. Just one tip stays on each such branch.
+- A tip merges only into one of the same species, on a branch that has no other species left on it, and has that one under more than one name. Just one tip stays on each such branch, except that tips which are held back all stay.
 - Withdrawn tips go. Any other tip stays, or merges into one that stays.
 - No fork is left empty, or with one child unless it had only one all along.
 - A fork's label stays on, or moves to, a fork with just the same surviving tips. Otherwise it's set aside to be quoted in the report. That it's only set aside when no fork is free for it is only tested.
@@ -51,9 +75,12 @@ A tree of a million tips takes 3 to 6 seconds and about 1.5 GB of memory, whatev
 **Proved** of the other steps:
 - Given a length's text, it's read as exactly the number that it spells, and is refused only if it isn't a number or is past the limit. Lengths are added and compared exactly.
 - Given a table's rows, and if it isn't refused, each merged name leads to the accepted name at the end of its chain. Accepted and unlisted names stay, and just the withdrawn ones go. The spelling that's looked up for a name is the one that was read for it.
+- Given a tree and its tips' species, a listed species is found to be apart just if no branch holds all of it and no other.
+- Given a NEXUS file's declared names and the species that are apart, just those species are held back, and withdrawn names go. Every other name becomes one of the same species that's still declared, and no two names that stay become the same.
+- Once a block such as DATA has been found in a file, the file is refused or its text is the same. Finding the block is only tested.
 - A dry run writes no file. No file is written until a new text is ready for every one of them, and its own report has been printed. It's only written by the library's call that replaces a file all at once, and not at all if its text is the same.
 
-**Checked on every run:** before anything is saved, each new tree's text is read back, and has to have the shape, tip names and lengths that were worked out. That uses the program's own reader, and doesn't look at forks' labels, at comments, or at whether a name has an underscore or a space.
+**Checked on every run:** before anything is saved, each new tree's text is read back, and has to have the shape, tip names and lengths that were worked out. A NEXUS file is read back too, and has to declare just the names and keys that were settled, none twice, with the right NTAX. That uses the program's own reader, and doesn't look at forks' labels, at comments, or at whether a name has an underscore or a space.
 
 **Only tested,** mostly against a plain model on generated trees and tables, with names that need quotes and lengths in every spelling:
 - Dividing a tree's text into tips, forks, names and lengths, reading a table's rows, and looking up each tip's name.
@@ -63,7 +90,10 @@ A tree of a million tips takes 3 to 6 seconds and about 1.5 GB of memory, whatev
 - That labels and warnings get from memory into the new text and the printed report, which label wins a fork, where one goes as a comment, and the count in a warning.
 - That each comment stays with the same tips or is quoted, that untouched text and order are kept, and that a second run changes nothing.
 - That a fork's bracketed support stays right after its length, or goes with it and is quoted.
+- Reading a NEXUS file's declarations, gathering the species that are apart from all of its trees, which name stays, whether a tip is written as a key, and what's reported.
+- That trees with the same tips in a NEXUS file that declares names still have the same tips.
 
 **Only tested on examples:**
 - Which side of its branch a comment moves to, how a changed branch is indented, and the lines and columns in the report.
+- Which NEXUS files are refused, that the text around their trees is kept, and the whitespace and comments that a removed entry takes.
 - That a kill, a power cut or a failing disk leaves a file with its old text or its new, and that two runs at once don't undo each other.

@@ -1,10 +1,8 @@
 # Notes
 
 ## Open questions about the spec
-1. What if a tip's new name is also the TRANSLATE key of another name? Spelled out, it would stand for that other species, against rule 14. For now the tip is written as its own name's key, and the file is refused if there's none.
-2. Is `UTREE`, which older programs write, a tree or "other text"? Left alone, its tips could lose their declarations, against rule 14. For now it's read as `TREE`.
-3. Is a comment after a TRANSLATE entry's comma "directly after" that entry? For now it is if it ends the entry's line, as in a tree. One after the list's semicolon isn't, and stays.
-4. Should other blocks that can refer to names, such as ASSUMPTIONS, NOTES, MRBAYES or PAUP, stop a change too? For now they don't, and their text stays.
+1. What if the list has a numbered name, such as `Poa annua 2`, as merged or withdrawn, and no tip of the tree has it? A second run would rename or remove the tip that got it, against rule 7. For now `--unique` passes over that number too.
+2. Should it also pass over a numbered name that the list accepts as a species of its own? For now it only does if that species is in the tree. Otherwise the tip gets the name, and later runs take it for that other species.
 
 ## Rules that must always hold
 1. The total branch length between any two tips that stay is exactly what it was.
@@ -18,13 +16,15 @@
 9. A branch that has become one species is collapsed to one tip, unless a NEXUS file's names for that species are held back, and a fork that's left with one child is removed.
 10. The tips that stay are grouped as they were, whether or not the tree has lengths.
 11. A comment that's kept is still read as being about the same surviving tips, unless its tip has neither a name nor a length to hold it there.
-12. A renamed tip in quotes has exactly the list's spelling.
+12. A renamed tip in quotes has exactly the list's spelling, before any number that `--unique` adds.
 13. A fork's bracketed support never ends up on another node. It stays directly after that fork's length, or it's quoted in the report.
 14. Where a saved NEXUS file declares names, NTAX is right, no list has a name twice, and every tip is declared and stands for the same species as before.
 15. Trees in such a file that had the same tips still have the same tips.
 16. A species' several declared names merge only if its tips are one whole branch in every tree that has any. Otherwise they're held back: none is renamed or merged, in any tree.
 17. Outside its trees, its declarations and NTAX, a NEXUS file's text stays, byte for byte. Keys are never renumbered.
-18. A file with a DATA, CHARACTERS, UNALIGNED, DISTANCES or SETS block is never changed.
+18. A file with a DATA, CHARACTERS, UNALIGNED, DISTANCES, SETS, ASSUMPTIONS, NOTES, MRBAYES or PAUP block is never changed.
+19. With `--unique`, no renamed tip shares its name with another tip of its tree.
+20. `--unique` affects only the names of renamed tips. Shapes, lengths, forks' labels and comments are as without it, and so is all of a NEXUS file that declares names.
 
 ## Other rules
 - Names match exactly, including their case, except that an underscore counts as a space and spaces at the ends are ignored.
@@ -35,7 +35,8 @@
 - A tree is taken to be rooted where it's written. If its root is left with one child, that child becomes the root, with the two lengths added.
 - When tips merge, one of them stays where it was, so that its distance to every other tip is unchanged. It's the first that already had the accepted name, or else the first of all. Where names are declared, it's the tip of the name that stays, or else the first of all.
 - Withdrawn tips go first, so they don't stop a merge. If every tip of a tree is withdrawn, the run is refused, and no file is changed.
-- Unless names are declared, synonyms that can't merge are still renamed, so the tree then has two tips of one name, and each run warns of them. That includes two synonyms that share a fork with a third species.
+- Unless names are declared, synonyms that can't merge are still renamed, so without `--unique` the tree then has two tips of one name, and each run warns of them. That includes two synonyms that share a fork with a third species.
+- With `--unique`, a species' first renamed tip that stays gets the accepted name, unless a tip has it already. Its other renamed tips that stay get a space and a number too, from 2 in file order, afresh in each tree. A number is passed over if a tip of that tree has the resulting name or is renamed to it, even further on.
 - Tips that had the same name all along don't merge, since they may be separate specimens.
 - A tip with no name, or one that isn't on the list, counts as another species and stops a merge.
 - A fork that had one child all along stays for as long as that child does.
@@ -50,11 +51,11 @@
 - A line break is kept where a comment would otherwise read as a neighbor's. A comment below a node moves up to its line if the node becomes the last in its fork, since it would then read as the fork's.
 - Lines inside a branch that moves up aren't indented again.
 - Files have to be UTF-8. A name with spaces needs quotes, and every tree needs its semicolon.
-- A byte-order mark and whitespace may come before `#NEXUS`. `ENDBLOCK` is read as `END`, and NTAX may be left out.
+- A byte-order mark and whitespace may come before `#NEXUS`. `ENDBLOCK` is read as `END` and `UTREE` as `TREE`, and NTAX may be left out.
 - NEXUS is broken if it has text outside a block, a block with no END, a second DIMENSIONS or TAXLABELS in TAXA, a second TRANSLATE or one after a tree, an empty list or name, or a comma with no entry after it.
 - Declared names and keys are read and matched as tips are, so `Poa_x-y` is one name, `a` isn't `A`, and `'1'` is the key `1`. A name's position in TAXLABELS isn't a key.
-- A tip that's rewritten to stand for another name becomes that name's key if it was a key and that name has one. Otherwise the name is spelled out.
-- A removed entry also takes any comment between its key and its name, and its comments are reported at its name. Comments before it, or on other lines, stay. A TRANSLATE that loses every entry is removed.
+- A tip that's rewritten to stand for another name becomes that name's key if it was a key and that name has one, or if the name is itself another name's key. Otherwise the name is spelled out.
+- A removed entry also takes any comment between its key and its name, and one after its comma that ends its line. Its comments are reported at its name. Comments before it, on other lines or after the list's semicolon stay. A TRANSLATE that loses every entry is removed.
 - Lines in the report and in errors are counted by line feeds, so a file whose lines end in CR alone counts as one line.
 - Files are saved one at a time, so an interrupted run may have changed only some. A file that someone has changed since it was read is reported and not saved.
 - A file is saved by replacing it, so its other hard links keep the old text, with no warning. A symbolic link is followed.

@@ -55,9 +55,9 @@ Each name is reported or counted once, where it's first declared. Forks, labels,
 - A wrong NTAX, a name or key twice in one list, or a TRANSLATE name that TAXLABELS lacks.
 - Where names are declared, an undeclared tip, or one name twice in a tree.
 - A tip whose new name is another name's key, and has no key of its own.
-- A file that would change and has a DATA, CHARACTERS, UNALIGNED, DISTANCES or SETS block, since those refer to names. The error names the block.
+- A file that would change and has a DATA, CHARACTERS, UNALIGNED, DISTANCES, SETS, ASSUMPTIONS, NOTES, MRBAYES or PAUP block, since those refer to names. The error names the block.
 
-Names in any other block, such as an outgroup in a MRBAYES block, aren't updated.
+Names in any other block aren't updated.
 
 A sample of 10,000 trees with 100 tips each takes about 3 seconds. Two trees with half a million declared names take 8 seconds and 1.4 GB.
 

@@ -242,6 +242,15 @@ fn with_nexus(text: Str, scene: fn()) {
   scenarios.run(main, autostart: false, files: files, scene)
 }
 
+const grass_rows = "name,status,accepted_name\nPoa annua,accepted,\nPoa exilis,merged,Poa annua\n"
+  + "Poa minor,merged,Poa annua\nZea mays,accepted,\nZea alba,merged,Zea mays\nAira,accepted,\n"
+  + "Nix,withdrawn,\n"
+
+fn with_grasses(file: Str, text: Str, scene: fn()) {
+  files = [("t.csv", grass_rows.bytes), (file, text.bytes)]
+  scenarios.run(main, autostart: false, files: files, scene)
+}
+
 fn printed(lines: [Str]) -> CommandResult { CommandResult { stdout: "{lines.join("\n")}\n" } }
 
 test "each file's format decides which names need quotes" with scenarios {
@@ -276,6 +285,24 @@ test "a NEXUS file with characters isn't changed" with scenarios {
   with_nexus(text, () => {
     expect run_command("t.csv a.nex")
       == refusal("a.nex:3:7: this file would change, but its CHARACTERS block refers to names")
+    expect read_file("a.nex") == text
+  })
+}
+
+test "a NEXUS file with notes, or commands for MrBayes, isn't changed" with scenarios {
+  (block, command) =
+    each(("notes", "text taxon=2 text='Type specimen'"), ("mrbayes", "outgroup Nix"))
+  text = """
+    #NEXUS
+    begin taxa; dimensions ntax=3; taxlabels Nix Aira Zea_mays; end;
+    begin trees; tree t = (Nix,Aira,Zea_mays); end;
+    begin {block}; {command}; end;
+
+    """
+  with_grasses("a.nex", text, () => {
+    expect run_command("t.csv a.nex") == refusal(
+      "a.nex:4:7: this file would change, but its {block.upper_ascii()} block refers to names"
+    )
     expect read_file("a.nex") == text
   })
 }

@@ -21,7 +21,9 @@ pub data Document {
 }
 
 // These blocks refer to names, or to their positions, so a change would leave them wrong.
-const dependent_blocks: List<Text> = ["DATA", "CHARACTERS", "UNALIGNED", "DISTANCES", "SETS"]
+const dependent_blocks: List<Text> = [
+  "DATA", "CHARACTERS", "UNALIGNED", "DISTANCES", "SETS", "ASSUMPTIONS", "NOTES", "MRBAYES", "PAUP",
+]
 
 const signature = "#NEXUS"
 const keyword_ends = ascii_set(" \t\r\n()[]'\";,=*")

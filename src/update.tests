@@ -191,7 +191,7 @@ fn nexus_of(trees: Str) -> Text { "#NEXUS begin trees;\n{trees}\nend;" }
 
 test "the text around a NEXUS tree is kept" {
   before =
-    "\u{feff}#NEXUS\r\n[A1 W]\r\nbegin paup; outgroup W; end; begin trees;\r\ntree A1 [W] = [&R] "
+    "\u{feff}#NEXUS\r\n[A1 W]\r\nbegin other; outgroup W; end; begin trees;\r\ntree A1 [W] = [&R] "
   after = " [W]\r\nend;\r\n[A1]"
   expect updated("{before}((A1,B),W);{after}") == "{before}(A,B);{after}"
 }
@@ -202,7 +202,19 @@ test "a mistake in a NEXUS tree is reported at its place in the file" {
 }
 
 test "a block that refers to names is only refused if the file would change" {
-  block = "\nbegin {each("data", "Characters", "UNALIGNED", "distances", "sets")}; end;"
+  name = each(
+    "data",
+    "Characters",
+    "UNALIGNED",
+    "distances",
+    "sets",
+    "assumptions",
+    "Notes",
+    "MrBayes",
+    "PAUP",
+  )
+
+  block = "\nbegin {name}; end;"
   expect updated(nexus_of("tree t = (A1,B);") + block) fails scan.ParseError {
     line: 4,
     column: 7,

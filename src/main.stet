@@ -19,6 +19,7 @@ data Options {
   trees: TreeFiles,
   dry_run: Bool,   // report the changes without saving them
   unlisted: Bool,  // name each tip that isn't on the list
+  unique: Bool,    // number renamed tips that would share a name
 }
 
 Options is cli.Cli { list as "TABLE", trees as "TREES", dry_run as "-n --dry-run" }
@@ -80,7 +81,7 @@ fn prepare_all(options: Options) -> List<Edit> {
   for file in options.trees {
     path = file.path()
     original = read_text(path)
-    updated = update.apply(list, original) catch scan.ParseError(e) {
+    updated = update.apply(list, original, options.unique) catch scan.ParseError(e) {
       fail BadInput { message: "{path}:{e.line}:{e.column}: {e.message}" }
     }
 

@@ -466,3 +466,90 @@ test "an undeclared tip is refused" with scenarios {
     expect read_file("a.nex") == text
   })
 }
+
+test "--unique numbers the renamed tips, except in a dry run" with scenarios {
+  before = "((Poa_exilis:1,Zea_mays:2):1,(Poa_annua:1,Aira:1):1,'Poa minor':3);\n"
+  with_grasses("a.nwk", before, () => {
+    lines: List<Str> = [
+      "a.nwk:1:3: renamed Poa exilis to Poa annua 2",
+      "a.nwk:1:3: warning: Poa exilis is one of 3 separate branches of Poa annua",
+      "a.nwk:1:31: warning: Poa annua is one of 3 separate branches of Poa annua",
+      "a.nwk:1:53: renamed Poa minor to Poa annua 3",
+      "a.nwk:1:53: warning: Poa minor is one of 3 separate branches of Poa annua",
+    ]
+
+    expect run_command("--dry-run --unique t.csv a.nwk")
+      == printed(lines + ["1 of 1 file would be changed"])
+    expect read_file("a.nwk") == before
+    expect run_command("--unique t.csv a.nwk") == printed(lines + ["1 of 1 file changed"])
+    expect read_file("a.nwk")
+      == "((Poa_annua_2:1,Zea_mays:2):1,(Poa_annua:1,Aira:1):1,'Poa annua 3':3);\n"
+  })
+}
+
+test "each tree is numbered by itself, after its merges" with scenarios {
+  before = "(((Poa_exilis:1,Poa_minor:2):1,Zea_alba:1):1,(Poa_minor:1,Zea_mays:1):1);\n"
+    + "(Poa_minor,Aira,Poa_exilis);\n"
+  after = "((Poa_annua:2,Zea_mays_2:1):1,(Poa_annua_2:1,Zea_mays:1):1);\n"
+    + "(Poa_annua,Aira,Poa_annua_2);\n"
+  with_grasses("a.nwk", before, () => {
+    expect run_command("--unique t.csv a.nwk") == printed([
+      "a.nwk:1:3: removed a fork that was left with one child",
+      "a.nwk:1:4: renamed Poa exilis to Poa annua",
+      "a.nwk:1:4: warning: Poa exilis is one of 2 separate branches of Poa annua",
+      "a.nwk:1:17: merged Poa minor into Poa annua",
+      "a.nwk:1:32: renamed Zea alba to Zea mays 2",
+      "a.nwk:1:32: warning: Zea alba is one of 2 separate branches of Zea mays",
+      "a.nwk:1:47: renamed Poa minor to Poa annua 2",
+      "a.nwk:1:47: warning: Poa minor is one of 2 separate branches of Poa annua",
+      "a.nwk:1:59: warning: Zea mays is one of 2 separate branches of Zea mays",
+      "a.nwk:2:2: renamed Poa minor to Poa annua",
+      "a.nwk:2:2: warning: Poa minor is one of 2 separate branches of Poa annua",
+      "a.nwk:2:17: renamed Poa exilis to Poa annua 2",
+      "a.nwk:2:17: warning: Poa exilis is one of 2 separate branches of Poa annua",
+      "1 of 1 file changed",
+    ])
+    expect read_file("a.nwk") == after
+  })
+}
+
+test "a number that's in use is passed over, and tips that aren't renamed get none" with scenarios {
+  before = "(Poa_annua,Poa_exilis,Poa_annua_2);\n((Zea_alba,Zea_alba),(Aira,Aira));\n"
+  with_grasses("a.nwk", before, () => {
+    expect run_command("--unique t.csv a.nwk") == printed([
+      "a.nwk:1:2: warning: Poa annua is one of 2 separate branches of Poa annua",
+      "a.nwk:1:12: renamed Poa exilis to Poa annua 3",
+      "a.nwk:1:12: warning: Poa exilis is one of 2 separate branches of Poa annua",
+      "a.nwk:2:3: renamed Zea alba to Zea mays",
+      "a.nwk:2:12: renamed Zea alba to Zea mays 2",
+      "a.nwk: 1 tip isn't on the list",
+      "1 of 1 file changed",
+    ])
+    expect read_file("a.nwk")
+      == "(Poa_annua,Poa_annua_3,Poa_annua_2);\n((Zea_mays,Zea_mays_2),(Aira,Aira));\n"
+  })
+}
+
+test "a NEXUS file is only numbered if it declares no names" with scenarios {
+  declaring =
+    "#NEXUS\nbegin trees;\ntranslate 1 Poa_annua, 2 Aira, 3 Poa_exilis;\ntree t = (1,2,3);\nend;\n"
+  with_grasses(
+    "a.nex",
+    "#NEXUS\nbegin trees;\ntree t = (Poa_annua,Aira,Poa_exilis);\nend;\n",
+    () => {
+      write_file("b.nex", declaring)
+      expect run_command("--unique t.csv a.nex b.nex") == printed([
+        "a.nex:3:11: warning: Poa annua is one of 2 separate branches of Poa annua",
+        "a.nex:3:26: renamed Poa exilis to Poa annua 2",
+        "a.nex:3:26: warning: Poa exilis is one of 2 separate branches of Poa annua",
+        "b.nex:3:34: kept the name Poa exilis, since Poa annua isn't one branch in every tree",
+        "b.nex:4:11: warning: Poa annua is one of 2 separate branches of Poa annua",
+        "b.nex:4:15: warning: Poa exilis is one of 2 separate branches of Poa annua",
+        "1 of 2 files changed",
+      ])
+      expect read_file("a.nex")
+        == "#NEXUS\nbegin trees;\ntree t = (Poa_annua,Aira,Poa_annua_2);\nend;\n"
+      expect read_file("b.nex") == declaring
+    },
+  )
+}

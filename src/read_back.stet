@@ -18,7 +18,7 @@ pub fn matches(text: Str, notation: Notation, plan: Plan) -> Bool {
     planned = plan.pruned.nodes[kept[index]]
     name = if node.is_tip { some(notation.name_of(written.layouts[index].label)) } else { none }
     if node.parent.map(fork => kept[fork]) != planned.parent { return false }
-    if name != plan.taxa[kept[index]].new_name() { return false }
+    if name != plan.new_name(kept[index]) { return false }
     if not is_same_length(node.length, planned.length) { return false }
   }
 

@@ -5,6 +5,7 @@ import ./species { SpeciesList }
 
 pub type Event =
   | renamed(name: Text, species: Text)
+  | numbered(name: Text, spelling: Text)
   | merged(name: Text, species: Text)
   | withdrawn(name: Text)
   | held_back(name: Text, species: Text)
@@ -20,12 +21,13 @@ pub type Event =
 pub data Finding { offset: Size, event: Event }
 
 // What there is to say of a name, at a tip or where it's declared.
-pub fn event_for(list: SpeciesList, taxon: Taxon, stays: Bool) -> Event? {
+pub fn event_for(list: SpeciesList, taxon: Taxon, stays: Bool, numbered: Str? = none) -> Event? {
   name = taxon.name
   if name.is_empty() { return none }
 
   species = taxon.species else return :withdrawn(name)
   if not stays { return :merged(name, species) }
+  if numbered is some(spelling) { return :numbered(name, spelling) }
   if species == name {
     return if list.has(name) { none } else { :unlisted(name) }
   }
@@ -36,6 +38,7 @@ pub fn event_for(list: SpeciesList, taxon: Taxon, stays: Bool) -> Event? {
 fn describe(event: Event, list: SpeciesList) -> Text {
   match event {
     :renamed(name, species) => "renamed {list.spelling(name)} to {list.spelling(species)}"
+    :numbered(name, spelling) => "renamed {list.spelling(name)} to {spelling}"
     :merged(name, species) => "merged {list.spelling(name)} into {list.spelling(species)}"
     :withdrawn(name) => "removed {list.spelling(name)}, which is withdrawn"
     :held_back(name, species) => "kept the name {list.spelling(name)}, since "

@@ -109,7 +109,9 @@ fn Writer.finish(edit self, at: Size, has_next_sibling: Bool) {
 fn Writer.add_label(edit self, at: Size) {
   label = @parsed.layouts[at].label
   taxon = @plan.taxa[at]
-  if taxon.new_name() is some(name) and name != taxon.name {
+  if @plan.numbered.get(at) is some(spelling) {
+    @text.add(@notation.new_label(spelling, label, taxon.name))
+  } else if taxon.new_name() is some(name) and name != taxon.name {
     @text.add(@notation.new_label(@list.spelling(name), label, taxon.name))
   } else if @inherited.get(at) is some(given) and given.label is some(moved) {
     @text.add(moved)

@@ -7,6 +7,7 @@ import ./names
 import ./newick { Parsed }
 import ./nexus { Document }
 import ./notation { Notation }
+import ./numbering
 import ./plan { Plan }
 import ./read_back
 import ./report { Finding }
@@ -17,19 +18,20 @@ import ./warnings
 
 pub data Update { text: Text, findings: List<Finding> }
 
-// Fails if the text is neither Newick nor NEXUS, or if the list can't be applied to it.
-pub fn apply(list: SpeciesList, text: Str) -> Update {
+// Fails if the text is neither Newick nor NEXUS, or if the list can't be applied to it. With
+// `is_unique`, renamed tips that would share a name are numbered, unless names are declared.
+pub fn apply(list: SpeciesList, text: Str, is_unique: Bool = false) -> Update {
   if nexus.is_nexus(text) {
-    apply_to_nexus(list, nexus.read(text))
+    apply_to_nexus(list, nexus.read(text), is_unique)
   } else {
-    apply_to_newick(list, text)
+    apply_to_newick(list, text, is_unique)
   }
 }
 
-fn apply_to_newick(list: SpeciesList, text: Str) -> Update {
+fn apply_to_newick(list: SpeciesList, text: Str, is_unique: Bool) -> Update {
   var output = "", findings = List<Finding>()
   rest = newick.read_trees(text, parsed => {
-    planned = plan_by_tips(list, text, parsed, edit findings)
+    planned = plan_by_tips(list, text, parsed, is_unique, edit findings)
     written = carry_out(list, Notation(:newick), parsed, planned, edit findings)
     output.add(parsed.preface)
 
@@ -42,7 +44,7 @@ fn apply_to_newick(list: SpeciesList, text: Str) -> Update {
   Update { text: output, findings }
 }
 
-fn apply_to_nexus(list: SpeciesList, document: Document) -> Update {
+fn apply_to_nexus(list: SpeciesList, document: Document, is_unique: Bool) -> Update {
   claim if succeeds and document.dependent_block is not none { result.text == document.text }
 
   text = document.text
@@ -52,7 +54,7 @@ fn apply_to_nexus(list: SpeciesList, document: Document) -> Update {
   for tree in document.trees {
     parsed = newick.read_tree_at(tree.start)
     planned = if document.declared.is_empty() {
-      plan_by_tips(list, text, parsed, edit findings)
+      plan_by_tips(list, text, parsed, is_unique, edit findings)
     } else {
       plan_tree(text, parsed, settled.identify(parsed))
     }
@@ -87,11 +89,13 @@ fn plan_by_tips(
   list: SpeciesList,
   text: Str,
   parsed: Parsed,
+  is_unique: Bool,
   edit findings: List<Finding>,
 ) -> Plan {
-  planned = plan_tree(text, parsed, identify(list, parsed))
+  var planned = plan_tree(text, parsed, identify(list, parsed))
+  if is_unique { planned.numbered = numbering.assign(list, planned) }
   for at, taxon in planned.taxa {
-    if report.event_for(list, taxon, stays: planned.keeps(at)) is some(event) {
+    if report.event_for(list, taxon, planned.keeps(at), planned.numbered.get(at)) is some(event) {
       findings.push(Finding { offset: parsed.layouts[at].offset, event })
     }
   }

@@ -249,6 +249,27 @@ test "a renamed tip never comes to be read as another name's key" {
   }
 }
 
+fn numbered(text: Str, more_rows: Str = "") -> Text {
+  apply(species.parse("{rows}\n{more_rows}"), text, is_unique: true).text
+}
+
+test "a number is passed over however its tip is spelled, but not for a fork or another tree" {
+  expect numbered("(A1,' A_2',A2,'A 3',A1,A_5,A2);") == "(A,' A_2',A_4,'A 3',A_6,A_5,A_7);"
+  expect numbered("A_2;(A,A_02,a_2,A1)A_2;") == "A_2;(A,A_02,a_2,A_2)A_2;"
+}
+
+test "a number is passed over if a later tip is renamed to that name" {
+  expect numbered("(A,A1,X,X);", "A 2,accepted\nX,merged,A 2") == "(A,A_3,A_2,A_2_2);"
+}
+
+test "a number follows the list's spelling, inside any quotes that the name needs" {
+  expect numbered("('X',B,'X',X);", "C_d e,accepted\nX,merged,C d e")
+    == "('C_d e',B,'C_d e 2',C_d_e_3);"
+  expect numbered("(X,C__2,'X');", "C_,accepted\nX,merged,C") == "(C_,C__2,'C_ 3');"
+  expect numbered(nexus_of("tree t = (X,X);"), "C-d,accepted\nX,merged,C-d")
+    == nexus_of("tree t = ('C-d','C-d 2');")
+}
+
 table Gap | text: Str {
   nothing | ""
   space   | " "

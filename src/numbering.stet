@@ -25,7 +25,7 @@ pub fn assign(list: SpeciesList, plan: Plan) -> Map<Size, Text> {
       continue
     }
 
-    while taken.has(names.normalize(spell(list, species, number))) { number += 1 }
+    while not is_free(list, taken, spell(list, species, number)) { number += 1 }
     spelling = spell(list, species, number)
     taken.add(names.normalize(spelling))
     numbered[at] = spelling
@@ -33,6 +33,12 @@ pub fn assign(list: SpeciesList, plan: Plan) -> Map<Size, Text> {
   }
 
   numbered
+}
+
+// A name that the list merges or withdraws isn't free, since a second run would change its tip.
+fn is_free(list: SpeciesList, taken: Set<Text>, spelling: Str) -> Bool {
+  name = names.normalize(spelling)
+  not taken.has(name) and list.current_name(name) == name
 }
 
 fn spell(list: SpeciesList, species: Str, number: Int) -> Text {

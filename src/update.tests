@@ -270,6 +270,41 @@ test "a number follows the list's spelling, inside any quotes that the name need
     == nexus_of("tree t = ('C-d','C-d 2');")
 }
 
+test "a number is passed over if the list would rename or remove that name" {
+  row = each("A 2,withdrawn", "A_2,merged,B", "A 2,merged,A")
+  expect numbered("(A,B,A1);", row) == "(A,B,A_3);"
+  expect numbered("(A,B,A1);", "A 2,accepted") == "(A,B,A_2);"
+}
+
+// Each tip is known by its length.
+fn names_by_length(text: Str) -> Map<Text, Text> {
+  var found = Map<Text, Text>()
+  for layout in newick.read_first_tree(text).layouts {
+    if not layout.label.is_empty() { found[layout.length] = names.of_label(layout.label) }
+  }
+
+  found
+}
+
+test "among names that look numbered, no renamed tip shares a name or changes on a second run" {
+  more_rows =
+    each("", "A 2,withdrawn", "A 2,merged,A", "A 2,merged,B", "A 2,accepted\nX,merged,A 2")
+  list = species.parse("{rows}\n{more_rows}")
+  labels = ["A", "A1", "A_2", "'A 3'", "X"]
+  for choice in 0..labels.size.pow(4) {
+    tips = List.filled_by(4, at => "{labels[choice / labels.size.pow(at) % labels.size]}:{at}")
+    text = "({tips[0]},({tips[1]},{tips[2]}),{tips[3]},B:4);"
+    once = apply(list, text, is_unique: true).text
+    for is_unique in [false, true] { expect apply(list, once, is_unique).text == once }
+
+    before = names_by_length(text)
+    after = names_by_length(once)
+    for tip, name in after {
+      if before.get(tip) != name { expect after.count((_, other) => other == name) == 1 }
+    }
+  }
+}
+
 table Gap | text: Str {
   nothing | ""
   space   | " "

@@ -187,7 +187,7 @@ fn Branch.named_forks(self) -> List<(Text, List<Tip>)> {
 }
 
 // What the report has to say about the tips, in their order.
-pub fn Branch.tip_report(self, rows: [Row]) -> List<Text> {
+pub fn Branch.tip_report(self, rows: [Row], numbers: Map<Int, Int> = Map()) -> List<Text> {
   groups = @groups()
   staying = @staying()
   var lines = List<Text>()
@@ -204,7 +204,8 @@ pub fn Branch.tip_report(self, rows: [Row]) -> List<Text> {
     } else if not staying.has(tip) {
       lines.push("merged {name} into {accepted}")
     } else {
-      if species != tip.name { lines.push("renamed {name} to {accepted}") }
+      suffix = numbers.get(tip.id).map(number => " {number}") else ""
+      if species != tip.name { lines.push("renamed {name} to {accepted}{suffix}") }
       count = groups.count(group => group[0].species == species)
       if count > 1 {
         lines.push("warning: {name} is one of {count} separate branches of {accepted}")
@@ -244,4 +245,45 @@ pub fn Branch.keeping(self, staying: [Tip], rows: [Row]) -> Branch? {
   if @length is some(length) { only.joined.push(length) }
   if not only.children.is_empty() and rank_of(@label) > rank_of(only.label) { only.label = @label }
   only
+}
+
+pub fn relabeled(branch: Branch, label_of: fn(Tip, Str) -> Text) -> Branch {
+  if branch.tip is some(tip) {
+    return Branch { ..branch, label: label_of(tip, branch.label) }
+  }
+
+  var children = List<Branch>()
+  for child in branch.children { children.push(relabeled(child, label_of)) }
+  Branch { ..branch, children }
+}
+
+// The number that `--unique` gives each tip that needs one, by its id.
+pub fn Branch.numbers(self, rows: [Row]) -> Map<Int, Int> {
+  staying = @staying()
+  var numbers = Map<Int, Int>()
+  var passed_over = Name.all
+    .filter(
+      name => model_list.species_of(rows, name) != name or staying.any(tip => tip.species == name)
+    )
+    .map(name => "{name.text}")
+  for at, tip in staying {
+    species = tip.species else panic("a tip that stays has a species")
+    is_shared = staying.any(other => other.name == species)
+      or staying[..at].any(other => other.species == species)
+    if tip.name == species or not is_shared { continue }
+
+    var number = 2
+    while passed_over.has("{species.text} {number}") { number += 1 }
+    passed_over.push("{species.text} {number}")
+    numbers[tip.id] = number
+  }
+
+  numbers
+}
+
+pub fn Branch.with_numbers(self, numbers: Map<Int, Int>) -> Branch {
+  relabeled(self, (tip, label) => {
+    number = numbers.get(tip.id) else return "{label}"
+    if label.strip_suffix("'") is some(open) { "{open} {number}'" } else { "{label}_{number}" }
+  })
 }

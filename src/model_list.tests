@@ -4,6 +4,7 @@
 // a tree if the old label had no quotes.
 pub table Name | text: Str    | written: Str      | quoted: Str       | csv: Str {
   plain        | "A"          | "A"               | "'A'"             | "A"
+  numbered     | "A 2"        | "A_2"             | "'A 2'"           | "A 2"
   lower        | "a"          | "a"               | "'a'"             | "a"
   spaced       | "Pan é sp."  | "Pan_é_sp."       | "'Pan é sp.'"     | "Pan é sp."
   apostrophe   | "'t Zand's'" | "'''t Zand''s'''" | "'''t Zand''s'''" | "'t Zand's'"
@@ -102,9 +103,9 @@ type Verdict = accepted | withdrawn | unlisted | into_first | into_latest | into
 // A valid list, with a verdict and a style for each name. `repeats` has the style of its second
 // row.
 pub data Revision {
-  verdicts: [Verdict; 8],
-  styles: [Style; 8],
-  repeats: [Style?; 8],
+  verdicts: [Verdict; 9],
+  styles: [Style; 9],
+  repeats: [Style?; 9],
   first: Name,
   is_reversed: Bool,
   format: Format,

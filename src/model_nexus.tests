@@ -1,6 +1,6 @@
 // A plain version of the rules for a NEXUS file's declared names. It calls none of the program's
 // code.
-import ./model { Branch, Step, Tip, Writer }
+import ./model { Branch, Step, Tip, Writer, relabeled }
 import ./model_list { Name, Revision, Row }
 
 type Lists = taxlabels | translate | both
@@ -9,14 +9,14 @@ type Lists = taxlabels | translate | both
 data Usage { rank: u8, key_rank: u8, is_spare: Bool, is_quoted: Bool, lacks_key: Bool }
 
 // A tree is followed by its twins, which have the same tips, each moved along by one more place.
-data TreeDraw { steps: List<Step>, spells_out: [Bool; 8], twins: TwinCount }
+data TreeDraw { steps: List<Step>, spells_out: [Bool; 9], twins: TwinCount }
 type TwinCount = Int where 0 <= it <= 2
 type MoreTrees = List<TreeDraw> where it.size <= 2
 
 pub data Draw {
   revision: Revision,
   lists: Lists,
-  usages: [Usage; 8],
+  usages: [Usage; 9],
   first: TreeDraw,
   others: MoreTrees,
   gathers_synonyms: Bool,  // They'd seldom be one branch of every tree by chance.
@@ -101,16 +101,6 @@ fn Draw.steps_of(self, drawn: TreeDraw, turn: Int) -> List<Step> {
   }
 
   gathered
-}
-
-fn relabeled(branch: Branch, label_of: fn(Tip, Str) -> Text) -> Branch {
-  if branch.tip is some(tip) {
-    return Branch { ..branch, label: label_of(tip, branch.label) }
-  }
-
-  var children = List<Branch>()
-  for child in branch.children { children.push(relabeled(child, label_of)) }
-  Branch { ..branch, children }
 }
 
 // The writer's gaps go around each key, name and comma, and then into the trees.

@@ -345,7 +345,7 @@ data Sample { steps: List<model.Step>, gaps: List<Gap>, revision: Revision }
 
 fn Sample.tree(self) -> model.Branch { model.build(@steps, @revision) }
 fn Sample.list(self) -> SpeciesList { species.parse(@revision.text()) }
-fn Sample.update(self) -> Update { apply(@list(), @text()) }
+fn Sample.update(self, is_unique: Bool = false) -> Update { apply(@list(), @text(), is_unique) }
 
 fn Sample.text(self) -> Text {
   var writer = writer_with(@gaps)
@@ -353,9 +353,10 @@ fn Sample.text(self) -> Text {
 }
 
 // The lines of the report, without their places.
-fn Sample.report_on(self, text: Str) -> List<Text> {
+fn Sample.report_on(self, text: Str, is_unique: Bool = false) -> List<Text> {
   list = @list()
-  printed = report.format(list, "t", text, apply(list, text).findings, names_unlisted: true)
+  findings = apply(list, text, is_unique).findings
+  printed = report.format(list, "t", text, findings, names_unlisted: true)
   printed.lines().map(line => "{line.cut(' ').1 else panic("a line starts with its place")}")
 }
 
@@ -517,6 +518,38 @@ test "a NEXUS tree with no declared names is treated and reported as in Newick" 
   expect sample.report_on(text) == sample.report_on(sample.text())
 }
 
+test "the numbered tree, and what's reported of its tips, is the model's" (sample: Sample) {
+  (tree, listed) = (sample.tree(), sample.revision.rows())
+  numbers = tree.numbers(listed)
+  expect bare(sample.update(is_unique: true).text)
+    == tree.updated(listed).with_numbers(numbers).plain_text()
+  expect sample.report_on(sample.text(), is_unique: true).filter(is_about_a_tip)
+    == tree.tip_report(listed, numbers)
+}
+
+test "a second run on a numbered tree changes nothing" (sample: Sample, is_unique: Bool) {
+  once = sample.update(is_unique: true).text
+  expect apply(sample.list(), once, is_unique).text == once
+}
+
+// The pieces of each node's text, apart from a tip's name.
+fn pieces_of(text: Str) -> List<newick.Layout> {
+  parsed = newick.read_first_tree(text)
+  var layouts = copy parsed.layouts
+  for at, edit layout in layouts {
+    layout.offset = 0
+    if parsed.tree.nodes[at].is_tip { layout.label = "" }
+  }
+
+  layouts
+}
+
+test "numbering changes no shape, length, fork's label, comment or whitespace" (sample: Sample) {
+  (plain, unique) = (sample.update().text, sample.update(is_unique: true).text)
+  expect newick.read_first_tree(unique).tree == newick.read_first_tree(plain).tree
+  expect pieces_of(unique) == pieces_of(plain)
+}
+
 // A NEXUS file that declares its names, and a list to apply to it.
 data NexusSample { draw: model_nexus.Draw, gaps: List<Gap> }
 
@@ -548,6 +581,10 @@ test "a second run on a NEXUS file changes nothing, and holds back the same name
   })
 
   expect held[0] == held[1]
+}
+
+test "numbering makes no difference where names are declared" (sample: NexusSample) {
+  expect apply(sample.list(), sample.text(), is_unique: true) == apply(sample.list(), sample.text())
 }
 
 test "each comment of a NEXUS file is either kept or quoted, once" (sample: NexusSample) {

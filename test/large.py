@@ -1,6 +1,7 @@
 #!/usr/bin/env python3
-"""Runs the built program on a wide tree, a very deep one and two NEXUS files, and checks what it
-saves with a reader and exact arithmetic of its own. An argument sets the number of tips."""
+"""Runs the built program on a wide tree, a very deep one, two NEXUS files and a tree to be
+numbered, and checks what it saves with a reader and exact arithmetic of its own. An argument sets
+the number of tips."""
 import os
 import random
 import re
@@ -57,11 +58,11 @@ def distance(parents, depths, a, b):
     return total - 2 * depths[a]
 
 
-def run(before):
+def run(before, *options):
     """Returns the new text and the report."""
     with open("trees", "w") as file:
         file.write(before)
-    command = [os.environ["PROGRAM"], "list.csv", "trees"]
+    command = [os.environ["PROGRAM"], *options, "list.csv", "trees"]
     report = subprocess.run(command, check=True, capture_output=True, text=True).stdout
     with open("trees") as file:
         return file.read(), report
@@ -123,3 +124,11 @@ for size in [TIPS // 20 * 10, 100]:
         check_tree(old, new.replace("k", "Sp_"), merged, renames=False)
     assert report.count("which is withdrawn") == size // 5
     assert report.count("kept the name") == size // 10 - len(merged)
+
+# Half of these tips are one synonym, and the other half already have the even numbers.
+synonyms = ["Sp_1"] * (TIPS // 2)
+evens = [f"Sp_0_{2 * at + 2}" for at in range(len(synonyms))]
+odds = [f"Sp_0_{2 * at + 1}" for at in range(1, len(synonyms))]
+after, report = run(f"({','.join(synonyms + evens)});", "--unique")
+assert after == f"({','.join(['Sp_0'] + odds + evens)});"
+assert report.count("renamed Sp 1 to Sp 0 ") == len(odds)

@@ -92,6 +92,27 @@ fn plan_by_tips(
   is_unique: Bool,
   edit findings: List<Finding>,
 ) -> Plan {
+  // Numbering changes nothing else in the plan.
+  claim if succeeds {
+    identical(result, Plan {
+      ..plan.make(parsed.tree, identify(list, parsed)),
+      numbered: result.numbered,
+    })
+  }
+
+  claim if succeeds and not is_unique { result.numbered.is_empty() }
+
+  // With `is_unique`, no renamed tip shares its new name with another tip that stays.
+  claim if succeeds and is_unique {
+    every a in 0..result.taxa.size {
+      every b in 0..result.taxa.size {
+        if a != b and numbering.is_renamed(result, a) and numbering.stays(result, b) {
+          result.new_name(a) != result.new_name(b)
+        }
+      }
+    }
+  }
+
   var planned = plan_tree(text, parsed, identify(list, parsed))
   if is_unique { planned.numbered = numbering.assign(list, planned) }
   for at, taxon in planned.taxa {

@@ -8,7 +8,7 @@ Applies a revised species list to evolutionary trees in the Newick or NEXUS form
     cp example/apes.nwk /tmp/apes.nwk
     out/retip example/species.csv /tmp/apes.nwk
 
-Name the table, and then any number of tree files, each with one or more trees. `--dry-run` prints the report and saves nothing. `--unlisted` names the tips that aren't on the list, which are otherwise just counted. They're left alone either way.
+Name the table, and then any number of tree files, each with one or more trees. `--dry-run` prints the report and saves nothing. `--unlisted` names the tips that aren't on the list, which are otherwise just counted. They're left alone either way. `--unique` numbers renamed tips that would share a name.
 
 The table is CSV or TSV, and may have other columns too. To rename a species, mark its old name as merged into the new one, which needs a row of its own. An underscore matches a space, but a name is reported, and written in quotes, just as its own row spells it, as in `'Bacillus_A cereus'`.
 
@@ -36,6 +36,16 @@ A file is saved by replacing it, so any other hard links to it keep the old text
 | 3 | The report couldn't be printed, so nothing was saved, or some file couldn't be saved. It's safe to run it again. |
 
 A tree of a million tips takes 3 to 6 seconds and about 1.5 GB of memory, whatever its depth.
+
+## Unique names
+
+Synonyms that can't merge end up with one name, and many tree programs refuse such a tree. `--unique` numbers them in each tree, so `(Poa_exilis,Aira,Poa_annua,'Poa minor');` becomes `(Poa_annua_2,Aira,Poa_annua,'Poa annua 3');`, and the report says `renamed Poa exilis to Poa annua 2`.
+- Tips that aren't renamed keep their text, even if they share a name. So the option doesn't mend a tree that an earlier run renamed without it.
+- If no tip already has the accepted name, the first renamed tip that stays gets it.
+- The species' other renamed tips that stay are numbered from 2, in file order.
+- A number is passed over if a tip of that tree has the resulting name or is renamed to it, or if the list merges or withdraws that name.
+
+Matching, merging and warnings are as without the option. So to a later run, `Poa annua 2` is a name of its own: it isn't warned of as Poa annua, and isn't renamed or withdrawn with it unless the list has a row for it too. The option makes no difference to a NEXUS file that declares names.
 
 ## NEXUS files
 
@@ -71,6 +81,7 @@ A sample of 10,000 trees with 100 tips each takes about 3 seconds. Two trees wit
 - No fork is left empty, or with one child unless it had only one all along.
 - A fork's label stays on, or moves to, a fork with just the same surviving tips. Otherwise it's set aside to be quoted in the report. That it's only set aside when no fork is free for it is only tested.
 - A tip of a listed species that stays gets a warning if no branch holds all of that species and no other. No other tip gets one.
+- With `--unique`, where no names are declared, no renamed tip shares its name with another tip of its tree. Just those renamed tips are numbered whose accepted name a tip has already, or an earlier tip gets. None gets a name that the list would change, and the same nodes stay, with the same parents and lengths. That the name is the species' own with the lowest free number is only tested.
 
 **Proved** of the other steps:
 - Given a length's text, it's read as exactly the number that it spells, and is refused only if it isn't a number or is past the limit. Lengths are added and compared exactly.
@@ -90,6 +101,7 @@ A sample of 10,000 trees with 100 tips each takes about 3 seconds. Two trees wit
 - That labels and warnings get from memory into the new text and the printed report, which label wins a fork, where one goes as a comment, and the count in a warning.
 - That each comment stays with the same tips or is quoted, that untouched text and order are kept, and that a second run changes nothing.
 - That a fork's bracketed support stays right after its length, or goes with it and is quoted.
+- That a numbered name gets into the report, that `--unique` leaves forks' labels, comments and warnings alone, and that it makes no difference where names are declared.
 - Reading a NEXUS file's declarations, gathering the species that are apart from all of its trees, which name stays, whether a tip is written as a key, and what's reported.
 - That trees with the same tips in a NEXUS file that declares names still have the same tips.
 

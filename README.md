@@ -73,25 +73,35 @@ A sample of 10,000 trees with 100 tips each takes about 3 seconds. Two trees wit
 
 ## What's proved, and what's tested
 
-**Proved** of the new tree as it's worked out in memory, given the old tree and each tip's name, its species and whether it's held back:
+The proofs cover single steps of the work. Reading the files, handing each step's answer to the next and writing the new text aren't proved.
+
+**Proved** of each tree as it's worked out in memory, once its tips' names and species are known:
 - The total branch length between any two tips that stay is exactly what it was.
-- Any two tips that stay meet at the fork that they met at before, so they're grouped as they were, with or without lengths.
-- A tip merges only into one of the same species, on a branch that has no other species left on it, and has that one under more than one name. Just one tip stays on each such branch, except that tips which are held back all stay.
-- Withdrawn tips go. Any other tip stays, or merges into one that stays.
+- The tips that stay are grouped as they were, with or without lengths.
+- Tips merge only on a branch that has just one species left, under more than one name. One tip stays on each such branch, unless a NEXUS file holds that species' names back, and then they all stay.
+- Withdrawn tips go. Any other tip stays, or merges into one of its species that stays.
 - No fork is left empty, or with one child unless it had only one all along.
-- A fork's label stays on, or moves to, a fork with just the same surviving tips. Otherwise it's set aside to be quoted in the report. That it's only set aside when no fork is free for it is only tested.
-- A tip of a listed species that stays gets a warning if no branch holds all of that species and no other. No other tip gets one.
-- With `--unique`, where no names are declared, no renamed tip shares its name with another tip of its tree. Just those renamed tips are numbered whose accepted name a tip has already, or an earlier tip gets. None gets a name that the list would change, and the same nodes stay, with the same parents and lengths. That the name is the species' own with the lowest free number is only tested.
+- A fork's label ends up on a fork with just the same surviving tips, or is set aside to be quoted in the report. That it's only set aside when no fork is free for it is only tested.
+- A tip that stays gets a warning exactly when its species is listed and is apart, which means that no branch holds all of that species and no other.
+
+**Proved** of `--unique`, also in memory, for a file that declares no names:
+- No renamed tip shares its name with another tip of its tree.
+- A renamed tip gets a number exactly when another tip has its accepted name already, or an earlier one gets it. That it's the species' own name with the lowest free number is only tested.
+- The list doesn't merge or withdraw a numbered name. It may still accept that name as another species, if that species isn't in the tree.
+- The tree's shape and lengths are as without the option.
 
 **Proved** of the other steps:
-- Given a length's text, it's read as exactly the number that it spells, and is refused only if it isn't a number or is past the limit. Lengths are added and compared exactly.
-- Given a table's rows, and if it isn't refused, each merged name leads to the accepted name at the end of its chain. Accepted and unlisted names stay, and just the withdrawn ones go. The spelling that's looked up for a name is the one that was read for it.
-- Given a tree and its tips' species, a listed species is found to be apart just if no branch holds all of it and no other.
-- Given a NEXUS file's declared names and the species that are apart, just those species are held back, and withdrawn names go. Every other name becomes one of the same species that's still declared, and no two names that stay become the same.
+- A length is read as exactly the number that it spells, and is refused only if it isn't a number or its last digit is over 9,999 places from the units. Lengths are added and compared exactly.
+- In a table that isn't refused, each merged name leads to the accepted name at the end of its chain. Accepted and unlisted names stay, and just the withdrawn ones go. Each name keeps the spelling that was read for it.
+- Of a NEXUS file's declared names, just those of species that were found to be apart are held back, and withdrawn names go. Every other name becomes one of the same species that's still declared, and no two names that stay become the same.
 - Once a block such as DATA has been found in a file, the file is refused or its text is the same. Finding the block is only tested.
-- A dry run writes no file. No file is written until a new text is ready for every one of them, and its own report has been printed. It's only written by the library's call that replaces a file all at once, and not at all if its text is the same.
+- A dry run writes no file. No file is written until a new text is ready for every one of them, and its own report has been printed. A file is only ever replaced whole, and is left alone if its text is the same.
 
-**Checked on every run:** before anything is saved, each new tree's text is read back, and has to have the shape, tip names and lengths that were worked out. A NEXUS file is read back too, and has to declare just the names and keys that were settled, none twice, with the right NTAX. That uses the program's own reader, and doesn't look at forks' labels, at comments, or at whether a name has an underscore or a space.
+**Checked on every run,** before anything is saved. If a check fails, the program stops with a panic, and no file is changed.
+- Each new tree's text is read back, and has to have the shape, tip names and lengths that were worked out.
+- A NEXUS file has to declare just the names and keys that were settled, none twice, with the right NTAX.
+
+These checks use the program's own reader, so neither they nor the proofs cover a tree that it overlooks, as it does if stray text comes before the word TREE (see REVIEWS.md). They don't look at forks' labels, at comments, or at whether a name has an underscore or a space.
 
 **Only tested,** mostly against a plain model on generated trees and tables, with names that need quotes and lengths in every spelling:
 - Dividing a tree's text into tips, forks, names and lengths, reading a table's rows, and looking up each tip's name.
@@ -107,5 +117,5 @@ A sample of 10,000 trees with 100 tips each takes about 3 seconds. Two trees wit
 
 **Only tested on examples:**
 - Which side of its branch a comment moves to, how a changed branch is indented, and the lines and columns in the report.
-- Which NEXUS files are refused, that the text around their trees is kept, and the whitespace and comments that a removed entry takes.
+- That every tree of a NEXUS file is found, which files are refused, that the text around their trees is kept, and the whitespace and comments that a removed entry takes.
 - That a kill, a power cut or a failing disk leaves a file with its old text or its new, and that two runs at once don't undo each other.

@@ -59,3 +59,57 @@ These follow the rules as they're written, but could hurt a user. Each was tried
 - Tables with a byte-order mark, CR line ends, ditto marks in several rows, or no rows. Trees and blocks inside comments and quotes.
 - Files that are cut short, read-only, named twice, linked, pipes, or appended to during the run, and output that's closed or full.
 - 300,000 tips, trees, comments, numbered names or chained merges, each in about a second or less.
+
+## 2027-01-07, a second review, at 3b9621d
+
+The code hasn't changed since the review above, so its bugs are still open, and aren't repeated here.
+
+### Bugs
+Both use the table above, as `retip t.csv a.nex`. Both need a slip in a hand-edited file, and both end with exit code 0 and no warning.
+
+**1. An apostrophe in one block can hide a later DATA block, and the file is then changed.**
+
+    #NEXUS
+    begin remarks; Darwin's notes; end;
+    begin data; dimensions ntax=3 nchar=1; matrix A 0 W 1 'B' 0; end;
+    begin trees; tree t = ((A,W),B); end;
+
+- Right: exit code 1 and no change, since rule 18 of NOTES.md says that a file with a DATA block is never changed. That's what happens with `Notes of Darwin's;` as the remark.
+- Seen: the file is saved with the tree `(A,B)`, while the matrix still has W.
+- The same happens with `text from the '90s;` or `source (Darwin)'s;` as the remark. It takes a quoted name, such as `'B'`, further on. A later `begin paup; outgroup 'W'; end;` is missed in the same way.
+
+**2. Stray text in a TAXA block leaves a wrong NTAX, or names that aren't declared.** This is like the first bug above, but no tree is passed over, so a cure for that one may miss it.
+
+    #NEXUS
+    begin taxa;
+    title Mine
+    dimensions ntax=3;
+    taxlabels A B W;
+    end;
+    begin trees; tree t = ((A,W),B); end;
+
+- Right: refuse it as broken NEXUS, or else correct NTAX, as rule 14 says.
+- Seen: it's saved with `dimensions ntax=3;` and `taxlabels A B;`.
+- With no title, but DIMENSIONS and TAXLABELS indented by a no-break space (U+00A0), the whole block stays as it was. The tree `((A1,W),B)` becomes `(A,B)` under `taxlabels A1 B W;`, so its tip A isn't declared.
+
+### For the owner to decide
+Each of these was tried, and ended with exit code 0. Each follows a written rule, but could hurt a user. The first three need no odd input.
+
+1. **A NEXUS tip can be spelled differently from its declaration.** retip takes the two for one name, but a program that keeps an underscore in quotes would find an undeclared tip. No such program was here to try. I'd spell a rewritten tip just as its declaration is spelled.
+   - The table merges `Poa_exilis` into `Poa_annua`, and TAXLABELS has `'Poa annua' 'Poa exilis' 'Zea mays'`. It keeps `'Poa annua'`, but the tree `('Poa exilis','Zea mays')` becomes `('Poa_annua','Zea mays')`.
+   - A name that's declared as `'Bacillus cereus'`, with the tip `Bacillus_cereus`, is renamed to `'Bacillus_A cereus'` in TAXLABELS and to `Bacillus_A_cereus` in the tree.
+2. **`--unique` can make different trees the same.** With A1 and A2 merged into A, both `((A1,B),(A2,C));` and `((A2,B),(A1,C));` become `((A,B),(A_2,C));`. The ticket asks for numbers in each tree, but `A_2` is then not one specimen throughout a bootstrap sample, and a consensus of it would overstate the support. Should an old name get one number for the whole file?
+3. **Synonyms that were once apart never merge.** `(((A1,X),A2),B);` becomes `(((A,X),A),B);`, with warnings. A later list that also withdraws X gives `((A,A),B);`, and the warnings stop. That same list turns the original into `(A,B);`.
+4. **Specimens of one name do merge if a synonym is beside them.** `(((A:1,A:2):1,A1:3):1,B:4);` becomes `(A:3,B:4);`, and the report says `merged A into A`. That's rule 9, but NOTES.md also says that tips that had the same name all along don't merge. One of the two needs an exception.
+5. **A comment before a removed NEXUS entry comes to read as another name's.** `[forged fossil]` on the line above W in TAXLABELS ends up above the next name. `1 A, [forgery] 2 W,` in TRANSLATE leaves the line `1 A, [forgery]`. Neither is reported. NOTES.md says that such comments stay, but rule 11 says that a kept comment is about the same tips.
+6. **A fork's label may be more than a group's name.**
+   - A species written on the fork of its subspecies goes with them. If W1 and W2 are withdrawn, `(((W1,W2)A,B),C);` becomes `(B,C);`, though A is accepted. The report says `removed the label A`.
+   - A hybrid's link in extended Newick is cut: `((A,#H1),((B,W)#H1,C));` becomes `((A,#H1),(B [group #H1],C));`.
+7. **Names that look the same may not match,** and are then only counted as unlisted. That goes for a table cell that ends in a no-break space, `ë` as one character against two, and a tip in double quotes, such as `"A1"`. The report never says that a merged or withdrawn row matched nothing.
+
+### Tried with no finding
+- 150,000 drawn Newick and NEXUS files, most with a byte or two added or dropped, such as a quote, a bracket, a NUL or a form feed. A refused file was never changed, nor was any file by a second run or an empty table. The only panics were 11 of the second bug above. In the undamaged files, no comment or group's name was lost or doubled, and the report's lines and columns were right for renamed and merged names and removed forks.
+- 120 runs sent SIGKILL, SIGTERM or SIGINT at about the time that they save, and one that hit a limit on a file's size. Each left the old text or the new, and the next run cleared away a hidden file that was left.
+- 500 pairs of runs at once, on one file with different tables. No change was lost without exit code 3.
+- 16,000 files in one run, file names that are 255 bytes long or aren't UTF-8, a table from a pipe, and swapped arguments. A file kept its owner, mode and extended attributes.
+- A table of 2 million chained merges, a 100 MB DATA block, 500,000 trees, and ladders of 200,000 forks with labels or with a length such as `1e-9999`. Each took under 5 seconds.

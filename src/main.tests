@@ -553,3 +553,29 @@ test "a NEXUS file is only numbered if it declares no names" with scenarios {
     },
   )
 }
+
+fn expect_refused(text: Str, message: Str) {
+  with_nexus(text, () => {
+    expect run_command("t.csv a.nex") == refusal("a.nex:{message}")
+    expect read_file("a.nex") == text
+  })
+}
+
+const stray_hint = "(look for stray text or a missing semicolon)"
+
+test "stray text before a tree is refused" with scenarios {
+  stray = each("# best tree\n", "title Mine\n", "\u{a0}", "\u{c}")
+  expect_refused(
+    "#NEXUS\nbegin trees;\ntranslate 1 A, 2 A1, 3 B, 4 W;\n"
+      + "{stray}tree one = ((1,3),(2,4));\ntree two = ((1,2),(3,4));\nend;\n",
+    "4:1: this command has TREE inside it {stray_hint}",
+  )
+}
+
+test "a title that runs into DIMENSIONS is refused" with scenarios {
+  expect_refused(
+    "#NEXUS\nbegin taxa;\ntitle Mine\ndimensions ntax=3;\ntaxlabels A B W;\nend;\n"
+      + "begin trees; tree t = ((A,W),B); end;\n",
+    "3:1: this command has DIMENSIONS inside it {stray_hint}",
+  )
+}

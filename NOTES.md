@@ -25,6 +25,7 @@
 18. A file with a DATA, CHARACTERS, UNALIGNED, DISTANCES, SETS, ASSUMPTIONS, NOTES, MRBAYES or PAUP block is never changed.
 19. With `--unique`, no renamed tip shares its name with another tip of its tree.
 20. `--unique` affects only the names of renamed tips. Shapes, lengths, forks' labels and comments are as without it, and so is all of a NEXUS file that declares names.
+21. A NEXUS file with one of the slips that README.md says are caught is read in full or refused, and never partly updated.
 
 ## Other rules
 - Names match exactly, including their case, except that an underscore counts as a space and spaces at the ends are ignored.

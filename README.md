@@ -69,6 +69,14 @@ Each name is reported or counted once, where it's first declared. Forks, labels,
 
 Names in any other block aren't updated.
 
+**Slips.** Commands that retip doesn't know are passed over, so a slip could make one swallow a tree or a block. These slips are caught, and refused in the same way:
+- In a TAXA or TREES block, such a command has a parenthesis, or the word TREE, UTREE, TRANSLATE, TAXLABELS or DIMENSIONS in any case, outside quotes and comments. That happens after a `# best tree` line, a TITLE with no semicolon or a no-break space. The error is at the command's start. A word is a whole run of ASCII letters, digits and underscores, so `title best tree;` is refused, but not `title best_tree;` or `title 'best tree';`.
+
+Other slips aren't caught, and can leave a file partly updated with no warning:
+- A misspelled keyword, as in `taxlabel A B;`, unless its command has a parenthesis.
+- A misspelled name of a block, as in `begin dta;`, or a tree in a block other than TAXA or TREES.
+- Stray text or missing semicolons that hide both one block's END and the next one's BEGIN.
+
 A sample of 10,000 trees with 100 tips each takes about 3 seconds. Two trees with half a million declared names take 8 seconds and 1.4 GB.
 
 ## What's proved, and what's tested
@@ -101,7 +109,7 @@ The proofs cover single steps of the work. Reading the files, handing each step'
 - Each new tree's text is read back, and has to have the shape, tip names and lengths that were worked out.
 - A NEXUS file has to declare just the names and keys that were settled, none twice, with the right NTAX.
 
-These checks use the program's own reader, so neither they nor the proofs cover a tree that it overlooks, as it does if stray text comes before the word TREE (see REVIEWS.md). They don't look at forks' labels, at comments, or at whether a name has an underscore or a space.
+These checks use the program's own reader, so neither they nor the proofs cover a tree that it overlooks, as it may after a slip that isn't caught. They don't look at forks' labels, at comments, or at whether a name has an underscore or a space.
 
 **Only tested,** mostly against a plain model on generated trees and tables, with names that need quotes and lengths in every spelling:
 - Dividing a tree's text into tips, forks, names and lengths, reading a table's rows, and looking up each tip's name.

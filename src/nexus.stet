@@ -25,11 +25,15 @@ const dependent_blocks: List<Text> = [
   "DATA", "CHARACTERS", "UNALIGNED", "DISTANCES", "SETS", "ASSUMPTIONS", "NOTES", "MRBAYES", "PAUP",
 ]
 
+// These are the commands that are read in a TAXA or TREES block.
+const commands: List<Text> = ["TREE", "UTREE", "TRANSLATE", "TAXLABELS", "DIMENSIONS"]
+
 const signature = "#NEXUS"
 const keyword_ends = ascii_set(" \t\r\n()[]'\";,=*")
 const tree_name_ends = ascii_set(" \t\r\n[;=")
 const punctuation = ascii_set(" \t\r\n()[]\{}/\\,;:=*`+-<>")
 const string_ends = ascii_set("\"\r\n")
+const word_chars = ascii_set_where(char => char is 'a'..='z' | 'A'..='Z' | '0'..='9' | '_')
 
 pub fn is_nexus(text: Str) -> Bool {
   start = text.trim_prefix("\u{feff}").trim_start()
@@ -138,7 +142,7 @@ fn Document.read_block(edit self, edit input: scan.Scanner, block: Str) {
       }
       ("TREES", "TREE" | "UTREE") => @trees.push(read_tree_command(edit input))
       ("TAXA" | "TREES", "") => if not input.eat(";") { fail input.error("expected a command") }
-      else => skip_command(edit input)
+      else => skip_command(edit input, keyword, block)
     }
   }
 }
@@ -187,7 +191,9 @@ fn read_tree_command(edit input: scan.Scanner) -> TreeText {
 }
 
 // Other programs' commands may have quotes of several lines, or an apostrophe inside a word.
-fn skip_command(edit input: scan.Scanner) {
+fn skip_command(edit input: scan.Scanner, keyword: Piece, block: Str) {
+  is_strict = block is "TAXA" | "TREES"
+  if is_strict { check_unquoted(input, keyword.text, keyword.offset) }
   loop {
     _ = newick.read_filler(edit input)
     start = input.offset()
@@ -201,9 +207,30 @@ fn skip_command(edit input: scan.Scanner) {
       var ahead = input
       _ = ahead.eat_until_one_of(string_ends)
       if ahead.eat("\"") { input = ahead }
-    } else if input.eat_until_one_of(punctuation).is_empty() {
-      _ = input.next()
+    } else {
+      if input.eat_until_one_of(punctuation).is_empty() { _ = input.next() }
+      if is_strict {
+        check_unquoted(input, input.text_since(start), keyword.offset)
+      }
     }
+  }
+}
+
+// Fails if this part of a command looks like the next one, run into it by a slip.
+fn check_unquoted(input: scan.Scanner, text: Str, command_start: Size) {
+  sign = sign_of_command(text) else return
+  fail input.error_at(
+    command_start,
+    "this command has {sign} inside it (look for stray text or a missing semicolon)",
+  )
+}
+
+fn sign_of_command(text: Str) -> Text? {
+  var input = scan.new(text)
+  loop {
+    word = input.eat_while(word_chars).upper_ascii()
+    if commands.has(word) { return word }
+    if (try input.next()) is '(' | ')' { return "a parenthesis" }
   }
 }
 

@@ -95,3 +95,37 @@ test "broken declarations are refused" {
   expect error_with("", "tree s = A; translate 1 A;")
     == "5:13: TRANSLATE has to come before the trees"
 }
+
+test "a command that's passed over in TAXA or TREES can't hold a keyword or a parenthesis" {
+  (command, sign) = each(
+    ("title my Tree;", "TREE"),
+    ("title 'a' [b]\nutree;", "UTREE"),
+    ("#translate;", "TRANSLATE"),
+    ("\u{a0}taxlabels A;", "TAXLABELS"),
+    ("title x.dimensionsé;", "DIMENSIONS"),
+    ("title l'tree;", "TREE"),
+    ("tre t = (A,B);", "a parenthesis"),
+    ("1) first;", "a parenthesis"),
+  )
+
+  expect error_with("[c] {command}").starts_with("3:5: this command has {sign} inside it")
+  expect error_with("", "[c] {command}").starts_with("5:5: this command has {sign} inside it")
+  expect error_in("begin other; {command} end; begin trees; tree t = A; end;") == "no error"
+}
+
+test "a command of TAXA is refused in TREES, and the other way around" {
+  expect error_with("tree t = A;").starts_with("3:1: this command has TREE inside it")
+  expect error_with("", "taxlabels A;").starts_with("5:1: this command has TAXLABELS inside it")
+}
+
+test "a keyword may be in quotes, in a comment or part of a longer word" {
+  command = each(
+    "title 'my (tree)' [a (tree)];",
+    `title "my (tree)";`,
+    `title"my (tree)";`,
+    "title Untitled_Tree_Block trees tree2 subtree;",
+    "link taxa = end;",
+  )
+
+  expect error_with(command, command) == "no error"
+}

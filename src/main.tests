@@ -579,3 +579,19 @@ test "a title that runs into DIMENSIONS is refused" with scenarios {
     "3:1: this command has DIMENSIONS inside it {stray_hint}",
   )
 }
+
+test "an apostrophe in a command's first word doesn't hide a DATA block" with scenarios {
+  expect_refused(
+    "#NEXUS\nbegin remarks; Darwin's notes; end;\n"
+      + "begin data; dimensions ntax=3 nchar=1; matrix A 0 W 1 'B' 0; end;\n"
+      + "begin trees; tree t = ((A,W),B); end;\n",
+    "3:7: this file would change, but its DATA block refers to names",
+  )
+}
+
+test "a quote that runs into a tree is refused" with scenarios {
+  expect_refused(
+    "#NEXUS\nbegin trees;\ntitle the '90s;\ntree one = ((A,W),'B');\ntree two = ((A,W),B);\nend;\n",
+    "3:11: this quote runs past a semicolon to TREE (look for a stray quote)",
+  )
+}

@@ -703,3 +703,15 @@ test "no stray text leaves a NEXUS file partly updated" (scraps: Scraps) {
   // A word that touched a keyword would misspell it, and that isn't caught.
   expect_read_in_full_or_refused(text_of(scraps) + if scraps.last() == :word { " " } else { "" })
 }
+
+test "no stray quote in a command hides a later command or block" (before: Scraps, after: Scraps) {
+  for quote in ["'", "\""] {
+    for filler in ["", "\u{a0}", "[a; [b]]", "[Darwin's; in the '50s]"] {
+      command = "{text_of(before)}{quote}{text_of(after)};{filler}"
+      expect_read_in_full_or_refused(command)
+
+      blocks = "begin remarks; {command} end; begin paup; outgroup 'W' [\"]; end;"
+      expect updated(nexus_of("tree t = (A,B,W);") + blocks) fails scan.ParseError { .. }
+    }
+  }
+}

@@ -54,6 +54,7 @@
 - Files have to be UTF-8. A name with spaces needs quotes, and every tree needs its semicolon.
 - A byte-order mark and whitespace may come before `#NEXUS`. `ENDBLOCK` is read as `END` and `UTREE` as `TREE`, and NTAX may be left out.
 - NEXUS is broken if it has text outside a block, a block with no END, a second DIMENSIONS or TAXLABELS in TAXA, a second TRANSLATE or one after a tree, an empty list or name, or a comma with no entry after it.
+- In a passed-over command, quoted text is in single quotes, or in double quotes that close on their line. An apostrophe is inside a word unless it comes after ASCII whitespace, NEXUS's punctuation or a closing quote. The search for a semicolon's next word skips anything that isn't a word, and ends at the closing quote, unless that's in a comment on the way.
 - Declared names and keys are read and matched as tips are, so `Poa_x-y` is one name, `a` isn't `A`, and `'1'` is the key `1`. A name's position in TAXLABELS isn't a key.
 - A tip that's rewritten to stand for another name becomes that name's key if it was a key and that name has one, or if the name is itself another name's key. Otherwise the name is spelled out.
 - A removed entry also takes any comment between its key and its name, and one after its comma that ends its line. Its comments are reported at its name. Comments before it, on other lines or after the list's semicolon stay. A TRANSLATE that loses every entry is removed.

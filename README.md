@@ -71,11 +71,14 @@ Names in any other block aren't updated.
 
 **Slips.** Commands that retip doesn't know are passed over, so a slip could make one swallow a tree or a block. These slips are caught, and refused in the same way:
 - In a TAXA or TREES block, such a command has a parenthesis, or the word TREE, UTREE, TRANSLATE, TAXLABELS or DIMENSIONS in any case, outside quotes and comments. That happens after a `# best tree` line, a TITLE with no semicolon or a no-break space. The error is at the command's start. A word is a whole run of ASCII letters, digits and underscores, so `title best tree;` is refused, but not `title best_tree;` or `title 'best tree';`.
+- In any block, such a command has quoted text with a semicolon whose next word, comments aside, is END, ENDBLOCK or one of those five. That happens after a stray apostrophe, as in `title the '90s;`. The error is at the opening quote. Text that's meant, such as `'draft; tree 2'`, is refused too, and has to be reworded. An apostrophe inside a word, as in `Darwin's notes;`, opens no quote.
 
 Other slips aren't caught, and can leave a file partly updated with no warning:
 - A misspelled keyword, as in `taxlabel A B;`, unless its command has a parenthesis.
 - A misspelled name of a block, as in `begin dta;`, or a tree in a block other than TAXA or TREES.
 - Stray text or missing semicolons that hide both one block's END and the next one's BEGIN.
+- A stray quote whose command also lacks its semicolon, or is followed by stray words. It can hide the next command, up to a later quote.
+- A stray `[` that a later stray `]` closes, since all between them is a comment.
 
 A sample of 10,000 trees with 100 tips each takes about 3 seconds. Two trees with half a million declared names take 8 seconds and 1.4 GB.
 

@@ -32,6 +32,7 @@ const signature = "#NEXUS"
 const keyword_ends = ascii_set(" \t\r\n()[]'\";,=*")
 const tree_name_ends = ascii_set(" \t\r\n[;=")
 const punctuation = ascii_set(" \t\r\n()[]\{}/\\,;:=*`+-<>")
+const first_word_ends = ascii_set_where(char => punctuation.has(char) or char == '"')
 const string_ends = ascii_set("\"\r\n")
 const word_chars = ascii_set_where(char => char is 'a'..='z' | 'A'..='Z' | '0'..='9' | '_')
 
@@ -118,6 +119,8 @@ fn Document.check_declarations(self) {
 
 fn Document.read_block(edit self, edit input: scan.Scanner, block: Str) {
   loop {
+    _ = newick.read_filler(edit input)
+    start = input
     keyword = read_keyword(edit input)
     command = keyword.text.upper_ascii()
     if command == "BEGIN" or (command.is_empty() and input.is_at_end()) {
@@ -142,7 +145,10 @@ fn Document.read_block(edit self, edit input: scan.Scanner, block: Str) {
       }
       ("TREES", "TREE" | "UTREE") => @trees.push(read_tree_command(edit input))
       ("TAXA" | "TREES", "") => if not input.eat(";") { fail input.error("expected a command") }
-      else => skip_command(edit input, keyword, block)
+      else => {
+        input = start
+        skip_command(edit input, block)
+      }
     }
   }
 }
@@ -191,29 +197,80 @@ fn read_tree_command(edit input: scan.Scanner) -> TreeText {
 }
 
 // Other programs' commands may have quotes of several lines, or an apostrophe inside a word.
-fn skip_command(edit input: scan.Scanner, keyword: Piece, block: Str) {
-  is_strict = block is "TAXA" | "TREES"
-  if is_strict { check_unquoted(input, keyword.text, keyword.offset) }
+fn skip_command(edit input: scan.Scanner, block: Str) {
+  command_start = input.offset()
   loop {
     _ = newick.read_filler(edit input)
-    start = input.offset()
     if input.is_at_end() or input.peek() == ';' { return expect_semicolon(edit input) }
 
-    if input.eat("'") {
-      _ = input.eat_until('\'')
-      if not input.eat("'") { fail input.error_at(start, "this quote isn't closed") }
-    } else if input.eat("\"") {
-      // FigTree puts strings in these. To NEXUS they're just punctuation, so one may be alone.
-      var ahead = input
-      _ = ahead.eat_until_one_of(string_ends)
-      if ahead.eat("\"") { input = ahead }
+    start = input.offset()
+    if skip_quoted(edit input) {
+      check_quoted(input, start)
+    } else if input.peek() == '\'' {
+      fail input.error("this quote isn't closed")
     } else {
-      if input.eat_until_one_of(punctuation).is_empty() { _ = input.next() }
-      if is_strict {
-        check_unquoted(input, input.text_since(start), keyword.offset)
+      ends = if start == command_start { first_word_ends } else { punctuation }
+      if input.eat_until_one_of(ends).is_empty() { _ = input.next() }
+      if block is "TAXA" | "TREES" {
+        check_unquoted(input, input.text_since(start), command_start)
       }
     }
   }
+}
+
+// Returns false if no quote comes next, or it isn't closed.
+fn skip_quoted(edit input: scan.Scanner) -> Bool {
+  start = input.offset()
+  var ahead = input
+  if ahead.eat("\"") {
+    // FigTree puts strings in these. To NEXUS they're just punctuation, so one may be alone.
+    _ = ahead.eat_until_one_of(string_ends)
+    if ahead.eat("\"") { input = ahead }
+  } else {
+    while ahead.eat("'") {
+      _ = ahead.eat_until('\'')
+      if ahead.eat("'") { input = ahead }
+    }
+  }
+
+  input.offset() > start
+}
+
+// Fails if the quoted text since `start` looks like later commands, swallowed by a stray quote.
+fn check_quoted(input: scan.Scanner, start: Size) {
+  keyword = keyword_after_semicolon(input.text[start..], input.offset() - start) else return
+  fail input.error_at(
+    start,
+    "this quote runs past a semicolon to {keyword} (look for a stray quote)",
+  )
+}
+
+// Finds a keyword that's the next word after a semicolon in the quoted text that `text` starts
+// with. The closing quote ends the search for that word, unless it's in a comment on the way, as in
+// `'90s; [Darwin's] end;`. One pass serves all the semicolons, even those in nested comments.
+fn keyword_after_semicolon(text: Str, quoted_size: Size) -> Text? {
+  var input = scan.new(text), follows_semicolon = false
+  var before_comments = List<Bool>()  // This is what `follows_semicolon` was at each open comment.
+  while input.offset() < quoted_size or follows_semicolon or not before_comments.is_empty() {
+    word = input.eat_while(word_chars)
+    if follows_semicolon and not word.is_empty() {
+      keyword = word.upper_ascii()
+      if commands.has(keyword) or keyword is "END" | "ENDBLOCK" { return keyword }
+      follows_semicolon = false
+    }
+
+    match try input.next() {
+      ';' => follows_semicolon = input.offset() < quoted_size
+      '[' if follows_semicolon or not before_comments.is_empty() => {
+        before_comments.push(follows_semicolon)
+        follows_semicolon = false
+      }
+      ']' => if before_comments.pop() == true { follows_semicolon = true }
+      else => if input.offset() == quoted_size { follows_semicolon = false }
+    }
+  }
+
+  none
 }
 
 // Fails if this part of a command looks like the next one, run into it by a slip.

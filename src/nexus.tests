@@ -25,8 +25,9 @@ test "nothing in a comment, in quotes or in another block is taken for a tree or
   other = each(
     "tree t = (X,Y);",
     "[end; [begin data;] it's]",
-    "text = 'it''s;\nend; begin data;';",
-    `set font="it's [; end;";`,
+    "text = 'it''s;\nthe end; begin data;';",
+    `set font="it's [; the end; begin data;";`,
+    "Darwin's notes; setTree '(1,2);';",
     `charset 5'UTR = 1-9; gap=";`,
     "matrix end AC begin AG;",
   )
@@ -128,4 +129,40 @@ test "a keyword may be in quotes, in a comment or part of a longer word" {
   )
 
   expect error_with(command, command) == "no error"
+}
+
+// The commands are on line 3.
+fn error_in_block(block: Str, text: Str) -> Text {
+  trees = if block == "trees" { "" } else { "end; begin trees;" }
+  error_in("begin {block};\n{text}\n{trees} tree t = A; end;")
+}
+
+test "an apostrophe inside a word opens no quote" {
+  command = each("Darwin's notes;", "notes of Darwin's;", "Linné's;", "curators' notes;", "5'UTR;")
+  expect error_in_block(each("taxa", "trees", "other"), command) == "no error"
+}
+
+test "a quote is refused if a keyword is the next word after one of its semicolons" {
+  block = each("taxa", "trees", "other")
+  word = each("end", "EndBlock", "tree", "UTREE", "translate", "taxlabels", "dimensions")
+  for quoted in [
+    "'a;{word}'",
+    "'it''s; b;\n[c; [d]] {word} e'",
+    "';\u{a0}# {word}'",
+    "\"it's [; {word};\"",
+    "'90s; [Darwin's; c] {word}",
+  ] {
+    expect error_in_block(block, "title {quoted};")
+      .starts_with("3:7: this quote runs past a semicolon to {word.upper_ascii()} ")
+  }
+}
+
+test "a quote may hold other semicolons" {
+  quoted = each("'tree; a tree'", "'; trees; end_1; [end] a'", "'a;' end", "'a; [b'", "'[;a]end'")
+  expect error_in_block(each("taxa", "trees", "other"), "title {quoted};") == "no error"
+}
+
+test "in one command, the earlier slip gives the error" {
+  expect error_in_block("trees", "title {each("tree", "(")} '; end';").starts_with("3:1: ")
+  expect error_in_block("trees", "title '; end' {each("tree", "(")};").starts_with("3:7: ")
 }

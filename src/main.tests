@@ -595,3 +595,20 @@ test "a quote that runs into a tree is refused" with scenarios {
     "3:11: this quote runs past a semicolon to TREE (look for a stray quote)",
   )
 }
+
+test "--unique doesn't give a tip another species' name" with scenarios {
+  with_tool(() => {
+    write_file("a.nwk", "(Poa_x,B,Poa_sp.);\n")
+    expect_run(
+      "Poa sp.,accepted,\nPoa sp. 2,accepted,\nPoa x,merged,Poa sp.\nB,accepted,\n",
+      [
+        "a.nwk:1:2: renamed Poa x to Poa sp. 3",
+        "a.nwk:1:2: warning: Poa x is one of 2 separate branches of Poa sp.",
+        "a.nwk:1:10: warning: Poa sp. is one of 2 separate branches of Poa sp.",
+        "1 of 1 file changed",
+      ],
+      "(Poa_sp._3,B,Poa_sp.);",
+      options: "--unique ",
+    )
+  })
+}

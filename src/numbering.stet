@@ -44,7 +44,8 @@ pub fn assign(list: SpeciesList, plan: Plan) -> Map<Size, Text> {
     every taxon in plan.taxa { taxon.species != names.normalize(spelling) }
   }
 
-  // The list leaves a numbered name as it is.
+  // A numbered name is never on the list, so the list leaves it as it is.
+  claim every _, spelling in result { not list.has(names.normalize(spelling)) }
   claim every _, spelling in result {
     list.current_name(names.normalize(spelling)) == names.normalize(spelling)
   }

@@ -1,8 +1,7 @@
 # Notes
 
 ## Open questions about the spec
-1. What if the list has a numbered name, such as `Poa annua 2`, as merged or withdrawn, and no tip of the tree has it? A second run would rename or remove the tip that got it, against rule 7. For now `--unique` passes over that number too.
-2. Should it also pass over a numbered name that the list accepts as a species of its own? For now it only does if that species is in the tree. Otherwise the tip gets the name, and later runs take it for that other species.
+None.
 
 ## Rules that must always hold
 1. The total branch length between any two tips that stay is exactly what it was.
@@ -26,6 +25,7 @@
 19. With `--unique`, no renamed tip shares its name with another tip of its tree.
 20. `--unique` affects only the names of renamed tips. Shapes, lengths, forks' labels and comments are as without it, and so is all of a NEXUS file that declares names.
 21. A NEXUS file with one of the slips that README.md says are caught is read in full or refused, and never partly updated.
+22. A numbered name is never on the list.
 
 ## Other rules
 - Names match exactly, including their case, except that an underscore counts as a space and spaces at the ends are ignored.
@@ -37,7 +37,7 @@
 - When tips merge, one of them stays where it was, so that its distance to every other tip is unchanged. It's the first that already had the accepted name, or else the first of all. Where names are declared, it's the tip of the name that stays, or else the first of all.
 - Withdrawn tips go first, so they don't stop a merge. If every tip of a tree is withdrawn, the run is refused, and no file is changed.
 - Unless names are declared, synonyms that can't merge are still renamed, so without `--unique` the tree then has two tips of one name, and each run warns of them. That includes two synonyms that share a fork with a third species.
-- With `--unique`, a species' first renamed tip that stays gets the accepted name, unless a tip has it already. Its other renamed tips that stay get a space and a number too, from 2 in file order, afresh in each tree. A number is passed over if a tip of that tree has the resulting name or is renamed to it, even further on.
+- With `--unique`, a species' first renamed tip that stays gets the accepted name, unless a tip has it already. Its other renamed tips that stay get a space and a number too, from 2 in file order, afresh in each tree. A number is passed over if the resulting name is on the list, or a tip of that tree has it or is renamed to it, even further on.
 - Tips that had the same name all along don't merge, since they may be separate specimens.
 - A tip with no name, or one that isn't on the list, counts as another species and stops a merge.
 - A fork that had one child all along stays for as long as that child does.

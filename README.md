@@ -43,9 +43,11 @@ Synonyms that can't merge end up with one name, and many tree programs refuse su
 - Tips that aren't renamed keep their text, even if they share a name. So the option doesn't mend a tree that an earlier run renamed without it.
 - If no tip already has the accepted name, the first renamed tip that stays gets it.
 - The species' other renamed tips that stay are numbered from 2, in file order.
-- A number is passed over if a tip of that tree has the resulting name or is renamed to it, or if the list merges or withdraws that name.
+- A number is passed over if a tip of that tree has the resulting name or is renamed to it, or if that name is on the list, whatever its status.
 
 Matching, merging and warnings are as without the option. So to a later run, `Poa annua 2` is a name of its own: it isn't warned of as Poa annua, and isn't renamed or withdrawn with it unless the list has a row for it too. The option makes no difference to a NEXUS file that declares names.
+
+**Don't rely on `--unique` for a bootstrap or posterior sample.** Each tree is numbered afresh, so one specimen may be `Poa_annua` in one tree and `Poa_annua_2` in the next, and different trees can become the same. Such a sample belongs in a NEXUS file that declares names, where each name is settled once for all the trees.
 
 ## NEXUS files
 
@@ -98,7 +100,7 @@ The proofs cover single steps of the work. Reading the files, handing each step'
 **Proved** of `--unique`, also in memory, for a file that declares no names:
 - No renamed tip shares its name with another tip of its tree.
 - A renamed tip gets a number exactly when another tip has its accepted name already, or an earlier one gets it. That it's the species' own name with the lowest free number is only tested.
-- The list doesn't merge or withdraw a numbered name. It may still accept that name as another species, if that species isn't in the tree.
+- A numbered name is never on the list.
 - The tree's shape and lengths are as without the option.
 
 **Proved** of the other steps:

@@ -263,7 +263,8 @@ pub fn Branch.numbers(self, rows: [Row]) -> Map<Int, Int> {
   var numbers = Map<Int, Int>()
   var passed_over = Name.all
     .filter(
-      name => model_list.status_of(rows, name) is not none or staying.any(tip => tip.species == name)
+      name => model_list.status_of(rows, name) is not none
+        or staying.any(tip => tip.species == name)
     )
     .map(name => "{name.text}")
   for at, tip in staying {

@@ -103,10 +103,10 @@ pub fn assign(list: SpeciesList, plan: Plan) -> Map<Size, Text> {
   numbered
 }
 
-// A name that the list merges or withdraws isn't free, since a second run would change its tip.
+// No name on the list is free, since a later run would take its tip for that species.
 fn is_free(list: SpeciesList, taken: Set<Text>, spelling: Str) -> Bool {
   name = names.normalize(spelling)
-  not taken.has(name) and list.current_name(name) == name
+  not taken.has(name) and not list.has(name)
 }
 
 fn spell(list: SpeciesList, species: Str, number: Int) -> Text {

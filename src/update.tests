@@ -270,10 +270,9 @@ test "a number follows the list's spelling, inside any quotes that the name need
     == nexus_of("tree t = ('C-d','C-d 2');")
 }
 
-test "a number is passed over if the list would rename or remove that name" {
-  row = each("A 2,withdrawn", "A_2,merged,B", "A 2,merged,A")
+test "a number is passed over if that name is on the list, whatever its status" {
+  row = each("A 2,accepted", "A 2,withdrawn", "A_2,merged,B", "A 2,merged,A")
   expect numbered("(A,B,A1);", row) == "(A,B,A_3);"
-  expect numbered("(A,B,A1);", "A 2,accepted") == "(A,B,A_2);"
 }
 
 // Each tip is known by its length.

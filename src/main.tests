@@ -612,3 +612,12 @@ test "--unique doesn't give a tip another species' name" with scenarios {
     )
   })
 }
+
+test "a new name is kept apart from a quoted neighbor" with scenarios {
+  before = "#NEXUS\nbegin taxa; taxlabels 'B'Old; end;\nbegin trees; tree t = (B,Old); end;\n"
+  with_nexus(before, () => {
+    expect run_command("t.csv a.nex")
+      == printed(["a.nex:2:26: renamed Old to Poa x-y", "1 of 1 file changed"])
+    expect read_file("a.nex") == before.replace("'B'", "'B' ").replace("Old", "'Poa x-y'")
+  })
+}

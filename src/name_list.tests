@@ -59,3 +59,68 @@ test "every other comment stays, and doesn't join another entry's line" {
 test "a list that loses every entry goes" {
   expect without_w("a;\n T\n  1 W,\n  2 W2;\n b;") == "a;\n b;"
 }
+
+type Fate = kept | removed | renamed | requoted
+data Drawn { is_quoted: Bool, is_key_quoted: Bool, has_space: Bool, fate: Fate }
+type Draws = List<Drawn> where 1 <= it.size <= 5
+
+fn spelled(name: Str, is_quoted: Bool) -> Text {
+  if is_quoted { "'{name}'" } else { name }
+}
+
+// Two words can only touch if just one of them has quotes.
+fn add_word(edit text: Text, word: Str, has_space: Bool) {
+  is_needed = not text.ends_with(",") and text.ends_with("'") == word.starts_with("'")
+  text.add(if has_space or is_needed { " {word}" } else { word })
+}
+
+fn list_of(draws: [Drawn], labels: [Text], has_keys: Bool) -> Text {
+  var text = "L"
+  for at, drawn in draws {
+    if has_keys {
+      if at > 0 { text.add(",") }
+      add_word(edit text, spelled("{at}", drawn.is_key_quoted), drawn.has_space)
+    }
+
+    add_word(edit text, labels[at], drawn.has_space)
+  }
+
+  text + ";"
+}
+
+fn read_list(text: Str, has_keys: Bool) -> NameList {
+  var input = scan.new(text)
+  keyword = read_mark(edit input, "L") else panic("the keyword is first")
+  read(edit input, keyword, has_keys)
+}
+
+test "however tightly a list is written, its new names read back, with no needless space" (
+  draws: Draws,
+  has_keys: Bool,
+) {
+  old_labels = List.filled_by(draws.size, at => spelled("={at}=", draws[at].is_quoted))
+  labels: List<Text?> = List.filled_by(draws.size, at => match draws[at].fate {
+    :kept => some(old_labels[at])
+    :removed => none
+    :renamed => some(spelled("N{at}", draws[at].is_quoted))
+    :requoted => some(spelled("N{at}", not draws[at].is_quoted))
+  })
+
+  staying = labels.filter_map(label => label)
+  if staying.is_empty() { return }
+
+  var findings = List<Finding>()
+  text = list_of(draws, old_labels, has_keys).replace(" ", "\t")
+  result = splice.apply(text, read_list(text, has_keys).changes(labels, edit findings))
+  expect read_list(result, has_keys).entries.map(entry => "{entry.label.text}") == staying
+  expect result[1] is ' ' | '\t' | '\''
+
+  // The old gaps are tabs, so each space was added.
+  if staying.size == labels.size {
+    for at, byte in result.bytes {
+      if byte != ' ' { continue }
+      sides = [result[at - 1], result[at + 1]]
+      expect sides.all(side => side == '\'') or sides.all(side => not "'\t ,;".bytes.has(side))
+    }
+  }
+}

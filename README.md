@@ -54,7 +54,7 @@ Matching, merging and warnings are as without the option. So to a later run, `Po
 A file that starts with `#NEXUS` is NEXUS, and keywords may be in any case. Each `TREE name = …;` in its TREES block is updated, and all other text stays, apart from the declarations below. A new name also gets quotes if it has any of ``{}/\=*"`+-<>``. If no names are declared, the trees are otherwise treated and reported as in Newick.
 
 Names are declared by TAXLABELS in a TAXA block, by TRANSLATE, or by both. A tip is then a TRANSLATE key, or else a declared name, and names are settled for the whole file:
-- A renaming changes each declaration, and the tips that spell the name out. Keys are never renumbered.
+- A renaming changes each declaration, and the tips that spell the name out. Keys are never renumbered. A new name gets one space wherever it would run into its neighbor.
 - A withdrawn name leaves every tree and declaration.
 - A species' several names merge only if its tips are one whole branch in every tree that has any. The name that stays is the accepted one, or else the first declared, which is renamed. Its tip stays, and a tree without that tip keeps its first of the species, rewritten to stand for that name.
 - Otherwise they're held back: none is renamed or merged in any tree, and each run says `kept the name A1, since A isn't one branch in every tree`.

@@ -176,6 +176,12 @@ pub fn read_label(edit input: scan.Scanner) -> Str {
   input.text_since(start)
 }
 
+// Whether the end of `left` and the start of `right` would be read as one label if they touched.
+pub fn would_be_one_label(left: Str, right: Str) -> Bool {
+  (some(last), some(first)) = (left.bytes.last(), right.bytes.first()) else return false
+  (last == '\'' and first == '\'') or not (word_ends.has(last) or word_ends.has(first))
+}
+
 // Reads any whitespace and comments.
 pub fn read_filler(edit input: scan.Scanner) -> Str {
   start = input.offset()

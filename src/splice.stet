@@ -4,14 +4,18 @@ import ./newick
 // A part of a file's text, and where it starts.
 pub data Piece { offset: Size, text: Str }
 
-// A change with no text is a removal.
-pub data Change { start: Size, end: Size, text: Text }
+// A change with no text is a removal. A label gets a space where it would run into its neighbor.
+pub data Change { start: Size, end: Size, text: Text, is_label: Bool = false }
 
 const spaces = ascii_set(" \t")
 const separators = ascii_set(",;[]")
 
 pub fn Piece.replaced_by(self, text: Str) -> Change {
   Change { start: @offset, end: @offset + @text.size, text }
+}
+
+pub fn Piece.relabeled(self, label: Str) -> Change {
+  Change { ..@replaced_by(label), is_label: true }
 }
 
 pub fn Piece.removed(self) -> Change { @replaced_by("") }
@@ -26,8 +30,10 @@ pub fn apply(text: Str, take changes: List<Change>) -> Text {
     if change.text.is_empty() {
       close_up(edit output, next)
     } else {
-      output.add(change.text)
-      output.add(next)
+      for part in [change.text[..], next] {
+        if change.is_label and newick.would_be_one_label(output, part) { output.add(" ") }
+        output.add(part)
+      }
     }
   }
 

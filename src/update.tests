@@ -249,6 +249,16 @@ test "a renamed tip never comes to be read as another name's key" {
   }
 }
 
+test "a new name gets one space wherever it would run into its neighbor" {
+  list = species.parse("{rows}\nX,merged,C-d\nC-d,accepted")
+  (before, after) =
+    each(("X'B'", "'C-d' 'B'"), ("'A1'X'B'", "'A' 'C-d' 'B'"), ("B'W'A1", "B A"), ("'B'A1", "'B'A"))
+
+  expect apply(list, declaring(before, "tree t=B;")).text == declaring(after, "tree t=B;")
+  expect apply(list, nexus_of("translate '1'X; tree t=1;")).text
+    == nexus_of("translate '1' 'C-d'; tree t=1;")
+}
+
 fn numbered(text: Str, more_rows: Str = "") -> Text {
   apply(species.parse("{rows}\n{more_rows}"), text, is_unique: true).text
 }

@@ -621,3 +621,35 @@ test "a new name is kept apart from a quoted neighbor" with scenarios {
     expect read_file("a.nex") == before.replace("'B'", "'B' ").replace("Old", "'Poa x-y'")
   })
 }
+
+test "a rewritten tip is spelled as its name is declared" with scenarios {
+  before = """
+    #NEXUS
+    begin taxa;
+    title 'Taxa (draft); best tree';
+    taxlabels 'Poa annua' 'Poa exilis' 'Bacillus cereus';
+    end;
+    begin trees;
+    title Untitled_Tree_Block [one tree];
+    tree t = ('Poa exilis',Bacillus_cereus);
+    end;
+    begin mesquite; setTree '(1,2);'; end;
+
+    """
+  with_nexus(before, () => {
+    write_file(
+      "t.csv",
+      "name,status,accepted_name\nPoa_annua,accepted,\nPoa_exilis,merged,Poa_annua\n"
+        + "Bacillus_A cereus,accepted,\nBacillus cereus,merged,Bacillus_A cereus\n",
+    )
+    expect run_command("t.csv a.nex") == printed([
+      "a.nex:4:23: merged Poa_exilis into Poa_annua",
+      "a.nex:4:36: renamed Bacillus cereus to Bacillus_A cereus",
+      "1 of 1 file changed",
+    ])
+    expect read_file("a.nex")
+      == before
+        .replace("'Poa exilis' 'Bacillus cereus'", "'Bacillus_A cereus'")
+        .replace("('Poa exilis',Bacillus_cereus)", "('Poa annua','Bacillus_A cereus')")
+  })
+}

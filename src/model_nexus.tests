@@ -6,7 +6,7 @@ import ./model_list { Name, Revision, Row }
 type Lists = taxlabels | translate | both
 
 // How a file has one name. A name that's in no tree is only declared if it's spare.
-data Usage { rank: u8, key_rank: u8, is_spare: Bool, is_quoted: Bool, lacks_key: Bool }
+data Usage { rank: u8, key_rank: u8, is_spare: Bool, is_quoted: Bool, is_quoted_at_key: Bool, lacks_key: Bool }
 
 // A tree is followed by its twins, which have the same tips, each moved along by one more place.
 data TreeDraw { steps: List<Step>, spells_out: [Bool; 9], twins: TwinCount }
@@ -16,6 +16,7 @@ type MoreTrees = List<TreeDraw> where it.size <= 2
 pub data Draw {
   revision: Revision,
   lists: Lists,
+  has_taxa_last: Bool,
   usages: [Usage; 9],
   first: TreeDraw,
   others: MoreTrees,
@@ -24,11 +25,16 @@ pub data Draw {
 
 data Entry { name: Name, label: Text }
 
+fn entry_for(name: Name, is_quoted: Bool) -> Entry {
+  Entry { name, label: if is_quoted { name.quoted } else { name.written } }
+}
+
 pub type File {
   rows: List<Row>,
   taxlabels: List<Entry>,
   translate: List<Entry>,
   trees: List<Branch>,
+  has_taxa_last: Bool,
 }
 
 fn key_of(name: Name) -> Text { "{95 + Int(name)}" }  // 95 is also a fork's label.
@@ -54,24 +60,22 @@ pub fn Draw.file(self) -> File {
     }
   }
 
-  entries = Name.all
-    .filter(name => {
-      @usages[Int(name)].is_spare or trees.any(tree => tree.tips().any(tip => tip.name == name))
-    })
-    .map(name => Entry {
-      name,
-      label: if @usages[Int(name)].is_quoted { name.quoted } else { name.written },
-    })
+  used = Name.all.filter(name => {
+    @usages[Int(name)].is_spare or trees.any(tree => tree.tips().any(tip => tip.name == name))
+  })
 
   File {
     rows: @revision.rows(),
-    taxlabels: entries
+    taxlabels: used
+      .map(name => entry_for(name, @usages[Int(name)].is_quoted))
       .filter(_ => @lists is not :translate)
       .sorted_by(entry => @usages[Int(entry.name)].rank),
-    translate: entries
+    translate: used
+      .map(name => entry_for(name, @usages[Int(name)].is_quoted_at_key))
       .filter(entry => keyed.has(entry.name))
       .sorted_by(entry => @usages[Int(entry.name)].key_rank),
     trees,
+    has_taxa_last: @has_taxa_last,
   }
 }
 
@@ -105,14 +109,14 @@ fn Draw.steps_of(self, drawn: TreeDraw, turn: Int) -> List<Step> {
 
 // The writer's gaps go around each key, name and comma, and then into the trees.
 pub fn File.text(self, take writer: Writer) -> Text {
-  var text = "#NEXUS\n"
+  var taxa = ""
   if not @taxlabels.is_empty() {
-    text.add("begin taxa; dimensions ntax={@taxlabels.size}; taxlabels")
-    for entry in @taxlabels { text.add(" {entry.label}{writer.next_gap()}") }
-    text.add("; end;\n")
+    taxa.add("begin taxa; dimensions ntax={@taxlabels.size}; taxlabels")
+    for entry in @taxlabels { taxa.add(" {entry.label}{writer.next_gap()}") }
+    taxa.add("; end;\n")
   }
 
-  text.add("begin trees;\n")
+  var text = "begin trees;\n"
   for at, entry in @translate {
     text.add(if at == 0 { "translate " } else { "," })
     text.add("{writer.next_gap()}{key_of(entry.name)} {writer.next_gap()}{entry.label}")
@@ -121,11 +125,18 @@ pub fn File.text(self, take writer: Writer) -> Text {
   }
 
   for tree in @trees { text.add("tree t = {writer.write(tree)};\n") }
-  text + "end;\n"
+  text.add("end;\n")
+  if @has_taxa_last { "#NEXUS\n{text}{taxa}" } else { "#NEXUS\n{taxa}{text}" }
+}
+
+fn File.entries(self) -> List<Entry> {
+  if @has_taxa_last { @translate + @taxlabels } else { @taxlabels + @translate }
 }
 
 fn File.declared(self) -> List<Name> {
-  (if @taxlabels.is_empty() { @translate } else { @taxlabels }).map(entry => entry.name)
+  var names = List<Name>()
+  for entry in @entries() { names.push_unique(entry.name) }
+  names
 }
 
 fn branch_count(tree: Branch, species: Name) -> Int {
@@ -150,7 +161,12 @@ fn File.stays(self, name: Name) -> Bool {
 
 fn File.new_label(self, name: Name, label: Str) -> Text {
   new = @new_name(name) else panic("a withdrawn name gets no label")
-  if new == name { label } else { model.new_label(@rows, new, label) }
+  if new == name { return label }
+
+  entries = @entries()
+  first = entries.first_where(entry => @new_name(entry.name) == new and @stays(entry.name))
+    else panic("one of a species' names stays")
+  if first.name == new { first.label } else { model.new_label(@rows, new, first.label) }
 }
 
 fn File.updated_list(self, entries: [Entry]) -> List<Entry> {
@@ -186,16 +202,17 @@ fn File.updated_tree(self, tree: Branch) -> Branch {
 
 pub fn File.updated(self) -> File {
   File {
-    rows: @rows,
+    ..self,
     taxlabels: @updated_list(@taxlabels),
     translate: @updated_list(@translate),
     trees: @trees.map(tree => @updated_tree(tree)),
   }
 }
 
-// What the report has to say about the names, and then its warnings.
+// What the report has to say about the names, and its warnings, in the order of the file.
 pub fn File.name_report(self) -> List<Text> {
-  var lines = @declared().filter_map(name => @line_for(name))
+  late = @declared().filter(name => @has_taxa_last and @translate.all(entry => entry.name != name))
+  var lines = @declared().filter(name => not late.has(name)).filter_map(name => @line_for(name))
   for tree in @trees {
     for tip in tree.tips() {
       species = tip.species else continue
@@ -208,7 +225,7 @@ pub fn File.name_report(self) -> List<Text> {
     }
   }
 
-  lines
+  lines + late.filter_map(name => @line_for(name))
 }
 
 fn File.line_for(self, declared: Name) -> Text? {

@@ -1,6 +1,7 @@
 import ./model
 import ./model_list { Revision }
 import ./model_nexus
+import ./name_list
 
 const rows = """
   name,status,accepted_name
@@ -628,6 +629,31 @@ test "each tree keeps its species, and trees that had the same tips still do" (
       == Set.of(tips.filter_map(name => list.current_name(name)))
     for other in 0..at {
       if before[other] == tips { expect after[other] == after[at] }
+    }
+  }
+}
+
+// The text of each declaration, in the order of the file, and then of each tip that isn't a key.
+fn spellings_in(text: Str) -> List<Text> {
+  document = nexus.read(text)
+  var entries = List<name_list.Entry>()
+  if document.taxlabels is some(list) { entries.extend(list.entries) }
+  if document.translate is some(list) { entries.extend(list.entries) }
+  var labels = entries.sorted_by(entry => entry.label.offset).map(entry => "{entry.label.text}")
+  for tree in document.trees {
+    for layout in newick.read_tree_at(tree.start).layouts {
+      if document.declared.has(names.of_label(layout.label)) { labels.push(layout.label) }
+    }
+  }
+
+  labels
+}
+
+test "no name is newly written in any way but that of its first declaration" (sample: NexusSample) {
+  (before, after) = (spellings_in(sample.text()), spellings_in(sample.new_text()))
+  for _, spellings in after.group_by(label => names.of_label(label)) {
+    for other in spellings.filter(label => label != spellings[0]) {
+      expect after.count(label => label == other) <= before.count(label => label == other)
     }
   }
 }

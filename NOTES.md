@@ -15,7 +15,7 @@ None.
 9. A branch that has become one species is collapsed to one tip, unless a NEXUS file's names for that species are held back, and a fork that's left with one child is removed.
 10. The tips that stay are grouped as they were, whether or not the tree has lengths.
 11. A comment that's kept is still read as being about the same surviving tips, unless its tip has neither a name nor a length to hold it there.
-12. A renamed tip in quotes has exactly the list's spelling, before any number that `--unique` adds.
+12. Unless names are declared, a renamed tip in quotes has exactly the list's spelling, before any number that `--unique` adds.
 13. A fork's bracketed support never ends up on another node. It stays directly after that fork's length, or it's quoted in the report.
 14. Where a saved NEXUS file declares names, NTAX is right, no list has a name twice, and every tip is declared and stands for the same species as before.
 15. Trees in such a file that had the same tips still have the same tips.
@@ -26,11 +26,12 @@ None.
 20. `--unique` affects only the names of renamed tips. Shapes, lengths, forks' labels and comments are as without it, and so is all of a NEXUS file that declares names.
 21. A NEXUS file with one of the slips that README.md says are caught is read in full or refused, and never partly updated.
 22. A numbered name is never on the list.
+23. Where names are declared, a rewritten tip is a key, or is written just as its name is first declared in the saved file.
 
 ## Other rules
 - Names match exactly, including their case, except that an underscore counts as a space and spaces at the ends are ignored.
 - A name's spelling is that of the `name` cell in its first row, without spaces at the ends. The report gives every listed name in that spelling. Unlisted names, and names in a table's errors, have a space for each underscore.
-- A new name is written in quotes if the old one was quoted or it needs them, and otherwise with an underscore for each space. A tip that already has its accepted name, however spelled, keeps its text. Labels on forks are never renamed.
+- In its first declaration, or where no names are declared, a new name is written in quotes if the old one was quoted or it needs them, and otherwise with an underscore for each space. A tip that already has its accepted name, however spelled, keeps its text. Labels on forks are never renamed.
 - Chains of merges are followed to their end. The table is refused for a cycle, for rows that contradict each other, and for a merge into a name that's withdrawn or has no row.
 - Quotes in a table are those of CSV, even between tabs, and a stray one is refused. A quoted cell may have several lines, but not if they read as rows with a status each, as they do between two ditto marks.
 - A tree is taken to be rooted where it's written. If its root is left with one child, that child becomes the root, with the two lengths added.

@@ -10,7 +10,7 @@ Applies a revised species list to evolutionary trees in the Newick or NEXUS form
 
 Name the table, and then any number of tree files, each with one or more trees. `--dry-run` prints the report and saves nothing. `--unlisted` names the tips that aren't on the list, which are otherwise just counted. They're left alone either way. `--unique` numbers renamed tips that would share a name.
 
-The table is CSV or TSV, and may have other columns too. To rename a species, mark its old name as merged into the new one, which needs a row of its own. An underscore matches a space, but a name is reported, and written in quotes, just as its own row spells it, as in `'Bacillus_A cereus'`.
+The table is CSV or TSV, and may have other columns too. To rename a species, mark its old name as merged into the new one, which needs a row of its own. An underscore matches a space, but a name is reported, and written in quotes, just as its own row spells it, as in `'Bacillus_A cereus'`. A NEXUS file's declarations outrank that, as described below.
 
     name,status,accepted_name
     Homo sapiens,accepted,
@@ -55,6 +55,7 @@ A file that starts with `#NEXUS` is NEXUS, and keywords may be in any case. Each
 
 Names are declared by TAXLABELS in a TAXA block, by TRANSLATE, or by both. A tip is then a TRANSLATE key, or else a declared name, and names are settled for the whole file:
 - A renaming changes each declaration, and the tips that spell the name out. Keys are never renumbered. A new name gets one space wherever it would run into its neighbor.
+- A name that's newly written in a tip or a later declaration has just the text of its first declaration in the saved file, quotes and all, whatever the list's spelling or the old quotes.
 - A withdrawn name leaves every tree and declaration.
 - A species' several names merge only if its tips are one whole branch in every tree that has any. The name that stays is the accepted one, or else the first declared, which is renamed. Its tip stays, and a tree without that tip keeps its first of the species, rewritten to stand for that name.
 - Otherwise they're held back: none is renamed or merged in any tree, and each run says `kept the name A1, since A isn't one branch in every tree`.
@@ -107,14 +108,15 @@ The proofs cover single steps of the work. Reading the files, handing each step'
 - A length is read as exactly the number that it spells, and is refused only if it isn't a number or its last digit is over 9,999 places from the units. Lengths are added and compared exactly.
 - In a table that isn't refused, each merged name leads to the accepted name at the end of its chain. Accepted and unlisted names stay, and just the withdrawn ones go. Each name keeps the spelling that was read for it.
 - Of a NEXUS file's declared names, just those of species that were found to be apart are held back, and withdrawn names go. Every other name becomes one of the same species that's still declared, and no two names that stay become the same.
+- The label that's chosen for a rewritten tip of a declared name is that name's key, or just the text that was settled for its first declaration. That it gets into the tree, and into a later declaration, is only tested.
 - Once a block such as DATA has been found in a file, the file is refused or its text is the same. Finding the block is only tested.
 - A dry run writes no file. No file is written until a new text is ready for every one of them, and its own report has been printed. A file is only ever replaced whole, and is left alone if its text is the same.
 
 **Checked on every run,** before anything is saved. If a check fails, the program stops with a panic, and no file is changed.
 - Each new tree's text is read back, and has to have the shape, tip names and lengths that were worked out.
-- A NEXUS file has to declare just the names and keys that were settled, none twice, with the right NTAX.
+- A NEXUS file has to declare just the names and keys that were settled, none twice, with the right NTAX. Each name's first declaration has to have the text that was settled.
 
-These checks use the program's own reader, so neither they nor the proofs cover a tree that it overlooks, as it may after a slip that isn't caught. They don't look at forks' labels, at comments, or at whether a name has an underscore or a space.
+These checks use the program's own reader, so neither they nor the proofs cover a tree that it overlooks, as it may after a slip that isn't caught. They don't look at forks' labels, at comments, or at whether a tip's name has an underscore or a space.
 
 **Only tested,** mostly against a plain model on generated trees and tables, with names that need quotes and lengths in every spelling:
 - Dividing a tree's text into tips, forks, names and lengths, reading a table's rows, and looking up each tip's name.

@@ -15,15 +15,25 @@ pub type Declared {
   list: read SpeciesList,
   document: read Document,
   taxa: Map<Text, Taxon>,
-  pub readonly notation: Notation,  // This has the keys that stay, with their new names.
+  pub readonly notation: Notation,  // This has the new names, with their labels and keys.
 }
 
 pub fn Declared.new(list: SpeciesList, document: Document) -> Declared {
   taxa = settle.decide(list, document.declared.keys(), species_apart(list, document))
   var notation = Notation(:nexus)
   for name, taxon in taxa {
-    key = document.notation.key_of(name) else continue
-    if stays_declared(taxon) and taxon.new_name() is some(new) { notation.add_key(key, new) }
+    new = taxon.new_name() else continue
+    if not stays_declared(taxon) { continue }
+
+    first = document.declared.get(name)?.text else panic("the name is declared")
+    label: Text = if new == name {
+      first
+    } else {
+      names.to_label(list.spelling(new), first, :nexus)
+    }
+
+    notation.declare(new, label)
+    if document.notation.key_of(name) is some(key) { notation.add_key(key, new) }
   }
 
   Declared { list, document, taxa, notation }
@@ -69,10 +79,10 @@ pub fn Declared.identify(self, parsed: Parsed) -> List<Taxon> {
 
 // Returns the changes to the lists and to NTAX, and reports what becomes of each name.
 pub fn Declared.changes(self, edit findings: List<Finding>) -> List<Change> {
-  for name, offset in @document.declared {
+  for name, label in @document.declared {
     taxon = @taxon(name)
     if report.event_for(@list, taxon, stays: stays_declared(taxon)) is some(event) {
-      findings.push(Finding { offset, event })
+      findings.push(Finding { offset: label.offset, event })
     }
   }
 
@@ -100,15 +110,19 @@ fn Declared.new_label(self, entry: Entry) -> Text? {
 
   name = try taxon.new_name()
   if name == taxon.name { return entry.label.text }
-  names.to_label(@list.spelling(name), entry.label.text, :nexus)
+  @notation.declared_label(name) else panic("a name that stays has a label")
 }
 
-// Whether `text` is sound NEXUS that declares just the names that stay, with their keys.
+// Whether `text` is sound NEXUS that declares just the names that stay, with their labels and keys.
 pub fn Declared.matches(self, text: Str) -> Bool {
   written = nexus.read(text) catch _ { return false }
   staying = @taxa.values().filter(stays_declared)
-  written.notation == @notation
+  written.notation.has_same_keys(@notation)
     and written.trees.size == @document.trees.size
     and written.declared.size == staying.size
-    and staying.all(taxon => taxon.new_name() is some(name) and written.declared.has(name))
+    and staying.all(taxon => {
+      taxon.new_name() is some(name)
+        and written.declared.get(name) is some(label)
+        and @notation.declared_label(name) == label.text
+    })
 }

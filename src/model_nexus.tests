@@ -6,7 +6,14 @@ import ./model_list { Name, Revision, Row }
 type Lists = taxlabels | translate | both
 
 // How a file has one name. A name that's in no tree is only declared if it's spare.
-data Usage { rank: u8, key_rank: u8, is_spare: Bool, is_quoted: Bool, is_quoted_at_key: Bool, lacks_key: Bool }
+data Usage {
+  rank: u8,
+  key_rank: u8,
+  is_spare: Bool,
+  is_quoted: Bool,
+  is_quoted_at_key: Bool,
+  lacks_key: Bool,
+}
 
 // A tree is followed by its twins, which have the same tips, each moved along by one more place.
 data TreeDraw { steps: List<Step>, spells_out: [Bool; 9], twins: TwinCount }

@@ -16,8 +16,8 @@ pub data Document {
   ntax: Piece? = none,  // This is the number that the TAXA block gives.
   taxlabels: NameList? = none,
   translate: NameList? = none,
-  declared: Map<Text, Size> = Map(),  // Each name has the place where it's first declared.
-  dependent_block: Piece? = none,     // This is the name of the first of `dependent_blocks`.
+  declared: Map<Text, Piece> = Map(),  // Each name has the label that first declares it.
+  dependent_block: Piece? = none,      // This is the name of the first of `dependent_blocks`.
 }
 
 // These blocks refer to names, or to their positions, so a change would leave them wrong.
@@ -89,11 +89,11 @@ pub fn Document.tip_names(self, parsed: Parsed) -> List<Text?> {
 
     name = @notation.name_of(layout.label)
     declaration = @declared.get(name) else fail @error_at(layout.offset, "this tip isn't declared")
-    if seen.has(declaration) {
+    if seen.has(declaration.offset) {
       fail @error_at(layout.offset, "{name} is in this tree twice")
     }
 
-    seen.add(declaration)
+    seen.add(declaration.offset)
     tips.push(name)
   }
 
@@ -164,13 +164,13 @@ fn read_ntax(edit input: scan.Scanner) -> Piece {
 fn Document.read_names(
   edit self,
   edit input: scan.Scanner,
-  keyword: Piece,
+  take keyword: Piece,
   has_keys: Bool,
 ) -> NameList {
   list = name_list.read(edit input, keyword, has_keys)
   for entry in list.entries {
     name = entry.name()
-    _ = @declared.get_or_insert(name, entry.label.offset)
+    _ = @declared.get_or_insert(name, entry.label)
     if entry.key is some(key) { @notation.add_key(key.text, name) }
   }
 

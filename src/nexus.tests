@@ -67,7 +67,7 @@ test "each name is known by where it's first declared" {
   taxa = "begin taxa; Dimensions NTax [c] = 3 ; TaxLabels A[c]'B b' C-1; end;"
   trees = "begin trees; Translate 1 B_b, x [c] 'A' ; tree t = A; end;"
   places = ["#NEXUS\n{taxa}\n{trees}", "#NEXUS\n{trees}\n{taxa}"].map(text => {
-    read(text).declared.map((name, offset) => "{name}@{scan.position(text, offset).line}")
+    read(text).declared.map((name, label) => "{name}@{scan.position(text, label.offset).line}")
   })
 
   expect places == [["A@2", "B b@2", "C-1@2"], ["B b@2", "A@2", "C-1@3"]]

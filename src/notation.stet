@@ -5,6 +5,7 @@ pub type Notation {
   format: Format,
   names_by_key: Map<Text, Text> = Map(),
   keys_by_name: Map<Text, Text> = Map(),  // These keys are as they're written.
+  labels_by_name: Map<Text, Text> = Map(),
 }
 
 pub fn Notation.new(format: Format) -> Notation { Notation { format } }
@@ -15,6 +16,15 @@ pub fn Notation.add_key(edit self, key: Str, name: Str) {
 }
 
 pub fn Notation.key_of(self, name: Str) -> read Text? { @keys_by_name.get(name) }
+
+pub fn Notation.has_same_keys(self, other: Notation) -> Bool {
+  @names_by_key == other.names_by_key and @keys_by_name == other.keys_by_name
+}
+
+// `label` is the text of the name's first declaration in the new file.
+pub fn Notation.declare(edit self, name: Str, label: Str) { @labels_by_name[name] = label }
+
+pub fn Notation.declared_label(self, name: Str) -> read Text? { @labels_by_name.get(name) }
 
 // A label that could be a key or a name is a key.
 pub fn Notation.name_of(self, label: Str) -> Text {
@@ -30,11 +40,17 @@ pub fn Notation.can_write(self, name: Str) -> Bool {
 
 // Returns the label that makes a tip stand for a new name, which the list spells as `spelling`.
 pub fn Notation.new_label(self, spelling: Str, old_label: Str, old_name: Str) -> Text {
-  spelled_out = names.to_label(spelling, old_label, @format)
-  if @names_by_key.is_empty() { return spelled_out }
+  // A declared name is written as its key, or just as it's declared.
+  spec new_name = names.normalize(spelling)
+  claim if @declared_label(new_name) is some(declared) {
+    result == declared
+      or @key_of(new_name) == result
+      or @names_by_key.get(names.of_label(result)) == new_name
+  }
 
   name = names.normalize(spelling)
-  if @name_of(old_label) == name { return old_label }
+  spelled_out = @declared_label(name) else return names.to_label(spelling, old_label, @format)
+  if @names_by_key.get(names.of_label(old_label)) == name { return old_label }
 
   key = @key_of(name) else return spelled_out
   was_key = names.of_label(old_label) != old_name

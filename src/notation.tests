@@ -1,6 +1,7 @@
 fn sample() -> Notation {
   var notation = Notation(:nexus)
   for (key, name) in [("1", "A a"), ("B", "C"), ("'3'", "B")] { notation.add_key(key, name) }
+  for label in ["'A_a'", "B", "C", "'D-d'"] { notation.declare(names.of_label(label), label) }
   notation
 }
 

@@ -250,6 +250,22 @@ test "a renamed tip never comes to be read as another name's key" {
   }
 }
 
+test "a later declaration follows the first, unless its name is untouched" {
+  expect updated(declaring("'Old name' 'B'", "translate 1 Old_name, 2 B; tree t = (Old_name,B);"))
+    == declaring("'New name' 'B'", "translate 1 'New name', 2 B; tree t = ('New name',B);")
+  expect updated(nexus_of("translate 1 A1; tree t = 'A1';") + "begin taxa; taxlabels'A1'B; end;")
+    == nexus_of("translate 1 A; tree t = A;") + "begin taxa; taxlabels A B; end;"
+}
+
+test "a key that goes isn't left to pass for the name that it looks like" {
+  expect updated(
+    declaring(
+      "'New name' Old_name B",
+      "translate 'New_name' Old_name, 2 B; tree t = ('New_name',2);",
+    )
+  ) == declaring("'New name' B", "translate 2 B; tree t = ('New name',2);")
+}
+
 test "a new name gets one space wherever it would run into its neighbor" {
   list = species.parse("{rows}\nX,merged,C-d\nC-d,accepted")
   (before, after) =

@@ -65,9 +65,9 @@ test "a mistake in any input leaves every file alone" with scenarios {
   })
 }
 
-test "a file may be named twice" with scenarios {
+test "a file that's named twice is reported and counted once" with scenarios {
   with_tool(() => {
-    expect run_command("list one ./one").exit_code == 0
+    expect run_command("list one ./one") == printed([changes_in("one"), "1 of 1 file changed"])
     expect read_file("one") == new_tree
   })
 }
@@ -599,17 +599,18 @@ test "a quote that runs into a tree is refused" with scenarios {
 test "--unique doesn't give a tip another species' name" with scenarios {
   with_tool(() => {
     write_file("a.nwk", "(Poa_x,B,Poa_sp.);\n")
-    expect_run(
-      "Poa sp.,accepted,\nPoa sp. 2,accepted,\nPoa x,merged,Poa sp.\nB,accepted,\n",
-      [
-        "a.nwk:1:2: renamed Poa x to Poa sp. 3",
-        "a.nwk:1:2: warning: Poa x is one of 2 separate branches of Poa sp.",
-        "a.nwk:1:10: warning: Poa sp. is one of 2 separate branches of Poa sp.",
-        "1 of 1 file changed",
-      ],
-      "(Poa_sp._3,B,Poa_sp.);",
-      options: "--unique ",
+    write_file(
+      "t.csv",
+      "name,status,accepted_name\nPoa sp.,accepted,\nPoa sp. 2,accepted,\nPoa x,merged,Poa sp.\n"
+        + "B,accepted,\n",
     )
+    expect run_command("--unique t.csv {each("a.nwk", "a.nwk ./a.nwk")}") == printed([
+      "a.nwk:1:2: renamed Poa x to Poa sp. 3",
+      "a.nwk:1:2: warning: Poa x is one of 2 separate branches of Poa sp.",
+      "a.nwk:1:10: warning: Poa sp. is one of 2 separate branches of Poa sp.",
+      "1 of 1 file changed",
+    ])
+    expect read_file("a.nwk") == "(Poa_sp._3,B,Poa_sp.);\n"
   })
 }
 

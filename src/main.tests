@@ -1,4 +1,5 @@
 // These tests run the real main on a simulated machine.
+import file_details
 import sim
 import server/scenarios {
   CommandResult, check_all_or_nothing, read_file, run_command, start_command, write_file,
@@ -69,6 +70,39 @@ test "a file that's named twice is reported and counted once" with scenarios {
   with_tool(() => {
     expect run_command("list one ./one") == printed([changes_in("one"), "1 of 1 file changed"])
     expect read_file("one") == new_tree
+  })
+}
+
+// `file` is the one that the path leads to. A hard link is a file of its own.
+table Route      | path: Str     | file: Str {
+  plain          | "one"         | "one"
+  dotted         | "./one"       | "one"
+  through_folder | "sub/../one"  | "one"
+  link           | "link"        | "one"
+  linked_folder  | "sub/up/link" | "one"
+  hard_link      | "hard"        | "hard"
+  same_text      | "two"         | "two"
+}
+
+type Routes = List<Route> where 1 <= it.size <= 4
+
+test "each file is reported once, under its first name, whatever leads to it" (routes: Routes)
+    with scenarios {
+  with_tool(() => {
+    io.make_folders("sub")
+    file_details.make_symlink("one", "link")
+    file_details.make_symlink("..", "sub/up")
+    file_details.make_hard_link("one", "hard")
+
+    firsts = routes.group_by(route => "{route.file}").map((_, same) => same[0])
+    expect run_command("list {routes.map(route => route.path).join(" ")}") == printed([
+      firsts.map(route => changes_in(route.path)).join("\n"),
+      "{firsts.size} of {firsts.size.with_noun("file", "files")} changed",
+    ])
+    for file in ["one", "hard", "two"] {
+      expect read_file(file)
+        == if routes.any(route => route.file == file) { new_tree } else { old_tree }
+    }
   })
 }
 

@@ -26,7 +26,7 @@ The report goes to standard output, with each change at its line and column in t
 
 A comment is a fork's support if it follows that fork's length with nothing between, not even a space, and its whole text would be a support value as a label, as in `(A,B):0.2[95]` or `(A,B):0.2[88.5/100]`. It stays with that fork, directly after the length. If the fork goes, it goes too, and the report says `removed the comment [95]`. Any other number in brackets, such as one on a tip or after a space, is a curator's comment, and moves to the branch that replaces its own.
 
-A file is saved by replacing it, so any other hard links to it keep the old text. A symbolic link is followed.
+A file is saved by replacing it, so any other hard links to it keep the old text. A symbolic link is followed. A file that's named twice is reported and counted once, under its first name, whatever path or symbolic link leads to it. Hard links count as separate files.
 
 | Exit code | Meaning |
 |-|-|
@@ -128,6 +128,7 @@ These checks use the program's own reader, so neither they nor the proofs cover 
 - That a fork's bracketed support stays right after its length, or goes with it and is quoted.
 - That a numbered name gets into the report, that `--unique` leaves forks' labels, comments and warnings alone, and that it makes no difference where names are declared.
 - Reading a NEXUS file's declarations, gathering the species that are apart from all of its trees, which name stays, whether a tip is written as a key, and what's reported.
+- That a file is reported and counted once, however it's named.
 - That trees with the same tips in a NEXUS file that declares names still have the same tips.
 
 **Only tested on examples:**

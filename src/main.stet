@@ -42,7 +42,10 @@ fn run(options: Options) -> u8 {
   claim before save(file) { io.write_stdout(file.report) returned _ }
   claim never uses files except [files.read, save]
 
-  edits = prepare_all(options) catch e { return complain(1, "{e.message}; no file was changed") }
+  paths = distinct_files(options.trees)
+  edits = prepare_all(options, paths) catch e {
+    return complain(1, "{e.message}; no file was changed")
+  }
 
   // The report is the only record of what's removed, so it has to be out before anything is saved.
   for at, file in edits {
@@ -73,13 +76,27 @@ fn run(options: Options) -> u8 {
   exit_code
 }
 
-fn prepare_all(options: Options) -> List<Edit> {
-  claim if succeeds { result.size == options.trees.size }
+// Returns each file's first name. Hard links are separate files, since a save replaces only one.
+fn distinct_files(named: [cli.File]) -> List<Path> {
+  var paths = List<Path>(), seen = Set<Text>()
+  for file in named {
+    path = file.path()
+
+    // A pipe has no real path, but can be read. Any other trouble is reported when reading fails.
+    place = io.real_path(path) catch _ { "{path}" }
+    if not seen.has(place) { paths.push(path) }
+    seen.add(place)
+  }
+
+  paths
+}
+
+fn prepare_all(options: Options, paths: [Path]) -> List<Edit> {
+  claim if succeeds { result.size == paths.size }
 
   list = read_list(options.list.path())
   var edits = List<Edit>()
-  for file in options.trees {
-    path = file.path()
+  for path in paths {
     original = read_text(path)
     updated = update.apply(list, original, options.unique) catch scan.ParseError(e) {
       fail BadInput { message: "{path}:{e.line}:{e.column}: {e.message}" }
@@ -105,7 +122,7 @@ fn read_text(path: Path) -> Text {
 }
 
 // Refuses to overwrite an edit that someone has made since the file was read. It's no conflict if
-// the file already has the new text, as it does if it was named twice or another run got there.
+// the file already has the new text, as it does if another run got there first.
 fn save(file: Edit) {
   // `io.update` replaces a file all at once, and nothing else may write to it.
   claim never uses files except [io.update, io.sync, io.sync_parent]

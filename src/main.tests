@@ -100,7 +100,7 @@ test "each file is reported once, under its first name, whatever leads to it" (r
       "{firsts.size} of {firsts.size.with_noun("file", "files")} changed",
     ])
     for file in ["one", "hard", "two"] {
-      expect read_file(file)
+      expect io.read("./{file}").into_text()
         == if routes.any(route => route.file == file) { new_tree } else { old_tree }
     }
   })

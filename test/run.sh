@@ -24,4 +24,9 @@ before=$(ls -i store/tree.nwk)
 "$PROGRAM" list.csv store/tree.nwk > out
 test "$(ls -i store/tree.nwk)" = "$before"
 
+# A file counts once however it's named, but a hard link or a pipe is a file of its own.
+ln store/tree.nwk again.nwk
+echo 'A1;' | "$PROGRAM" -n list.csv link.nwk "$PWD/store/tree.nwk" again.nwk /dev/stdin > out
+test "$(tail -n 1 out)" = '1 of 3 files would be changed'
+
 "$PROGRAM" --help | grep -q usage

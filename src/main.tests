@@ -688,3 +688,14 @@ test "a rewritten tip is spelled as its name is declared" with scenarios {
         .replace("('Poa exilis',Bacillus_cereus)", "('Poa annua','Bacillus_A cereus')")
   })
 }
+
+test "an error's column doesn't count a byte-order mark" with scenarios {
+  with_tool(() => {
+    write_file("a.nwk", "\u{feff}(Poa x,B);\n")
+    expect run_command("list a.nwk") == refusal(
+      "a.nwk:1:6: expected a comma or a closing parenthesis "
+        + "(a name with spaces or punctuation needs single quotes)"
+    )
+    expect read_file("a.nwk") == "\u{feff}(Poa x,B);\n"
+  })
+}

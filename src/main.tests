@@ -699,3 +699,18 @@ test "an error's column doesn't count a byte-order mark" with scenarios {
     expect read_file("a.nwk") == "\u{feff}(Poa x,B);\n"
   })
 }
+
+test "an error has the place that the report would give, whatever comes before it" with scenarios {
+  with_tool(() => {
+    (head, tail) = each(("", ""), ("#NEXUS begin trees; tree t = ", " end;"))
+    before = each("", "\u{feff}") + head + each("", "[é🦍]\t", "[\u{feff}]", "\r", "\r\n ")
+    write_file("one", "{before}A1;{tail}")
+    place = "{run_command("list one").stdout.cut(' ').0}"
+
+    // One is found in reading, and the other in applying the list.
+    for mistake in ["'A", "W"] {
+      write_file("one", "{before}{mistake};{tail}")
+      expect run_command("list one").stderr.starts_with("retip: {place} ")
+    }
+  })
+}

@@ -59,6 +59,6 @@ None.
 - Declared names and keys are read and matched as tips are, so `Poa_x-y` is one name, `a` isn't `A`, and `'1'` is the key `1`. A name's position in TAXLABELS isn't a key.
 - A tip that's rewritten to stand for another name becomes that name's key if it was a key and that name has one, or if the name is itself another name's key. Otherwise the name is spelled out.
 - A removed entry also takes any comment between its key and its name, and one after its comma that ends its line. Its comments are reported at its name. Comments before it, on other lines or after the list's semicolon stay. A TRANSLATE that loses every entry is removed.
-- Lines in the report and in errors are counted by line feeds, so a file whose lines end in CR alone counts as one line.
+- Lines in the report and in errors are counted by line feeds, so a file whose lines end in CR alone counts as one line. Columns count characters, but no byte-order mark.
 - Files are saved one at a time, so an interrupted run may have changed only some. A file that someone has changed since it was read is reported and not saved.
 - A file is saved by replacing it, so its other hard links keep the old text, with no warning. A symbolic link is followed.

@@ -99,7 +99,7 @@ fn prepare_all(options: Options, paths: [Path]) -> List<Edit> {
   for path in paths {
     original = read_text(path)
     updated = update.apply(list, original, options.unique) catch scan.ParseError(e) {
-      fail BadInput { message: "{path}:{e.line}:{e.column}: {e.message}" }
+      fail BadInput { message: "{path}:{report.place(original, e.offset)}: {e.message}" }
     }
 
     lines = report.format(list, "{path}", original, take updated.findings, options.unlisted)

@@ -87,6 +87,13 @@ pub fn format(
 
 fn add_line(edit lines: Text, line: Str) { lines.add("{printf.replace_control_chars(line)}\n") }
 
+// Returns the line and column that the report would give, which don't count a byte-order mark.
+pub fn place(text: Str, offset: Size) -> Text {
+  var position = Position {}
+  position.advance(text, offset)
+  "{position.line}:{position.column}"
+}
+
 // A whole tree is often on one line, so counting each column from its start would be quadratic.
 type Position { offset: Size = 0, line: Int = 1, column: Int = 1 }
 

@@ -199,19 +199,25 @@ fn read_tree_command(edit input: scan.Scanner) -> TreeText {
 // Other programs' commands may have quotes of several lines, or an apostrophe inside a word.
 fn skip_command(edit input: scan.Scanner, block: Str) {
   command_start = input.offset()
+  is_strict = block is "TAXA" | "TREES"
   loop {
     _ = newick.read_filler(edit input)
     if input.is_at_end() or input.peek() == ';' { return expect_semicolon(edit input) }
 
     start = input.offset()
-    if skip_quoted(edit input) {
+    if input.peek_byte() is some('\'' | '"') and skip_quoted(edit input) {
       check_quoted(input, start)
     } else if input.peek() == '\'' {
       fail input.error("this quote isn't closed")
     } else {
-      ends = if start == command_start { first_word_ends } else { punctuation }
-      if input.eat_until_one_of(ends).is_empty() { _ = input.next() }
-      if block is "TAXA" | "TREES" {
+      word = if start == command_start {
+        input.eat_until_one_of(first_word_ends)
+      } else {
+        input.eat_until_one_of(punctuation)
+      }
+
+      if word.is_empty() { _ = input.next() }
+      if is_strict {
         check_unquoted(input, input.text_since(start), command_start)
       }
     }

@@ -1,7 +1,7 @@
 # Notes
 
 ## Open questions about the spec
-None.
+1. Is text in double quotes "quoted" for the two slips that README.md says are caught? For now it is, since a stray `"` can hide a command on its own line. So `title "best tree";` passes, and `set font="a; end";` is refused.
 
 ## Rules that must always hold
 1. The total branch length between any two tips that stay is exactly what it was.

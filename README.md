@@ -81,6 +81,7 @@ Other slips aren't caught, and can leave a file partly updated with no warning:
 - A misspelled name of a block, as in `begin dta;`, or a tree in a block other than TAXA or TREES.
 - Stray text or missing semicolons that hide both one block's END and the next one's BEGIN.
 - A stray quote whose command also lacks its semicolon, or is followed by stray words. It can hide the next command, up to a later quote.
+- A stray quote in a tree's name or a list of names, if another on its line closes it. All between them is taken for a name.
 - A stray `[` that a later stray `]` closes, since all between them is a comment.
 
 A sample of 10,000 trees with 100 tips each takes about 3 seconds. Two trees with half a million declared names take 8 seconds and 1.4 GB.
@@ -128,10 +129,11 @@ These checks use the program's own reader, so neither they nor the proofs cover 
 - That a fork's bracketed support stays right after its length, or goes with it and is quoted.
 - That a numbered name gets into the report, that `--unique` leaves forks' labels, comments and warnings alone, and that it makes no difference where names are declared.
 - Reading a NEXUS file's declarations, gathering the species that are apart from all of its trees, which name stays, whether a tip is written as a key, and what's reported.
+- That a NEXUS file with a slip that's caught is never partly updated, and that a new name doesn't run into its neighbor.
 - That a file is reported and counted once, however it's named.
 - That trees with the same tips in a NEXUS file that declares names still have the same tips.
 
 **Only tested on examples:**
-- Which side of its branch a comment moves to, how a changed branch is indented, and the lines and columns in the report.
+- Which side of its branch a comment moves to, how a changed branch is indented, and the lines and columns in the report and in errors.
 - That every tree of a NEXUS file is found, which files are refused, that the text around their trees is kept, and the whitespace and comments that a removed entry takes.
 - That a kill, a power cut or a failing disk leaves a file with its old text or its new, and that two runs at once don't undo each other.

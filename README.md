@@ -77,7 +77,7 @@ Names in any other block aren't updated.
 - In any block, such a command has quoted text with a semicolon whose next word, comments aside, is END, ENDBLOCK or one of those five. That happens after a stray apostrophe, as in `title the '90s;`. The error is at the opening quote. Text that's meant, such as `'draft; tree 2'`, is refused too, and has to be reworded. An apostrophe inside a word, as in `Darwin's notes;`, opens no quote.
 
 Other slips aren't caught, and can leave a file partly updated with no warning:
-- A misspelled keyword, as in `taxlabel A B;`, unless its command has a parenthesis.
+- A keyword that's misspelled, as in `taxlabel A B;`, or has other letters joined to it, unless its command has a parenthesis.
 - A misspelled name of a block, as in `begin dta;`, or a tree in a block other than TAXA or TREES.
 - Stray text or missing semicolons that hide both one block's END and the next one's BEGIN.
 - A stray quote whose command also lacks its semicolon, or is followed by stray words. It can hide the next command, up to a later quote.

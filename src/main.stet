@@ -42,8 +42,7 @@ fn run(options: Options) -> u8 {
   claim before save(file) { io.write_stdout(file.report) returned _ }
   claim never uses files except [files.read, save]
 
-  paths = distinct_files(options.trees)
-  edits = prepare_all(options, paths) catch e {
+  edits = prepare_all(options, first_mentions(options.trees)) catch e {
     return complain(1, "{e.message}; no file was changed")
   }
 
@@ -76,27 +75,26 @@ fn run(options: Options) -> u8 {
   exit_code
 }
 
-// Returns each file's first name. Hard links are separate files, since a save replaces only one.
-fn distinct_files(named: [cli.File]) -> List<Path> {
-  var paths = List<Path>(), seen = Set<Text>()
-  for file in named {
-    path = file.path()
-
+// Returns the position of each file's first name. Hard links are separate files, since a save
+// replaces only one.
+fn first_mentions(files: [cli.File]) -> List<Size> {
+  var firsts = Map<Text, Size>()
+  for at, file in files {
     // A pipe has no real path, but can be read. Any other trouble is reported when reading fails.
-    place = io.real_path(path) catch _ { "{path}" }
-    if not seen.has(place) { paths.push(path) }
-    seen.add(place)
+    real_path = io.real_path(file.path()) catch _ { "{file.path()}" }
+    _ = firsts.get_or_insert(real_path, at)
   }
 
-  paths
+  firsts.values()
 }
 
-fn prepare_all(options: Options, paths: [Path]) -> List<Edit> {
-  claim if succeeds { result.size == paths.size }
+fn prepare_all(options: Options, positions: [Size]) -> List<Edit> {
+  claim if succeeds { result.size == positions.size }
 
   list = read_list(options.list.path())
   var edits = List<Edit>()
-  for path in paths {
+  for at in positions {
+    path = options.trees[at].path()
     original = read_text(path)
     updated = update.apply(list, original, options.unique) catch scan.ParseError(e) {
       fail BadInput { message: "{path}:{report.place(original, e.offset)}: {e.message}" }

@@ -9,13 +9,31 @@ const rows = "name,status,accepted_name\nA,accepted\nA1,merged,A\nW,withdrawn\n"
 const old_tree = "\u{feff}((A1:1,A:2):3,(B:4,W:5):6);\n"
 const new_tree = "\u{feff}(A:5,B:10);\n"
 
-fn with_tool(scene: fn()) {
-  files = [("list", rows), ("one", old_tree), ("two", old_tree), ("done", new_tree)]
-  scenarios.run(main, autostart: false, files: files.map(x => (x.0, x.1.bytes)), scene)
+const letter_rows =
+  "name,status,accepted_name\nA,accepted,\nA1,merged,A\nA2,merged,A\nB,accepted,\n"
+    + "C,accepted,\nW,withdrawn,\nOld,merged,Poa x-y\nPoa x-y,accepted,\n"
+
+const grass_rows = "name,status,accepted_name\nPoa annua,accepted,\nPoa exilis,merged,Poa annua\n"
+  + "Poa minor,merged,Poa annua\nZea mays,accepted,\nZea alba,merged,Zea mays\nAira,accepted,\n"
+  + "Nix,withdrawn,\n"
+
+// Runs `scene` on a machine that has just these files, each given as its name and its text.
+fn with_files(files: [(Str, Str)], scene: fn()) {
+  scenarios.run(main, autostart: false, files: files.map(file => (file.0, file.1.bytes)), scene)
 }
+
+fn printed(lines: [Str]) -> CommandResult { CommandResult { stdout: "{lines.join("\n")}\n" } }
 
 fn refusal(message: Str) -> CommandResult {
   CommandResult { exit_code: 1, stderr: "retip: {message}; no file was changed\n" }
+}
+
+// `message` starts with the line and column.
+fn expect_refused(file: Str, text: Str, message: Str, list: Str = letter_rows) {
+  with_files([("t.csv", list), (file, text)], () => {
+    expect run_command("t.csv {file}") == refusal("{file}:{message}")
+    expect read_file(file) == text
+  })
 }
 
 fn changes_in(file: Str) -> Text {
@@ -29,7 +47,7 @@ fn changes_in(file: Str) -> Text {
 }
 
 test "files are edited in place, once" with scenarios {
-  with_tool(() => {
+  with_files([("list", rows), ("one", old_tree), ("two", old_tree), ("done", new_tree)], () => {
     expect run_command("list one done two") == CommandResult {
       stdout: "{changes_in("one")}\ndone: 1 tip isn't on the list\n{changes_in("two")}\n"
         + "2 of 3 files changed\n",
@@ -42,7 +60,7 @@ test "files are edited in place, once" with scenarios {
 }
 
 test "a dry run changes nothing" with scenarios {
-  with_tool(() => {
+  with_files([("list", rows), ("one", old_tree)], () => {
     expect run_command("--dry-run list one")
       == CommandResult { stdout: "{changes_in("one")}\n1 of 1 file would be changed\n" }
     expect read_file("one") == old_tree
@@ -50,7 +68,7 @@ test "a dry run changes nothing" with scenarios {
 }
 
 test "a mistake in any input leaves every file alone" with scenarios {
-  with_tool(() => {
+  with_files([("list", rows), ("one", old_tree), ("two", old_tree)], () => {
     write_file("cut", "(A,\nB")
     write_file("gone", "(W,W);")
     write_file("latin", [0xe9, ';'])
@@ -67,7 +85,7 @@ test "a mistake in any input leaves every file alone" with scenarios {
 }
 
 test "a file that's named twice is reported and counted once" with scenarios {
-  with_tool(() => {
+  with_files([("list", rows), ("one", old_tree)], () => {
     expect run_command("list one ./one") == printed([changes_in("one"), "1 of 1 file changed"])
     expect read_file("one") == new_tree
   })
@@ -88,7 +106,7 @@ type Routes = List<Route> where 1 <= it.size <= 4
 
 test "each file is reported once, under its first name, whatever leads to it" (routes: Routes)
     with scenarios {
-  with_tool(() => {
+  with_files([("list", rows), ("one", old_tree), ("two", old_tree)], () => {
     io.make_folders("sub")
     file_details.make_symlink("one", "link")
     file_details.make_symlink("..", "sub/up")
@@ -107,11 +125,11 @@ test "each file is reported once, under its first name, whatever leads to it" (r
 }
 
 test "whatever fails, a file has its old text or its new text" with scenarios {
-  with_tool(() => check_all_or_nothing("list one"))
+  with_files([("list", rows), ("one", old_tree)], () => check_all_or_nothing("list one"))
 }
 
 test "two runs at once don't undo each other" with scenarios {
-  with_tool(() => {
+  with_files([("list", rows), ("one", old_tree)], () => {
     write_file("other", "name,status,accepted_name\nB,merged,C\nC,accepted\n")
     operation = each(1..=40)
     (first, second) = sim.pause_at_file_operation(
@@ -134,9 +152,8 @@ test "two runs at once don't undo each other" with scenarios {
 }
 
 test "a file that can't be saved is reported, and the others are still saved" with scenarios {
-  with_tool(() => {
-    large = old_tree + " ".repeat(2000)
-    write_file("one", large)
+  large = old_tree + " ".repeat(2000)
+  with_files([("list", rows), ("one", large), ("two", old_tree)], () => {
     scenarios.main_host().edit_disk(disk => disk.max_file_size = 1000)
     result = run_command("list one two")
     expect (result.exit_code, result.stderr) == (3, "retip: couldn't save one: it's too large\n")
@@ -145,7 +162,7 @@ test "a file that can't be saved is reported, and the others are still saved" wi
 }
 
 test "nothing is saved if the report can't be printed" with scenarios {
-  with_tool(() => {
+  with_files([("list", rows), ("one", old_tree)], () => {
     process = start_command("list one")
     process.close_output()
     expect process.wait_for_exit(1m) == 3
@@ -153,143 +170,101 @@ test "nothing is saved if the report can't be printed" with scenarios {
   })
 }
 
-// Applies a table to the file a.nwk, and checks all that's printed and what's left in the file.
-fn expect_run(table_rows: Str, lines: [Str], tree: Str, options: Str = "") {
-  write_file("t.csv", "name,status,accepted_name\n{table_rows}")
-  expect run_command("{options}t.csv a.nwk") == CommandResult { stdout: "{lines.join("\n")}\n" }
-  expect read_file("a.nwk") == "{tree}\n"
-}
-
 test "a new name in quotes keeps the list's underscores" with scenarios {
-  with_tool(() => {
-    list = "Bacillus cereus,merged,Bacillus_A cereus\nBacillus_A cereus,accepted,\n"
-      + "Escherichia coli,accepted,\n"
-    renamed = "('Bacillus_A cereus':1,Escherichia_coli:2);"
-    write_file("a.nwk", "('Bacillus cereus':1,Escherichia_coli:2);\n")
-    expect_run(
-      list,
-      ["a.nwk:1:2: renamed Bacillus cereus to Bacillus_A cereus", "1 of 1 file changed"],
-      renamed,
-    )
-    expect_run(list, ["0 of 1 file changed"], renamed)
+  list = "name,status,accepted_name\nBacillus cereus,merged,Bacillus_A cereus\n"
+    + "Bacillus_A cereus,accepted,\nEscherichia coli,accepted,\n"
+  after = "('Bacillus_A cereus':1,Escherichia_coli:2);\n"
+  with_files([("t.csv", list), ("a.nwk", "('Bacillus cereus':1,Escherichia_coli:2);\n")], () => {
+    expect run_command("t.csv a.nwk")
+      == printed(["a.nwk:1:2: renamed Bacillus cereus to Bacillus_A cereus", "1 of 1 file changed"])
+    expect read_file("a.nwk") == after
+    expect run_command("t.csv a.nwk") == printed(["0 of 1 file changed"])
+    expect read_file("a.nwk") == after
   })
 }
 
 test "the report spells each listed name as its own row does" with scenarios {
-  with_tool(() => {
-    write_file(
-      "a.nwk",
-      "((Clostridium_welchii:1,'Clostridium P perfringens':1):1,Bacillus_B_dubius:1,Vibrio_x:1,"
-        + "'Clostridium welchii':3);\n",
-    )
-    listed = "Clostridium_P perfringens"
-    expect_run(
-      "Clostridium welchii,merged,Clostridium P perfringens\n{listed},accepted,\n"
-        + "Bacillus_B dubius,withdrawn,\n",
-      [
-        "a.nwk:1:2: removed a fork that was left with one child",
-        "a.nwk:1:3: merged Clostridium welchii into {listed}",
-        "a.nwk:1:25: warning: {listed} is one of 2 separate branches of {listed}",
-        "a.nwk:1:58: removed Bacillus_B dubius, which is withdrawn",
-        "a.nwk:1:78: Vibrio x isn't on the list",
-        "a.nwk:1:89: renamed Clostridium welchii to {listed}",
-        "a.nwk:1:89: warning: Clostridium welchii is one of 2 separate branches of {listed}",
-        "1 of 1 file changed",
-      ],
-      "('Clostridium P perfringens':2,Vibrio_x:1,'{listed}':3);",
-      options: "--unlisted ",
-    )
+  listed = "Clostridium_P perfringens"
+  list = "name,status,accepted_name\nClostridium welchii,merged,Clostridium P perfringens\n"
+    + "{listed},accepted,\nBacillus_B dubius,withdrawn,\n"
+  before = "((Clostridium_welchii:1,'Clostridium P perfringens':1):1,Bacillus_B_dubius:1,"
+    + "Vibrio_x:1,'Clostridium welchii':3);\n"
+  with_files([("t.csv", list), ("a.nwk", before)], () => {
+    expect run_command("--unlisted t.csv a.nwk") == printed([
+      "a.nwk:1:2: removed a fork that was left with one child",
+      "a.nwk:1:3: merged Clostridium welchii into {listed}",
+      "a.nwk:1:25: warning: {listed} is one of 2 separate branches of {listed}",
+      "a.nwk:1:58: removed Bacillus_B dubius, which is withdrawn",
+      "a.nwk:1:78: Vibrio x isn't on the list",
+      "a.nwk:1:89: renamed Clostridium welchii to {listed}",
+      "a.nwk:1:89: warning: Clostridium welchii is one of 2 separate branches of {listed}",
+      "1 of 1 file changed",
+    ])
+    expect read_file("a.nwk") == "('Clostridium P perfringens':2,Vibrio_x:1,'{listed}':3);\n"
   })
 }
 
 test "a name is spelled as in its first row, without the spaces at its ends" with scenarios {
-  with_tool(() => {
-    write_file("a.nwk", "(Old_one:1,Old_two:1);\n")
-    expect_run(
-      "Old_one,merged,Aus B (Bus) cus\n Aus_B (Bus) cus ,accepted,\nAus B (Bus)_cus,accepted,\n"
-        + "Old two,merged,Dus_C eus\nDus_C eus,accepted,\n",
-      [
-        "a.nwk:1:2: renamed Old_one to Aus_B (Bus) cus",
-        "a.nwk:1:12: renamed Old two to Dus_C eus",
-        "1 of 1 file changed",
-      ],
-      "('Aus_B (Bus) cus':1,Dus_C_eus:1);",
-    )
+  list = "name,status,accepted_name\nOld_one,merged,Aus B (Bus) cus\n Aus_B (Bus) cus ,accepted,\n"
+    + "Aus B (Bus)_cus,accepted,\nOld two,merged,Dus_C eus\nDus_C eus,accepted,\n"
+  with_files([("t.csv", list), ("a.nwk", "(Old_one:1,Old_two:1);\n")], () => {
+    expect run_command("t.csv a.nwk") == printed([
+      "a.nwk:1:2: renamed Old_one to Aus_B (Bus) cus",
+      "a.nwk:1:12: renamed Old two to Dus_C eus",
+      "1 of 1 file changed",
+    ])
+    expect read_file("a.nwk") == "('Aus_B (Bus) cus':1,Dus_C_eus:1);\n"
   })
 }
 
 test "a support value in brackets goes when its fork does" with scenarios {
-  with_tool(() => {
-    (before, support, column, after) = each(
-      ("((A:1,W:1):1[80],C:1);", 80, 7, "(A:2,C:1);"),
-      ("(((A:1,B:1):1[90],W:1):1[20],C:1);", 20, 19, "((A:1,B:1):2[90],C:1);"),
-    )
+  (before, support, column, after) = each(
+    ("((A:1,W:1):1[80],C:1);\n", 80, 7, "(A:2,C:1);\n"),
+    ("(((A:1,B:1):1[90],W:1):1[20],C:1);\n", 20, 19, "((A:1,B:1):2[90],C:1);\n"),
+  )
 
-    write_file("a.nwk", "{before}\n")
-    expect_run(
-      "A,accepted,\nB,accepted,\nC,accepted,\nW,withdrawn,\n",
-      [
-        "a.nwk:1:2: removed a fork that was left with one child",
-        "a.nwk:1:2: removed the comment [{support}]",
-        "a.nwk:1:{column}: removed W, which is withdrawn",
-        "1 of 1 file changed",
-      ],
-      after,
-    )
+  with_files([("t.csv", letter_rows), ("a.nwk", before)], () => {
+    expect run_command("t.csv a.nwk") == printed([
+      "a.nwk:1:2: removed a fork that was left with one child",
+      "a.nwk:1:2: removed the comment [{support}]",
+      "a.nwk:1:{column}: removed W, which is withdrawn",
+      "1 of 1 file changed",
+    ])
+    expect read_file("a.nwk") == after
   })
 }
 
 test "a number on a tip or after a space is a curator's comment" with scenarios {
-  with_tool(() => {
-    write_file("a.nwk", "((A1:1[1998],A:1):1[88.5/100],(B:1,W:1):1 [12],C:1,D:1);\n")
-    expect_run(
-      "A,accepted,\nB,accepted,\nC,accepted,\nW,withdrawn,\nD,accepted,\nA1,merged,A\n",
-      [
-        "a.nwk:1:2: removed a fork that was left with one child",
-        "a.nwk:1:2: removed the comment [88.5/100]",
-        "a.nwk:1:3: merged A1 into A",
-        "a.nwk:1:31: removed a fork that was left with one child",
-        "a.nwk:1:36: removed W, which is withdrawn",
-        "1 of 1 file changed",
-      ],
-      "(A:2 [1998],B:2 [12],C:1,D:1);",
+  before = "((A1:1[1998],A:1):1[88.5/100],(B:1,W:1):1 [12],C:1,D:1);\n"
+  with_files([("t.csv", "{letter_rows}D,accepted,\n"), ("a.nwk", before)], () => {
+    expect run_command("t.csv a.nwk") == printed([
+      "a.nwk:1:2: removed a fork that was left with one child",
+      "a.nwk:1:2: removed the comment [88.5/100]",
+      "a.nwk:1:3: merged A1 into A",
+      "a.nwk:1:31: removed a fork that was left with one child",
+      "a.nwk:1:36: removed W, which is withdrawn",
+      "1 of 1 file changed",
+    ])
+    expect read_file("a.nwk") == "(A:2 [1998],B:2 [12],C:1,D:1);\n"
+
+    write_file(
+      "t.csv",
+      "name,status,accepted_name\nA,withdrawn,\nB,withdrawn,\nC,accepted,\nD,accepted,\n",
     )
-    expect_run(
-      "A,withdrawn,\nB,withdrawn,\nC,accepted,\nD,accepted,\n",
-      [
-        "a.nwk:1:2: removed A, which is withdrawn",
-        "a.nwk:1:2: removed the comment [1998]",
-        "a.nwk:1:13: removed B, which is withdrawn",
-        "a.nwk:1:13: removed the comment [12]",
-        "1 of 1 file changed",
-      ],
-      "(C:1,D:1);",
-    )
+    expect run_command("t.csv a.nwk") == printed([
+      "a.nwk:1:2: removed A, which is withdrawn",
+      "a.nwk:1:2: removed the comment [1998]",
+      "a.nwk:1:13: removed B, which is withdrawn",
+      "a.nwk:1:13: removed the comment [12]",
+      "1 of 1 file changed",
+    ])
+    expect read_file("a.nwk") == "(C:1,D:1);\n"
   })
 }
 
-const nexus_rows = "name,status,accepted_name\nA,accepted,\nA1,merged,A\nA2,merged,A\nB,accepted,\n"
-  + "C,accepted,\nW,withdrawn,\nOld,merged,Poa x-y\nPoa x-y,accepted,\n"
-
-fn with_nexus(text: Str, scene: fn()) {
-  files = [("t.csv", nexus_rows.bytes), ("a.nex", text.bytes)]
-  scenarios.run(main, autostart: false, files: files, scene)
-}
-
-const grass_rows = "name,status,accepted_name\nPoa annua,accepted,\nPoa exilis,merged,Poa annua\n"
-  + "Poa minor,merged,Poa annua\nZea mays,accepted,\nZea alba,merged,Zea mays\nAira,accepted,\n"
-  + "Nix,withdrawn,\n"
-
-fn with_grasses(file: Str, text: Str, scene: fn()) {
-  files = [("t.csv", grass_rows.bytes), (file, text.bytes)]
-  scenarios.run(main, autostart: false, files: files, scene)
-}
-
-fn printed(lines: [Str]) -> CommandResult { CommandResult { stdout: "{lines.join("\n")}\n" } }
-
 test "each file's format decides which names need quotes" with scenarios {
-  with_nexus("#NEXUS\nBEGIN TREES;\nTREE t = ((A1:1,W:1):1,Old:1);\nEND;\n", () => {
-    write_file("b.nwk", "(Old,B);\n")
+  before = "#NEXUS\nBEGIN TREES;\nTREE t = ((A1:1,W:1):1,Old:1);\nEND;\n"
+  with_files([("t.csv", letter_rows), ("a.nex", before), ("b.nwk", "(Old,B);\n")], () => {
     expect run_command("t.csv a.nex b.nwk") == printed([
       "a.nex:3:11: removed a fork that was left with one child",
       "a.nex:3:12: renamed A1 to A",
@@ -316,11 +291,11 @@ test "a NEXUS file with characters isn't changed" with scenarios {
     BEGIN TREES; TREE t = (A1:1,B:1); END;
 
     """
-  with_nexus(text, () => {
-    expect run_command("t.csv a.nex")
-      == refusal("a.nex:3:7: this file would change, but its CHARACTERS block refers to names")
-    expect read_file("a.nex") == text
-  })
+  expect_refused(
+    "a.nex",
+    text,
+    "3:7: this file would change, but its CHARACTERS block refers to names",
+  )
 }
 
 test "a NEXUS file with notes, or commands for MrBayes, isn't changed" with scenarios {
@@ -333,12 +308,12 @@ test "a NEXUS file with notes, or commands for MrBayes, isn't changed" with scen
     begin {block}; {command}; end;
 
     """
-  with_grasses("a.nex", text, () => {
-    expect run_command("t.csv a.nex") == refusal(
-      "a.nex:4:7: this file would change, but its {block.upper_ascii()} block refers to names"
-    )
-    expect read_file("a.nex") == text
-  })
+  expect_refused(
+    "a.nex",
+    text,
+    "4:7: this file would change, but its {block.upper_ascii()} block refers to names",
+    list: grass_rows,
+  )
 }
 
 test "declared names change in both lists, and are reported once" with scenarios {
@@ -392,7 +367,7 @@ test "declared names change in both lists, and are reported once" with scenarios
     end;
 
     """
-  with_nexus(before, () => {
+  with_files([("t.csv", letter_rows), ("a.nex", before)], () => {
     expect run_command("t.csv a.nex") == printed([
       "a.nex:5:3: renamed A1 to A",
       "a.nex:6:3: removed W, which is withdrawn",
@@ -440,7 +415,7 @@ test "synonyms that are one branch in every tree merge into one key" with scenar
     end;
 
     """
-  with_nexus(before, () => {
+  with_files([("t.csv", letter_rows), ("a.nex", before)], () => {
     expect run_command("t.csv a.nex") == printed([
       "a.nex:5:9: renamed A2 to A",
       "a.nex:7:9: merged A1 into A",
@@ -474,7 +449,7 @@ test "synonyms that are apart in one tree keep their names in all" with scenario
     end;
 
     """
-  with_nexus(before, () => {
+  with_files([("t.csv", letter_rows), ("a.nex", before)], () => {
     expect run_command("t.csv a.nex") == printed([
       "a.nex:2:44: kept the name A1, since A isn't one branch in every tree",
       "a.nex:2:51: removed W, which is withdrawn",
@@ -495,15 +470,12 @@ test "synonyms that are apart in one tree keep their names in all" with scenario
 
 test "an undeclared tip is refused" with scenarios {
   text = "#NEXUS\nbegin trees;\ntranslate 1 A1, 2 B;\ntree t = (1:1,2:1,3:1);\nend;\n"
-  with_nexus(text, () => {
-    expect run_command("t.csv a.nex") == refusal("a.nex:4:19: this tip isn't declared")
-    expect read_file("a.nex") == text
-  })
+  expect_refused("a.nex", text, "4:19: this tip isn't declared")
 }
 
 test "--unique numbers the renamed tips, except in a dry run" with scenarios {
   before = "((Poa_exilis:1,Zea_mays:2):1,(Poa_annua:1,Aira:1):1,'Poa minor':3);\n"
-  with_grasses("a.nwk", before, () => {
+  with_files([("t.csv", grass_rows), ("a.nwk", before)], () => {
     lines: List<Str> = [
       "a.nwk:1:3: renamed Poa exilis to Poa annua 2",
       "a.nwk:1:3: warning: Poa exilis is one of 3 separate branches of Poa annua",
@@ -526,7 +498,7 @@ test "each tree is numbered by itself, after its merges" with scenarios {
     + "(Poa_minor,Aira,Poa_exilis);\n"
   after = "((Poa_annua:2,Zea_mays_2:1):1,(Poa_annua_2:1,Zea_mays:1):1);\n"
     + "(Poa_annua,Aira,Poa_annua_2);\n"
-  with_grasses("a.nwk", before, () => {
+  with_files([("t.csv", grass_rows), ("a.nwk", before)], () => {
     expect run_command("--unique t.csv a.nwk") == printed([
       "a.nwk:1:3: removed a fork that was left with one child",
       "a.nwk:1:4: renamed Poa exilis to Poa annua",
@@ -549,7 +521,7 @@ test "each tree is numbered by itself, after its merges" with scenarios {
 
 test "a number that's in use is passed over, and tips that aren't renamed get none" with scenarios {
   before = "(Poa_annua,Poa_exilis,Poa_annua_2);\n((Zea_alba,Zea_alba),(Aira,Aira));\n"
-  with_grasses("a.nwk", before, () => {
+  with_files([("t.csv", grass_rows), ("a.nwk", before)], () => {
     expect run_command("--unique t.csv a.nwk") == printed([
       "a.nwk:1:2: warning: Poa annua is one of 2 separate branches of Poa annua",
       "a.nwk:1:12: renamed Poa exilis to Poa annua 3",
@@ -567,31 +539,20 @@ test "a number that's in use is passed over, and tips that aren't renamed get no
 test "a NEXUS file is only numbered if it declares no names" with scenarios {
   declaring =
     "#NEXUS\nbegin trees;\ntranslate 1 Poa_annua, 2 Aira, 3 Poa_exilis;\ntree t = (1,2,3);\nend;\n"
-  with_grasses(
-    "a.nex",
-    "#NEXUS\nbegin trees;\ntree t = (Poa_annua,Aira,Poa_exilis);\nend;\n",
-    () => {
-      write_file("b.nex", declaring)
-      expect run_command("--unique t.csv a.nex b.nex") == printed([
-        "a.nex:3:11: warning: Poa annua is one of 2 separate branches of Poa annua",
-        "a.nex:3:26: renamed Poa exilis to Poa annua 2",
-        "a.nex:3:26: warning: Poa exilis is one of 2 separate branches of Poa annua",
-        "b.nex:3:34: kept the name Poa exilis, since Poa annua isn't one branch in every tree",
-        "b.nex:4:11: warning: Poa annua is one of 2 separate branches of Poa annua",
-        "b.nex:4:15: warning: Poa exilis is one of 2 separate branches of Poa annua",
-        "1 of 2 files changed",
-      ])
-      expect read_file("a.nex")
-        == "#NEXUS\nbegin trees;\ntree t = (Poa_annua,Aira,Poa_annua_2);\nend;\n"
-      expect read_file("b.nex") == declaring
-    },
-  )
-}
-
-fn expect_refused(text: Str, message: Str) {
-  with_nexus(text, () => {
-    expect run_command("t.csv a.nex") == refusal("a.nex:{message}")
-    expect read_file("a.nex") == text
+  plain = "#NEXUS\nbegin trees;\ntree t = (Poa_annua,Aira,Poa_exilis);\nend;\n"
+  with_files([("t.csv", grass_rows), ("a.nex", plain), ("b.nex", declaring)], () => {
+    expect run_command("--unique t.csv a.nex b.nex") == printed([
+      "a.nex:3:11: warning: Poa annua is one of 2 separate branches of Poa annua",
+      "a.nex:3:26: renamed Poa exilis to Poa annua 2",
+      "a.nex:3:26: warning: Poa exilis is one of 2 separate branches of Poa annua",
+      "b.nex:3:34: kept the name Poa exilis, since Poa annua isn't one branch in every tree",
+      "b.nex:4:11: warning: Poa annua is one of 2 separate branches of Poa annua",
+      "b.nex:4:15: warning: Poa exilis is one of 2 separate branches of Poa annua",
+      "1 of 2 files changed",
+    ])
+    expect read_file("a.nex")
+      == "#NEXUS\nbegin trees;\ntree t = (Poa_annua,Aira,Poa_annua_2);\nend;\n"
+    expect read_file("b.nex") == declaring
   })
 }
 
@@ -600,6 +561,7 @@ const stray_hint = "(look for stray text or a missing semicolon)"
 test "stray text before a tree is refused" with scenarios {
   stray = each("# best tree\n", "title Mine\n", "\u{a0}", "\u{c}")
   expect_refused(
+    "a.nex",
     "#NEXUS\nbegin trees;\ntranslate 1 A, 2 A1, 3 B, 4 W;\n"
       + "{stray}tree one = ((1,3),(2,4));\ntree two = ((1,2),(3,4));\nend;\n",
     "4:1: this command has TREE inside it {stray_hint}",
@@ -608,6 +570,7 @@ test "stray text before a tree is refused" with scenarios {
 
 test "a title that runs into DIMENSIONS is refused" with scenarios {
   expect_refused(
+    "a.nex",
     "#NEXUS\nbegin taxa;\ntitle Mine\ndimensions ntax=3;\ntaxlabels A B W;\nend;\n"
       + "begin trees; tree t = ((A,W),B); end;\n",
     "3:1: this command has DIMENSIONS inside it {stray_hint}",
@@ -616,6 +579,7 @@ test "a title that runs into DIMENSIONS is refused" with scenarios {
 
 test "an apostrophe in a command's first word doesn't hide a DATA block" with scenarios {
   expect_refused(
+    "a.nex",
     "#NEXUS\nbegin remarks; Darwin's notes; end;\n"
       + "begin data; dimensions ntax=3 nchar=1; matrix A 0 W 1 'B' 0; end;\n"
       + "begin trees; tree t = ((A,W),B); end;\n",
@@ -625,19 +589,16 @@ test "an apostrophe in a command's first word doesn't hide a DATA block" with sc
 
 test "a quote that runs into a tree is refused" with scenarios {
   expect_refused(
+    "a.nex",
     "#NEXUS\nbegin trees;\ntitle the '90s;\ntree one = ((A,W),'B');\ntree two = ((A,W),B);\nend;\n",
     "3:11: this quote runs past a semicolon to TREE (look for a stray quote)",
   )
 }
 
 test "--unique doesn't give a tip another species' name" with scenarios {
-  with_tool(() => {
-    write_file("a.nwk", "(Poa_x,B,Poa_sp.);\n")
-    write_file(
-      "t.csv",
-      "name,status,accepted_name\nPoa sp.,accepted,\nPoa sp. 2,accepted,\nPoa x,merged,Poa sp.\n"
-        + "B,accepted,\n",
-    )
+  list = "name,status,accepted_name\nPoa sp.,accepted,\nPoa sp. 2,accepted,\nPoa x,merged,Poa sp.\n"
+    + "B,accepted,\n"
+  with_files([("t.csv", list), ("a.nwk", "(Poa_x,B,Poa_sp.);\n")], () => {
     expect run_command("--unique t.csv {each("a.nwk", "a.nwk ./a.nwk")}") == printed([
       "a.nwk:1:2: renamed Poa x to Poa sp. 3",
       "a.nwk:1:2: warning: Poa x is one of 2 separate branches of Poa sp.",
@@ -650,7 +611,7 @@ test "--unique doesn't give a tip another species' name" with scenarios {
 
 test "a new name is kept apart from a quoted neighbor" with scenarios {
   before = "#NEXUS\nbegin taxa; taxlabels 'B'Old; end;\nbegin trees; tree t = (B,Old); end;\n"
-  with_nexus(before, () => {
+  with_files([("t.csv", letter_rows), ("a.nex", before)], () => {
     expect run_command("t.csv a.nex")
       == printed(["a.nex:2:26: renamed Old to Poa x-y", "1 of 1 file changed"])
     expect read_file("a.nex") == before.replace("'B'", "'B' ").replace("Old", "'Poa x-y'")
@@ -671,12 +632,9 @@ test "a rewritten tip is spelled as its name is declared" with scenarios {
     begin mesquite; setTree '(1,2);'; end;
 
     """
-  with_nexus(before, () => {
-    write_file(
-      "t.csv",
-      "name,status,accepted_name\nPoa_annua,accepted,\nPoa_exilis,merged,Poa_annua\n"
-        + "Bacillus_A cereus,accepted,\nBacillus cereus,merged,Bacillus_A cereus\n",
-    )
+  list = "name,status,accepted_name\nPoa_annua,accepted,\nPoa_exilis,merged,Poa_annua\n"
+    + "Bacillus_A cereus,accepted,\nBacillus cereus,merged,Bacillus_A cereus\n"
+  with_files([("t.csv", list), ("a.nex", before)], () => {
     expect run_command("t.csv a.nex") == printed([
       "a.nex:4:23: merged Poa_exilis into Poa_annua",
       "a.nex:4:36: renamed Bacillus cereus to Bacillus_A cereus",
@@ -690,18 +648,16 @@ test "a rewritten tip is spelled as its name is declared" with scenarios {
 }
 
 test "an error's column doesn't count a byte-order mark" with scenarios {
-  with_tool(() => {
-    write_file("a.nwk", "\u{feff}(Poa x,B);\n")
-    expect run_command("list a.nwk") == refusal(
-      "a.nwk:1:6: expected a comma or a closing parenthesis "
-        + "(a name with spaces or punctuation needs single quotes)"
-    )
-    expect read_file("a.nwk") == "\u{feff}(Poa x,B);\n"
-  })
+  expect_refused(
+    "a.nwk",
+    "\u{feff}(Poa x,B);\n",
+    "1:6: expected a comma or a closing parenthesis "
+      + "(a name with spaces or punctuation needs single quotes)",
+  )
 }
 
 test "an error has the place that the report would give, whatever comes before it" with scenarios {
-  with_tool(() => {
+  with_files([("list", rows)], () => {
     (head, tail) = each(("", ""), ("#NEXUS begin trees; tree t = ", " end;"))
     before = each("", "\u{feff}") + head + each("", "[é🦍]\t", "[\u{feff}]", "\r", "\r\n ")
     write_file("one", "{before}A1;{tail}")

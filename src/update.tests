@@ -1,7 +1,6 @@
 import ./model
-import ./model_list { Revision }
-import ./model_nexus
 import ./name_list
+import ./samples { NexusSample, Sample, bare, is_about_a_tip }
 
 const rows = """
   name,status,accepted_name
@@ -331,111 +330,55 @@ test "among names that look numbered, no renamed tip shares a name or changes on
   }
 }
 
-table Gap | text: Str {
-  nothing | ""
-  space   | " "
-  newline | "\r\n  "
-  note    | "[#]"
-  remark  | " [#, (it's) [so];]\n"
-  apart   | "\n  [#]\n  "
-  facts   | "[&#]"
-  figure  | "[$/100]"
-  figures | "[$/100][$.5]"
-  aside   | " [$/100]"
-}
-
-// Each comment gets its own number, as in [<7>] or [7/100].
-fn writer_with(gaps: [Gap]) -> model.Writer {
-  model.Writer {
-    gaps: List.filled_by(gaps.size * 4, at => {
-      gaps[at % gaps.size].text.replace("#", "<$>").replace("$", "{at}")
-    }),
-  }
-}
-
-// Takes out the comments and the whitespace that aren't in quotes.
-fn bare(text: Str) -> Text {
-  var kept = "", depth = 0, is_quoted = false
-  for char in text.chars {
-    if char == '\'' and depth == 0 { is_quoted = not is_quoted }
-    if char == '[' and not is_quoted { depth += 1 }
-    if is_quoted or (depth == 0 and not char.is_space()) { kept.push_char(char) }
-    if char == ']' and not is_quoted { depth -= 1 }
-  }
-
-  kept
-}
-
-// A tree, and a list to apply to it.
-data Sample { steps: List<model.Step>, gaps: List<Gap>, revision: Revision }
-
-fn Sample.tree(self) -> model.Branch { model.build(@steps, @revision) }
-fn Sample.list(self) -> SpeciesList { species.parse(@revision.text()) }
-fn Sample.update(self, is_unique: Bool = false) -> Update { apply(@list(), @text(), is_unique) }
-
-fn Sample.text(self) -> Text {
-  var writer = writer_with(@gaps)
-  "{writer.write(@tree())};"
-}
-
-// The lines of the report, without their places.
-fn Sample.report_on(self, text: Str, is_unique: Bool = false) -> List<Text> {
-  list = @list()
-  findings = apply(list, text, is_unique).findings
-  printed = report.format(list, "t", text, findings, names_unlisted: true)
-  printed.lines().map(line => "{line.cut(' ').1 else panic("a line starts with its place")}")
-}
-
-fn is_about_a_tip(line: Str) -> Bool {
-  not ["a fork", "the label", "the comment"].any(subject => line.contains(subject))
-}
-
 test "the new tree is the model's" (sample: Sample) {
-  expect bare(sample.update().text) == sample.tree().updated(sample.revision.rows()).plain_text()
+  expect bare(sample.input().new_text())
+    == sample.tree().updated(sample.revision.rows()).plain_text()
 }
 
 test "what's reported of each tip, and each warning, is the model's" (sample: Sample) {
-  expect sample.report_on(sample.text()).filter(is_about_a_tip)
+  expect sample.input().report().filter(is_about_a_tip)
     == sample.tree().tip_report(sample.revision.rows())
 }
 
 test "a second run warns of the same synonyms" (sample: Sample) {
-  warnings_on = [sample.text(), sample.update().text].map(text => {
-    sample.report_on(text).filter_map(line => line.cut_text(" is one of ").1.map(rest => "{rest}"))
+  input = sample.input()
+  warnings_on = [input.text, input.new_text()].map(text => {
+    input.with_text(text)
+      .report()
+      .filter_map(line => line.cut_text(" is one of ").1.map(rest => "{rest}"))
   })
 
   expect warnings_on[0] == warnings_on[1]
 }
 
 test "a second run changes nothing" (sample: Sample) {
-  once = sample.update().text
-  expect apply(sample.list(), once).text == once
+  input = sample.input()
+  once = input.new_text()
+  expect input.with_text(once).new_text() == once
 }
 
 test "an untouched branch keeps its text, whatever happens beside it" (sample: Sample) {
-  branch = sample.text().trim_suffix(";")
+  branch = sample.input().text.trim_suffix(";")
   list = species.parse("name,status,accepted_name\nP,accepted\nP1,merged,P\nQ,withdrawn")
   expect apply(list, "{branch};").text == "{branch};"
   expect apply(list, "(Q,(({branch}):1,Q):2,(P1,P));").text == "(({branch}):3,P);"
 }
 
 test "each untouched fork of a tree that changes keeps its text" (sample: Sample) {
-  var writer = writer_with(sample.gaps)
-  tree = sample.tree()
-  result = apply(sample.list(), "{writer.write(tree)};")
-  untouched = tree.untouched()
-  for (tips, text) in writer.forks {
-    if tips.all(tip => untouched.has(tip)) { expect result.text.contains(text) }
+  result = sample.input().new_text()
+  untouched = sample.tree().untouched()
+  for (tips, text) in sample.written().forks {
+    if tips.all(tip => untouched.has(tip)) { expect result.contains(text) }
   }
 }
 
 test "each comment, group name and support value is either kept or quoted, once" (sample: Sample) {
-  text = sample.text()
-  removed = sample.report_on(text).filter(line => line.starts_with("removed the "))
-  accounted = sample.update().text + removed.join(" ")
+  input = sample.input()
+  removed = input.report().filter(line => line.starts_with("removed the "))
+  accounted = input.new_text() + removed.join(" ")
   var marks: List<Text> = ["G", "H", "80%"]
   for at in 0..sample.gaps.size * 4 { marks.extend(["<{at}>", "[{at}/100]", "[{at}.5]"]) }
-  for mark in marks { expect accounted.count(mark) == text.count(mark) }
+  for mark in marks { expect accounted.count(mark) == input.text.count(mark) }
 }
 
 // The positions of the tips under each node.
@@ -470,10 +413,11 @@ fn comment_subjects(text: Str) -> Map<Text, List<Int>> {
 }
 
 test "a comment that's kept is still about the same tips" (sample: Sample) {
+  input = sample.input()
   tree = sample.tree()
   old_tips = tree.tips()
-  subjects = comment_subjects(sample.update().text)
-  for comment, positions in comment_subjects(sample.text()) {
+  subjects = comment_subjects(input.new_text())
+  for comment, positions in comment_subjects(input.text) {
     subject = subjects.get(comment) else continue
     expect subject == tree.new_positions(positions.map(position => old_tips[position]))
   }
@@ -482,13 +426,12 @@ test "a comment that's kept is still about the same tips" (sample: Sample) {
 test "a fork's support stays right after its length, or goes with it and is quoted" (
   sample: Sample,
 ) {
-  var writer = writer_with(sample.gaps)
+  input = sample.input()
   tree = sample.tree()
-  text = "{writer.write(tree)};"
-  result = apply(sample.list(), text).text
+  result = input.new_text()
   written = newick.read_first_tree(result)
-  lines = sample.report_on(text)
-  for support, fork in writer.supports {
+  lines = input.report()
+  for support, fork in sample.written().supports {
     if not tree.keeps_fork(fork) {
       expect not result.contains(support) and lines.has("removed the comment {support}")
       continue
@@ -502,19 +445,19 @@ test "a fork's support stays right after its length, or goes with it and is quot
 }
 
 test "a curator's comment, even a number, is kept for as long as any of its tips" (sample: Sample) {
-  var writer = writer_with(sample.gaps)
+  input = sample.input()
   tree = sample.tree()
-  text = "{writer.write(tree)};"
-  result = apply(sample.list(), text).text
+  result = input.new_text()
   old_tips = tree.tips()
-  for comment, positions in comment_subjects(text) {
-    if comment.starts_with("[&") or writer.supports.has(comment) { continue }
+  supports = sample.written().supports
+  for comment, positions in comment_subjects(input.text) {
+    if comment.starts_with("[&") or supports.has(comment) { continue }
     expect result.contains(comment) == positions.any(at => old_tips[at].species is not none)
   }
 }
 
 test "a group's name is on its surviving tips, as a label or as a comment" (sample: Sample) {
-  written = newick.read_first_tree(Sample { ..sample, gaps: [] }.update().text)
+  written = newick.read_first_tree(Sample { ..sample, gaps: [] }.input().new_text())
   tips = tips_within(written)
   var found = List<(Text, List<Int>)>()
   for at, layout in written.layouts {
@@ -527,35 +470,38 @@ test "a group's name is on its surviving tips, as a label or as a comment" (samp
 }
 
 test "only a group's name is called a group" (sample: Sample) {
-  text = sample.update().text
+  text = sample.input().new_text()
   expect text.count("[group ") == text.count("[group G") + text.count("[group H")
 }
 
 test "the trees of one file don't affect each other" (sample: Sample, other: List<model.Step>) {
-  second = Sample { ..sample, steps: other }
-  text = "{sample.text()}\n{second.text()}"
-  expect apply(sample.list(), text).text == "{sample.update().text}\n{second.update().text}"
-  expect sample.report_on(text) == sample.report_on(sample.text()) + second.report_on(second.text())
+  input = sample.input()
+  second = Sample { ..sample, steps: other }.input()
+  text = "{input.text}\n{second.text}"
+  expect input.with_text(text).new_text() == "{input.new_text()}\n{second.new_text()}"
+  expect input.with_text(text).report() == input.report() + second.report()
 }
 
 test "a NEXUS tree with no declared names is treated and reported as in Newick" (sample: Sample) {
-  text = nexus_of("tree t = {sample.text()}")
-  expect apply(sample.list(), text).text == nexus_of("tree t = {sample.update().text}")
-  expect sample.report_on(text) == sample.report_on(sample.text())
+  input = sample.input()
+  text = nexus_of("tree t = {input.text}")
+  expect input.with_text(text).new_text() == nexus_of("tree t = {input.new_text()}")
+  expect input.with_text(text).report() == input.report()
 }
 
 test "the numbered tree, and what's reported of its tips, is the model's" (sample: Sample) {
+  input = sample.input()
   (tree, listed) = (sample.tree(), sample.revision.rows())
   numbers = tree.numbers(listed)
-  expect bare(sample.update(is_unique: true).text)
+  expect bare(input.new_text(is_unique: true))
     == tree.updated(listed).with_numbers(numbers).plain_text()
-  expect sample.report_on(sample.text(), is_unique: true).filter(is_about_a_tip)
-    == tree.tip_report(listed, numbers)
+  expect input.report(is_unique: true).filter(is_about_a_tip) == tree.tip_report(listed, numbers)
 }
 
 test "a second run on a numbered tree changes nothing" (sample: Sample, is_unique: Bool) {
-  once = sample.update(is_unique: true).text
-  expect apply(sample.list(), once, is_unique).text == once
+  input = sample.input()
+  once = input.new_text(is_unique: true)
+  expect input.with_text(once).new_text(is_unique) == once
 }
 
 // The pieces of each node's text, apart from a tip's name.
@@ -571,54 +517,46 @@ fn pieces_of(text: Str) -> List<newick.Layout> {
 }
 
 test "numbering changes no shape, length, fork's label, comment or whitespace" (sample: Sample) {
-  (plain, unique) = (sample.update().text, sample.update(is_unique: true).text)
+  input = sample.input()
+  (plain, unique) = (input.new_text(), input.new_text(is_unique: true))
   expect newick.read_first_tree(unique).tree == newick.read_first_tree(plain).tree
   expect pieces_of(unique) == pieces_of(plain)
 }
 
-// A NEXUS file that declares its names, and a list to apply to it.
-data NexusSample { draw: model_nexus.Draw, gaps: List<Gap> }
-
-fn NexusSample.list(self) -> SpeciesList { species.parse(@draw.revision.text()) }
-fn NexusSample.text(self) -> Text { @draw.file().text(writer_with(@gaps)) }
-fn NexusSample.new_text(self) -> Text { apply(@list(), @text()).text }
-
-fn NexusSample.report_on(self, text: Str) -> List<Text> {
-  Sample { steps: [], gaps: [], revision: @draw.revision }.report_on(text)
-}
-
 test "the new NEXUS file is the model's" (sample: NexusSample) {
-  expect bare(sample.new_text()) == bare(sample.draw.file().updated().text(model.Writer {}))
+  expect bare(sample.input().new_text()) == bare(sample.draw.file().updated().text(model.Writer {}))
 }
 
 test "what's reported of each declared name, and each warning, is the model's" (
   sample: NexusSample,
 ) {
-  expect sample.report_on(sample.text()).filter(is_about_a_tip) == sample.draw.file().name_report()
+  expect sample.input().report().filter(is_about_a_tip) == sample.draw.file().name_report()
 }
 
 test "a second run on a NEXUS file changes nothing, and holds back the same names" (
   sample: NexusSample,
 ) {
-  once = sample.new_text()
-  expect apply(sample.list(), once).text == once
-  held = [sample.text(), once].map(text => {
-    sample.report_on(text).filter(line => line.starts_with("kept the name"))
+  input = sample.input()
+  once = input.new_text()
+  expect input.with_text(once).new_text() == once
+  held = [input.text, once].map(text => {
+    input.with_text(text).report().filter(line => line.starts_with("kept the name"))
   })
 
   expect held[0] == held[1]
 }
 
 test "numbering makes no difference where names are declared" (sample: NexusSample) {
-  expect apply(sample.list(), sample.text(), is_unique: true) == apply(sample.list(), sample.text())
+  input = sample.input()
+  expect apply(input.list, input.text, is_unique: true) == apply(input.list, input.text)
 }
 
 test "each comment of a NEXUS file is either kept or quoted, once" (sample: NexusSample) {
-  text = sample.text()
-  accounted = sample.new_text() + sample.report_on(text).join(" ")
+  input = sample.input()
+  accounted = input.new_text() + input.report().join(" ")
   for at in 0..sample.gaps.size * 4 {
     for mark in ["<{at}>", "[{at}/100]", "[{at}.5]"] {
-      expect accounted.count(mark) == text.count(mark)
+      expect accounted.count(mark) == input.text.count(mark)
     }
   }
 }
@@ -637,9 +575,10 @@ fn names_in_each_tree(text: Str) -> List<Set<Text>> {
 test "each tree keeps its species, and trees that had the same tips still do" (
   sample: NexusSample,
 ) {
-  list = sample.list()
-  before = names_in_each_tree(sample.text())
-  after = names_in_each_tree(sample.new_text())
+  input = sample.input()
+  list = input.list
+  before = names_in_each_tree(input.text)
+  after = names_in_each_tree(input.new_text())
   for at, tips in before {
     expect Set.of(after[at].filter_map(name => list.current_name(name)))
       == Set.of(tips.filter_map(name => list.current_name(name)))
@@ -666,7 +605,8 @@ fn spellings_in(text: Str) -> List<Text> {
 }
 
 test "no name is newly written in any way but that of its first declaration" (sample: NexusSample) {
-  (before, after) = (spellings_in(sample.text()), spellings_in(sample.new_text()))
+  input = sample.input()
+  (before, after) = (spellings_in(input.text), spellings_in(input.new_text()))
   for _, spellings in after.group_by(label => names.of_label(label)) {
     for other in spellings.filter(label => label != spellings[0]) {
       expect after.count(label => label == other) <= before.count(label => label == other)

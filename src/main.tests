@@ -1,4 +1,5 @@
-// These tests run the real main on a simulated machine.
+// How the command reads, saves and refuses files. These tests run the real main on a simulated
+// machine, and other modules' tests do so with the helpers here.
 import file_details
 import sim
 import server/scenarios {
@@ -9,27 +10,28 @@ const rows = "name,status,accepted_name\nA,accepted\nA1,merged,A\nW,withdrawn\n"
 const old_tree = "\u{feff}((A1:1,A:2):3,(B:4,W:5):6);\n"
 const new_tree = "\u{feff}(A:5,B:10);\n"
 
-const letter_rows =
+pub const letter_rows =
   "name,status,accepted_name\nA,accepted,\nA1,merged,A\nA2,merged,A\nB,accepted,\n"
     + "C,accepted,\nW,withdrawn,\nOld,merged,Poa x-y\nPoa x-y,accepted,\n"
 
-const grass_rows = "name,status,accepted_name\nPoa annua,accepted,\nPoa exilis,merged,Poa annua\n"
-  + "Poa minor,merged,Poa annua\nZea mays,accepted,\nZea alba,merged,Zea mays\nAira,accepted,\n"
-  + "Nix,withdrawn,\n"
+pub const grass_rows =
+  "name,status,accepted_name\nPoa annua,accepted,\nPoa exilis,merged,Poa annua\n"
+    + "Poa minor,merged,Poa annua\nZea mays,accepted,\nZea alba,merged,Zea mays\nAira,accepted,\n"
+    + "Nix,withdrawn,\n"
 
 // Runs `scene` on a machine that has just these files, each given as its name and its text.
-fn with_files(files: [(Str, Str)], scene: fn()) {
+pub fn with_files(files: [(Str, Str)], scene: fn()) {
   scenarios.run(main, autostart: false, files: files.map(file => (file.0, file.1.bytes)), scene)
 }
 
-fn printed(lines: [Str]) -> CommandResult { CommandResult { stdout: "{lines.join("\n")}\n" } }
+pub fn printed(lines: [Str]) -> CommandResult { CommandResult { stdout: "{lines.join("\n")}\n" } }
 
 fn refusal(message: Str) -> CommandResult {
   CommandResult { exit_code: 1, stderr: "retip: {message}; no file was changed\n" }
 }
 
 // `message` starts with the line and column.
-fn expect_refused(file: Str, text: Str, message: Str, list: Str = letter_rows) {
+pub fn expect_refused(file: Str, text: Str, message: Str, list: Str = letter_rows) {
   with_files([("t.csv", list), (file, text)], () => {
     expect run_command("t.csv {file}") == refusal("{file}:{message}")
     expect read_file(file) == text
@@ -214,51 +216,6 @@ test "a name is spelled as in its first row, without the spaces at its ends" wit
       "1 of 1 file changed",
     ])
     expect read_file("a.nwk") == "('Aus_B (Bus) cus':1,Dus_C_eus:1);\n"
-  })
-}
-
-test "a support value in brackets goes when its fork does" with scenarios {
-  (before, support, column, after) = each(
-    ("((A:1,W:1):1[80],C:1);\n", 80, 7, "(A:2,C:1);\n"),
-    ("(((A:1,B:1):1[90],W:1):1[20],C:1);\n", 20, 19, "((A:1,B:1):2[90],C:1);\n"),
-  )
-
-  with_files([("t.csv", letter_rows), ("a.nwk", before)], () => {
-    expect run_command("t.csv a.nwk") == printed([
-      "a.nwk:1:2: removed a fork that was left with one child",
-      "a.nwk:1:2: removed the comment [{support}]",
-      "a.nwk:1:{column}: removed W, which is withdrawn",
-      "1 of 1 file changed",
-    ])
-    expect read_file("a.nwk") == after
-  })
-}
-
-test "a number on a tip or after a space is a curator's comment" with scenarios {
-  before = "((A1:1[1998],A:1):1[88.5/100],(B:1,W:1):1 [12],C:1,D:1);\n"
-  with_files([("t.csv", "{letter_rows}D,accepted,\n"), ("a.nwk", before)], () => {
-    expect run_command("t.csv a.nwk") == printed([
-      "a.nwk:1:2: removed a fork that was left with one child",
-      "a.nwk:1:2: removed the comment [88.5/100]",
-      "a.nwk:1:3: merged A1 into A",
-      "a.nwk:1:31: removed a fork that was left with one child",
-      "a.nwk:1:36: removed W, which is withdrawn",
-      "1 of 1 file changed",
-    ])
-    expect read_file("a.nwk") == "(A:2 [1998],B:2 [12],C:1,D:1);\n"
-
-    write_file(
-      "t.csv",
-      "name,status,accepted_name\nA,withdrawn,\nB,withdrawn,\nC,accepted,\nD,accepted,\n",
-    )
-    expect run_command("t.csv a.nwk") == printed([
-      "a.nwk:1:2: removed A, which is withdrawn",
-      "a.nwk:1:2: removed the comment [1998]",
-      "a.nwk:1:13: removed B, which is withdrawn",
-      "a.nwk:1:13: removed the comment [12]",
-      "1 of 1 file changed",
-    ])
-    expect read_file("a.nwk") == "(C:1,D:1);\n"
   })
 }
 

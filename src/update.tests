@@ -1,25 +1,8 @@
+// Whole files are checked here. The tests of each rule are beside the module that carries it out.
+import ./fixtures { declaring, list_with, nexus_of, reported, updated }
 import ./model
 import ./name_list
 import ./samples { NexusSample, Sample, bare, is_about_a_tip }
-
-const rows = """
-  name,status,accepted_name
-  A,accepted
-  A1,merged,A
-  A2,merged,A
-  B,accepted
-  W,withdrawn
-  Old name,merged,New name
-  New name,accepted
-  """
-
-fn updated(text: Str) -> Text { apply(species.parse(rows), text).text }
-
-fn reported(text: Str, names_unlisted: Bool = false) -> List<Text> {
-  list = species.parse(rows)
-  findings = apply(list, text).findings
-  report.format(list, "t", text, findings, names_unlisted).lines().map(line => "{line}")
-}
 
 test "a tip is renamed in its own style, and a fork isn't" {
   expect updated("(Old_name:1e0 [c],B)A1;") == "(New_name:1e0 [c],B)A1;"
@@ -108,87 +91,6 @@ test "tips that aren't on the list are counted" {
   expect reported("X\u{1b};", names_unlisted: true) == ["t:1:1: X\u{fffd} isn't on the list"]
 }
 
-test "a group's label moves to the fork that now holds the group" {
-  expect updated("((((A,B)[c]:1,W):1,W)'The apes':1,X)Root;") == "((A,B)'The apes'[c]:3,X)Root;"
-  expect updated("((A,B),W)Root;") == "(A,B)Root;"
-  expect updated("(((A,B),W)95,X);") == "((A,B)95,X);"
-  expect updated("((A,B,W)Apes,X);") == "((A,B)Apes,X);"
-}
-
-test "a name that has no fork to go to becomes a comment" {
-  expect updated("((A:1,W)'Apes [sic]':1 ,X);") == "(A:2 [group Apes (sic)],X);"
-  expect updated("(((A1,A2)Inner,A)Outer,X);") == "(A [group Outer] [group Inner],X);"
-  expect updated("(((A,B)Inner,W)Outer,X);") == "((A,B)Inner [group Outer],X);"
-}
-
-test "a name displaces a support value, which goes when its fork does" {
-  expect updated("(((A,B)88.5/100,W)Apes,X);") == "((A,B)Apes [support 88.5/100],X);"
-  expect updated("((((A,B),W)80%,W)Apes,X);") == "((A,B)Apes,X);"
-  expect updated("(((A,B)90,W)80,(X,W)0.7);") == "((A,B)90,X);"
-}
-
-test "a support value or an empty label isn't taken for a name, however it's spelled" {
-  expect updated("(((A,B)'88.5/100',W)Apes,X);") == "((A,B)Apes [support 88.5/100],X);"
-  expect updated("(((A,B)/100,W)Apes,X);") == "((A,B)Apes [support /100],X);"
-  expect updated("(((A,B)'',W)Apes,X);") == "((A,B)Apes,X);"
-  expect updated(each("((A,W)'95',X);", "((A,W)95/-,X);", "((A,W)'',X);")) == "(A,X);"
-}
-
-test "a name isn't taken for a support value, nor a curator's comment for a program's data" {
-  expect updated("((A,W)Clade/2[Smith & Jones],B);") == "(A [group Clade/2] [Smith & Jones],B);"
-}
-
-test "neither a number nor a program's data names a group" {
-  expect updated(each("((A,W)2,B);", `((A,W)[&!name="Apes"],B);`)) == "(A,B);"
-}
-
-test "each label that moves or goes is reported" {
-  lines = reported("(((A,B),W)Apes,(W,W)Gone,(New_name,W)Lone);")
-  expect lines.filter(line => line.contains("label")) == [
-    "t:1:2: moved the label Apes to the fork that now holds its group",
-    "t:1:16: removed the label Gone",
-    "t:1:26: kept the label Lone as a comment, since no fork is free for it",
-  ]
-}
-
-test "the comments of a removed fork or a merged tip go to the branch that replaces it" {
-  expect updated("([a]( [b]\n [c]A:1[d],W\n [e]\n)[f]G[g]:[h]1[i [j]], [k]\nB);")
-    == "([a] [b] [c]A:2[d] [group G] [e] [f] [g] [h] [i [j]] [k],\nB);"
-  expect updated("((A1[type],A[skull]),B);") == "(A[skull] [type],B);"
-}
-
-test "a withdrawn tip's comments, and a program's data, are removed and quoted" {
-  text = "((A[&h=0]:1,W[lost\nin 1944]:1)[&h=1]:1,B);"
-  expect updated(text) == "(A[&h=0]:2,B);"
-  expect reported(text).filter(line => line.contains("comment"))
-    == ["t:1:2: removed the comment [&h=1]", "t:1:13: removed the comment [lost in 1944]"]
-}
-
-test "a comment is a support value if it would be one as a label" {
-  expect updated("((A,W):1[{each("0.98", "80%", "*/95/-", "'95'", " 80 / 0.9 ")}],B);")
-    == "(A:1,B);"
-  note = each("[]", "[-]", "[95a]", "[fig. 2]", "[1998, 2004]", "[[95]]")
-  expect updated("((A,W):1{note},B);") == "(A:1 {note},B);"
-}
-
-test "only the comment that touches a fork's length is its support" {
-  expect updated("((A,W)[7]:[7]1[7][7],B);") == "(A:1 [7] [7] [7],B);"
-  expect updated(each("((A:1,W)[7],B);", "((A,W):1[&h=1][7],B);")) == "(A:1 [7],B);"
-  expect updated("((A,W):1,[7]\nB);") == "(A:1 [7],\nB);"
-}
-
-test "a fork's support stays next to its length, whatever else the fork is given" {
-  expect updated("(((A,B)95:1[90],W)Apes:1[20][c],X);") == "((A,B)Apes:2[90] [c] [support 95],X);"
-  expect updated("((A,B):1[90],W):0[20];") == "(A,B):1[90];"
-}
-
-test "a fork that gains a length keeps its own comments as they're spaced" {
-  comment = each("[95]", " [1998]")
-  expect updated("(((A,B){comment},W):1,X);") == "((A,B):1{comment},X);"
-}
-
-fn nexus_of(trees: Str) -> Text { "#NEXUS begin trees;\n{trees}\nend;" }
-
 test "the text around a NEXUS tree is kept" {
   before =
     "\u{feff}#NEXUS\r\n[A1 W]\r\nbegin other; outgroup W; end; begin trees;\r\ntree A1 [W] = [&R] "
@@ -223,10 +125,6 @@ test "a block that refers to names is only refused if the file would change" {
 
   unchanged = nexus_of("tree t = (A,B);") + block
   expect updated(unchanged) == unchanged
-}
-
-fn declaring(taxlabels: Str, trees: Str) -> Text {
-  "#NEXUS begin taxa; taxlabels {taxlabels}; end; begin trees;\n{trees}\nend;"
 }
 
 test "where names are declared, each tip has to be one of them, once" {
@@ -266,7 +164,7 @@ test "a key that goes isn't left to pass for the name that it looks like" {
 }
 
 test "a new name gets one space wherever it would run into its neighbor" {
-  list = species.parse("{rows}\nX,merged,C-d\nC-d,accepted")
+  list = list_with("X,merged,C-d\nC-d,accepted")
   (before, after) =
     each(("X'B'", "'C-d' 'B'"), ("'A1'X'B'", "'A' 'C-d' 'B'"), ("B'W'A1", "B A"), ("'B'A1", "'B'A"))
 
@@ -276,7 +174,7 @@ test "a new name gets one space wherever it would run into its neighbor" {
 }
 
 fn numbered(text: Str, more_rows: Str = "") -> Text {
-  apply(species.parse("{rows}\n{more_rows}"), text, is_unique: true).text
+  apply(list_with(more_rows), text, is_unique: true).text
 }
 
 test "a number is passed over however its tip is spelled, but not for a fork or another tree" {
@@ -314,7 +212,7 @@ fn names_by_length(text: Str) -> Map<Text, Text> {
 test "among names that look numbered, no renamed tip shares a name or changes on a second run" {
   more_rows =
     each("", "A 2,withdrawn", "A 2,merged,A", "A 2,merged,B", "A 2,accepted\nX,merged,A 2")
-  list = species.parse("{rows}\n{more_rows}")
+  list = list_with(more_rows)
   labels = ["A", "A1", "A_2", "'A 3'", "X"]
   for choice in 0..labels.size.pow(4) {
     tips = List.filled_by(4, at => "{labels[choice / labels.size.pow(at) % labels.size]}:{at}")
@@ -370,108 +268,6 @@ test "each untouched fork of a tree that changes keeps its text" (sample: Sample
   for (tips, text) in sample.written().forks {
     if tips.all(tip => untouched.has(tip)) { expect result.contains(text) }
   }
-}
-
-test "each comment, group name and support value is either kept or quoted, once" (sample: Sample) {
-  input = sample.input()
-  removed = input.report().filter(line => line.starts_with("removed the "))
-  accounted = input.new_text() + removed.join(" ")
-  var marks: List<Text> = ["G", "H", "80%"]
-  for at in 0..sample.gaps.size * 4 { marks.extend(["<{at}>", "[{at}/100]", "[{at}.5]"]) }
-  for mark in marks { expect accounted.count(mark) == input.text.count(mark) }
-}
-
-// The positions of the tips under each node.
-fn tips_within(parsed: Parsed) -> List<List<Int>> {
-  var tips = parsed.layouts.map(_ => List<Int>()), position = 0
-  for at, node in parsed.tree.nodes {
-    if not node.is_tip { continue }
-    var above: Size? = at
-    while above is some(branch) {
-      tips[branch].push(position)
-      above = parsed.tree.nodes[branch].parent
-    }
-
-    position += 1
-  }
-
-  tips
-}
-
-// Each comment of a tree, with the tips of the branch that it's read as being about.
-fn comment_subjects(text: Str) -> Map<Text, List<Int>> {
-  parsed = newick.read_first_tree(text)
-  tips = tips_within(parsed)
-  var subjects = Map<Text, List<Int>>()
-  for at, layout in parsed.layouts {
-    front = layout.lead + layout.opening + layout.closing
-    back = layout.label_gap + layout.colon + layout.trail + layout.remark
-    for comment in newick.comments_in(front + back) { subjects[comment] = tips[at] }
-  }
-
-  subjects
-}
-
-test "a comment that's kept is still about the same tips" (sample: Sample) {
-  input = sample.input()
-  tree = sample.tree()
-  old_tips = tree.tips()
-  subjects = comment_subjects(input.new_text())
-  for comment, positions in comment_subjects(input.text) {
-    subject = subjects.get(comment) else continue
-    expect subject == tree.new_positions(positions.map(position => old_tips[position]))
-  }
-}
-
-test "a fork's support stays right after its length, or goes with it and is quoted" (
-  sample: Sample,
-) {
-  input = sample.input()
-  tree = sample.tree()
-  result = input.new_text()
-  written = newick.read_first_tree(result)
-  lines = input.report()
-  for support, fork in sample.written().supports {
-    if not tree.keeps_fork(fork) {
-      expect not result.contains(support) and lines.has("removed the comment {support}")
-      continue
-    }
-
-    at = written.layouts.find_where(layout => layout.trail.starts_with(support))
-      else panic("{support} has left its place")
-    expect not written.tree.nodes[at].is_tip and not written.layouts[at].length.is_empty()
-    expect tips_within(written)[at] == tree.new_positions(fork.tips())
-  }
-}
-
-test "a curator's comment, even a number, is kept for as long as any of its tips" (sample: Sample) {
-  input = sample.input()
-  tree = sample.tree()
-  result = input.new_text()
-  old_tips = tree.tips()
-  supports = sample.written().supports
-  for comment, positions in comment_subjects(input.text) {
-    if comment.starts_with("[&") or supports.has(comment) { continue }
-    expect result.contains(comment) == positions.any(at => old_tips[at].species is not none)
-  }
-}
-
-test "a group's name is on its surviving tips, as a label or as a comment" (sample: Sample) {
-  written = newick.read_first_tree(Sample { ..sample, gaps: [] }.input().new_text())
-  tips = tips_within(written)
-  var found = List<(Text, List<Int>)>()
-  for at, layout in written.layouts {
-    for initial in ["G", "H"] {
-      for _ in 0..(layout.label + layout.trail).count(initial) { found.push((initial, tips[at])) }
-    }
-  }
-
-  expect found.sorted() == sample.tree().named_groups().sorted()
-}
-
-test "only a group's name is called a group" (sample: Sample) {
-  text = sample.input().new_text()
-  expect text.count("[group ") == text.count("[group G") + text.count("[group H")
 }
 
 test "the trees of one file don't affect each other" (sample: Sample, other: List<model.Step>) {

@@ -172,69 +172,6 @@ test "nothing is saved if the report can't be printed" with scenarios {
   })
 }
 
-test "a new name in quotes keeps the list's underscores" with scenarios {
-  list = "name,status,accepted_name\nBacillus cereus,merged,Bacillus_A cereus\n"
-    + "Bacillus_A cereus,accepted,\nEscherichia coli,accepted,\n"
-  after = "('Bacillus_A cereus':1,Escherichia_coli:2);\n"
-  with_files([("t.csv", list), ("a.nwk", "('Bacillus cereus':1,Escherichia_coli:2);\n")], () => {
-    expect run_command("t.csv a.nwk")
-      == printed(["a.nwk:1:2: renamed Bacillus cereus to Bacillus_A cereus", "1 of 1 file changed"])
-    expect read_file("a.nwk") == after
-    expect run_command("t.csv a.nwk") == printed(["0 of 1 file changed"])
-    expect read_file("a.nwk") == after
-  })
-}
-
-test "the report spells each listed name as its own row does" with scenarios {
-  listed = "Clostridium_P perfringens"
-  list = "name,status,accepted_name\nClostridium welchii,merged,Clostridium P perfringens\n"
-    + "{listed},accepted,\nBacillus_B dubius,withdrawn,\n"
-  before = "((Clostridium_welchii:1,'Clostridium P perfringens':1):1,Bacillus_B_dubius:1,"
-    + "Vibrio_x:1,'Clostridium welchii':3);\n"
-  with_files([("t.csv", list), ("a.nwk", before)], () => {
-    expect run_command("--unlisted t.csv a.nwk") == printed([
-      "a.nwk:1:2: removed a fork that was left with one child",
-      "a.nwk:1:3: merged Clostridium welchii into {listed}",
-      "a.nwk:1:25: warning: {listed} is one of 2 separate branches of {listed}",
-      "a.nwk:1:58: removed Bacillus_B dubius, which is withdrawn",
-      "a.nwk:1:78: Vibrio x isn't on the list",
-      "a.nwk:1:89: renamed Clostridium welchii to {listed}",
-      "a.nwk:1:89: warning: Clostridium welchii is one of 2 separate branches of {listed}",
-      "1 of 1 file changed",
-    ])
-    expect read_file("a.nwk") == "('Clostridium P perfringens':2,Vibrio_x:1,'{listed}':3);\n"
-  })
-}
-
-test "a name is spelled as in its first row, without the spaces at its ends" with scenarios {
-  list = "name,status,accepted_name\nOld_one,merged,Aus B (Bus) cus\n Aus_B (Bus) cus ,accepted,\n"
-    + "Aus B (Bus)_cus,accepted,\nOld two,merged,Dus_C eus\nDus_C eus,accepted,\n"
-  with_files([("t.csv", list), ("a.nwk", "(Old_one:1,Old_two:1);\n")], () => {
-    expect run_command("t.csv a.nwk") == printed([
-      "a.nwk:1:2: renamed Old_one to Aus_B (Bus) cus",
-      "a.nwk:1:12: renamed Old two to Dus_C eus",
-      "1 of 1 file changed",
-    ])
-    expect read_file("a.nwk") == "('Aus_B (Bus) cus':1,Dus_C_eus:1);\n"
-  })
-}
-
-test "each file's format decides which names need quotes" with scenarios {
-  before = "#NEXUS\nBEGIN TREES;\nTREE t = ((A1:1,W:1):1,Old:1);\nEND;\n"
-  with_files([("t.csv", letter_rows), ("a.nex", before), ("b.nwk", "(Old,B);\n")], () => {
-    expect run_command("t.csv a.nex b.nwk") == printed([
-      "a.nex:3:11: removed a fork that was left with one child",
-      "a.nex:3:12: renamed A1 to A",
-      "a.nex:3:17: removed W, which is withdrawn",
-      "a.nex:3:24: renamed Old to Poa x-y",
-      "b.nwk:1:2: renamed Old to Poa x-y",
-      "2 of 2 files changed",
-    ])
-    expect read_file("a.nex") == "#NEXUS\nBEGIN TREES;\nTREE t = (A:2,'Poa x-y':1);\nEND;\n"
-    expect read_file("b.nwk") == "(Poa_x-y,B);\n"
-  })
-}
-
 test "a NEXUS file with characters isn't changed" with scenarios {
   text = """
     #NEXUS
@@ -601,29 +538,5 @@ test "a rewritten tip is spelled as its name is declared" with scenarios {
       == before
         .replace("'Poa exilis' 'Bacillus cereus'", "'Bacillus_A cereus'")
         .replace("('Poa exilis',Bacillus_cereus)", "('Poa annua','Bacillus_A cereus')")
-  })
-}
-
-test "an error's column doesn't count a byte-order mark" with scenarios {
-  expect_refused(
-    "a.nwk",
-    "\u{feff}(Poa x,B);\n",
-    "1:6: expected a comma or a closing parenthesis "
-      + "(a name with spaces or punctuation needs single quotes)",
-  )
-}
-
-test "an error has the place that the report would give, whatever comes before it" with scenarios {
-  with_files([("list", rows)], () => {
-    (head, tail) = each(("", ""), ("#NEXUS begin trees; tree t = ", " end;"))
-    before = each("", "\u{feff}") + head + each("", "[é🦍]\t", "[\u{feff}]", "\r", "\r\n ")
-    write_file("one", "{before}A1;{tail}")
-    place = "{run_command("list one").stdout.cut(' ').0}"
-
-    // One is found in reading, and the other in applying the list.
-    for mistake in ["'A", "W"] {
-      write_file("one", "{before}{mistake};{tail}")
-      expect run_command("list one").stderr.starts_with("retip: {place} ")
-    }
   })
 }

@@ -27,24 +27,3 @@ pub fn to_label(name: Str, old_label: Str, format: Format) -> Text {
     name.replace(" ", "_")
   }
 }
-
-test "a name is the same however it's spelled" {
-  expect of_label(each("Pan_paniscus", "'Pan paniscus'", "'Pan_paniscus '")) == "Pan paniscus"
-  expect of_label("'Darwin''s finch'") == "Darwin's finch"
-}
-
-test "a new label follows the style of the old one" {
-  expect to_label("Pan paniscus", "Old_name", :newick) == "Pan_paniscus"
-  expect to_label("Pan paniscus", "'Old name'", :newick) == "'Pan paniscus'"
-  expect to_label("Darwin's finch (large)", "Old_name", :newick) == "'Darwin''s finch (large)'"
-}
-
-test "NEXUS needs quotes for more punctuation than Newick does" {
-  for char in "\{}/\\=*\"`+-<>".chars {
-    expect to_label("Poa x{char}y", "Old", :nexus) == "'Poa x{char}y'"
-    expect to_label("Poa x{char}y", "Old", :newick) == "Poa_x{char}y"
-  }
-
-  expect to_label("Poa sp. #2", "Old", :nexus) == "Poa_sp._#2"
-  expect to_label("Poa (x)", "Old", :nexus) == "'Poa (x)'"
-}

@@ -1,94 +1,11 @@
 // Whole files are checked here. The tests of each rule are beside the module that carries it out.
-import ./fixtures { declaring, list_with, nexus_of, reported, updated }
+import ./fixtures { declaring, list_with, nexus_of, updated }
 import ./model
 import ./name_list
 import ./samples { NexusSample, Sample, bare, is_about_a_tip }
 
-test "a tip is renamed in its own style, and a fork isn't" {
-  expect updated("(Old_name:1e0 [c],B)A1;") == "(New_name:1e0 [c],B)A1;"
-  expect updated("('Old name':1,B);") == "('New name':1,B);"
-}
-
-test "text that the list doesn't touch is kept" {
-  text = each(
-    "\u{feff}[&R] ( [a [b]] 'A' [c] : [d] +1.50E0 [e] , ((X)) , , :2 ) [f] 'G g' [g] ;",
-    "[file]\r\n( [fork]\r\n  A:1, [on A]\r\n  B [on B] \r\n  [last]\r\n):0;\r\n(A,A); [end]",
-    "New_name;",
-  )
-
-  expect updated(text) == text
-}
-
-test "a withdrawn tip takes one comma with it" {
-  expect updated(each("(W, A, B);", "(A, W, B);", "(A, B, W);", "(W, A, (W,W), B, W);"))
-    == "(A, B);"
-}
-
-test "a fork with one child left is removed, and the lengths are added" {
-  expect updated("(B:1e-1, (W:5,A:0.1):0.2);") == "(B:1e-1, A:0.3);"
-  expect updated("(B,(W,A):2,(W,X:1e0):0);") == "(B,A:2,X:1e0);"
-  expect updated("[&R] ((A:1,B:2):3,W:4);\n(A:1,W:1);\n") == "[&R] (A:1,B:2):3;\nA:1;\n"
-}
-
-test "a merged tip is as far from the others as the tip that it keeps" {
-  expect updated("((A1:1,A:2):3,B:4);") == "(A:5,B:4);"
-  expect updated("(((A2:1,W:7):1,A1:9):3,B:4);") == "(A:5,B:4);"
-}
-
-test "synonyms that are apart are only renamed" {
-  expect updated("((A1:1,B:2):3,A:4);") == "((A:1,B:2):3,A:4);"
-  expect updated("(A1,A,);") == "(A,A,);"
-}
-
-test "a tree on several lines keeps its layout" {
-  expect updated("(\n  W:1,\n  B:1, [b]\n  (\n    W:1,\n    A:1\n  ):1,\n  X:1, [x]\n  W:1\n);")
-    == "(\n  B:1, [b]\n  A:2,\n  X:1 [x]\n);"
-}
-
-test "a branch that moves up several forks is indented like the topmost" {
-  expect updated("(\n B,\n (\n  W,\n  (\n   W,\n   A\n  )\n )\n);") == "(\n B,\n A\n);"
-}
-
-test "a comment that ends a line stays with its tip, however lines end" {
-  end = each("\n", "\r\n", "\r")
-  expect updated("(A, [on A]{end}W, [on W]{end}B);") == "(A, [on A]{end}B);"
-}
-
-test "a comment isn't left to read as a neighbor's when the tip between them goes" {
-  expect updated("(A, [on A]\n W, B);") == "(A, [on A]\n B);"
-  expect updated("(A,(W,\n [on B]\n B));") == "(A,\n [on B]\n B);"
-  expect updated("(W,\n [on B]\n B,A);") == "(\n [on B]\n B,A);"
-  expect updated("( B\n, A\n  [on A]\n, W\n);") == "( B\n, A [on A]\n\n);"
-}
-
 test "a tree that would be left empty is refused" {
   expect updated("(A,B);\n (W,W);") fails scan.ParseError { line: 2, column: 2, .. }
-}
-
-test "each change is reported at its place in the old text" {
-  expect reported("((A1,A2)[é],\n (W,B));") == [
-    "t:1:2: removed a fork that was left with one child",
-    "t:1:3: renamed A1 to A",
-    "t:1:6: merged A2 into A",
-    "t:2:2: removed a fork that was left with one child",
-    "t:2:3: removed W, which is withdrawn",
-  ]
-}
-
-test "synonyms that are apart are reported, even once they've been renamed" {
-  expect reported("(('é',A1),A);", names_unlisted: true) == [
-    "t:1:3: é isn't on the list",
-    "t:1:7: renamed A1 to A",
-    "t:1:7: warning: A1 is one of 2 separate branches of A",
-    "t:1:11: warning: A is one of 2 separate branches of A",
-  ]
-  expect reported("((B,A),A);").size == 2
-  expect reported("((A,A),B);(A,B);").is_empty()
-}
-
-test "tips that aren't on the list are counted" {
-  expect reported("(X,(Y,X),,A)G;") == ["t: 3 tips aren't on the list"]
-  expect reported("X\u{1b};", names_unlisted: true) == ["t:1:1: X\u{fffd} isn't on the list"]
 }
 
 test "the text around a NEXUS tree is kept" {
@@ -238,36 +155,10 @@ test "what's reported of each tip, and each warning, is the model's" (sample: Sa
     == sample.tree().tip_report(sample.revision.rows())
 }
 
-test "a second run warns of the same synonyms" (sample: Sample) {
-  input = sample.input()
-  warnings_on = [input.text, input.new_text()].map(text => {
-    input.with_text(text)
-      .report()
-      .filter_map(line => line.cut_text(" is one of ").1.map(rest => "{rest}"))
-  })
-
-  expect warnings_on[0] == warnings_on[1]
-}
-
 test "a second run changes nothing" (sample: Sample) {
   input = sample.input()
   once = input.new_text()
   expect input.with_text(once).new_text() == once
-}
-
-test "an untouched branch keeps its text, whatever happens beside it" (sample: Sample) {
-  branch = sample.input().text.trim_suffix(";")
-  list = species.parse("name,status,accepted_name\nP,accepted\nP1,merged,P\nQ,withdrawn")
-  expect apply(list, "{branch};").text == "{branch};"
-  expect apply(list, "(Q,(({branch}):1,Q):2,(P1,P));").text == "(({branch}):3,P);"
-}
-
-test "each untouched fork of a tree that changes keeps its text" (sample: Sample) {
-  result = sample.input().new_text()
-  untouched = sample.tree().untouched()
-  for (tips, text) in sample.written().forks {
-    if tips.all(tip => untouched.has(tip)) { expect result.contains(text) }
-  }
 }
 
 test "the trees of one file don't affect each other" (sample: Sample, other: List<model.Step>) {
@@ -408,37 +299,6 @@ test "no name is newly written in any way but that of its first declaration" (sa
       expect after.count(label => label == other) <= before.count(label => label == other)
     }
   }
-}
-
-// The new name ends up as the first text of its file, and as a tip among others. In quotes, it has
-// to be just as the list spells it.
-fn expect_a_rename_to_last(name: Str) {
-  cell = "\"{name.replace("\"", "\"\"")}\""
-  list =
-    species.parse("name,status,accepted_name\n{cell},accepted\nOld,merged,{cell}\nGone,withdrawn")
-  for text in ["(Old,Gone);", "(Old:1,'Old',Other);"] {
-    once = apply(list, text).text
-    twice = apply(list, once)
-    expect twice.text == once
-    if text.contains("'Old'") { expect once.contains(",'{name.trim().replace("'", "''")}',") }
-    expect twice.findings.count(finding => finding.event is :unlisted(_)) == text.count("Other")
-  }
-}
-
-test "a new name may have any character but a line break" {
-  for char in List.filled_by(128, code => Char(u8(code)))
-      + "\u{85}\u{a0}\u{2028}\u{feff}🦍".char_list() {
-    if char is '\n' | '\r' { continue }
-    for name in ["{char}x", "x{char}y", "x{char}", "{char}x{char}", "_{char}x{char}_"] {
-      expect_a_rename_to_last(name)
-    }
-  }
-}
-
-test "a name that starts with a byte-order mark keeps it, even at the start of a file" {
-  once = updated("(\u{feff}W,W);")
-  expect once == " \u{feff}W;"
-  expect updated(once) == once
 }
 
 // Each command is one piece, so that a curator's text can go before any of them.

@@ -367,89 +367,6 @@ test "an undeclared tip is refused" with scenarios {
   expect_refused("a.nex", text, "4:19: this tip isn't declared")
 }
 
-test "--unique numbers the renamed tips, except in a dry run" with scenarios {
-  before = "((Poa_exilis:1,Zea_mays:2):1,(Poa_annua:1,Aira:1):1,'Poa minor':3);\n"
-  with_files([("t.csv", grass_rows), ("a.nwk", before)], () => {
-    lines: List<Str> = [
-      "a.nwk:1:3: renamed Poa exilis to Poa annua 2",
-      "a.nwk:1:3: warning: Poa exilis is one of 3 separate branches of Poa annua",
-      "a.nwk:1:31: warning: Poa annua is one of 3 separate branches of Poa annua",
-      "a.nwk:1:53: renamed Poa minor to Poa annua 3",
-      "a.nwk:1:53: warning: Poa minor is one of 3 separate branches of Poa annua",
-    ]
-
-    expect run_command("--dry-run --unique t.csv a.nwk")
-      == printed(lines + ["1 of 1 file would be changed"])
-    expect read_file("a.nwk") == before
-    expect run_command("--unique t.csv a.nwk") == printed(lines + ["1 of 1 file changed"])
-    expect read_file("a.nwk")
-      == "((Poa_annua_2:1,Zea_mays:2):1,(Poa_annua:1,Aira:1):1,'Poa annua 3':3);\n"
-  })
-}
-
-test "each tree is numbered by itself, after its merges" with scenarios {
-  before = "(((Poa_exilis:1,Poa_minor:2):1,Zea_alba:1):1,(Poa_minor:1,Zea_mays:1):1);\n"
-    + "(Poa_minor,Aira,Poa_exilis);\n"
-  after = "((Poa_annua:2,Zea_mays_2:1):1,(Poa_annua_2:1,Zea_mays:1):1);\n"
-    + "(Poa_annua,Aira,Poa_annua_2);\n"
-  with_files([("t.csv", grass_rows), ("a.nwk", before)], () => {
-    expect run_command("--unique t.csv a.nwk") == printed([
-      "a.nwk:1:3: removed a fork that was left with one child",
-      "a.nwk:1:4: renamed Poa exilis to Poa annua",
-      "a.nwk:1:4: warning: Poa exilis is one of 2 separate branches of Poa annua",
-      "a.nwk:1:17: merged Poa minor into Poa annua",
-      "a.nwk:1:32: renamed Zea alba to Zea mays 2",
-      "a.nwk:1:32: warning: Zea alba is one of 2 separate branches of Zea mays",
-      "a.nwk:1:47: renamed Poa minor to Poa annua 2",
-      "a.nwk:1:47: warning: Poa minor is one of 2 separate branches of Poa annua",
-      "a.nwk:1:59: warning: Zea mays is one of 2 separate branches of Zea mays",
-      "a.nwk:2:2: renamed Poa minor to Poa annua",
-      "a.nwk:2:2: warning: Poa minor is one of 2 separate branches of Poa annua",
-      "a.nwk:2:17: renamed Poa exilis to Poa annua 2",
-      "a.nwk:2:17: warning: Poa exilis is one of 2 separate branches of Poa annua",
-      "1 of 1 file changed",
-    ])
-    expect read_file("a.nwk") == after
-  })
-}
-
-test "a number that's in use is passed over, and tips that aren't renamed get none" with scenarios {
-  before = "(Poa_annua,Poa_exilis,Poa_annua_2);\n((Zea_alba,Zea_alba),(Aira,Aira));\n"
-  with_files([("t.csv", grass_rows), ("a.nwk", before)], () => {
-    expect run_command("--unique t.csv a.nwk") == printed([
-      "a.nwk:1:2: warning: Poa annua is one of 2 separate branches of Poa annua",
-      "a.nwk:1:12: renamed Poa exilis to Poa annua 3",
-      "a.nwk:1:12: warning: Poa exilis is one of 2 separate branches of Poa annua",
-      "a.nwk:2:3: renamed Zea alba to Zea mays",
-      "a.nwk:2:12: renamed Zea alba to Zea mays 2",
-      "a.nwk: 1 tip isn't on the list",
-      "1 of 1 file changed",
-    ])
-    expect read_file("a.nwk")
-      == "(Poa_annua,Poa_annua_3,Poa_annua_2);\n((Zea_mays,Zea_mays_2),(Aira,Aira));\n"
-  })
-}
-
-test "a NEXUS file is only numbered if it declares no names" with scenarios {
-  declaring =
-    "#NEXUS\nbegin trees;\ntranslate 1 Poa_annua, 2 Aira, 3 Poa_exilis;\ntree t = (1,2,3);\nend;\n"
-  plain = "#NEXUS\nbegin trees;\ntree t = (Poa_annua,Aira,Poa_exilis);\nend;\n"
-  with_files([("t.csv", grass_rows), ("a.nex", plain), ("b.nex", declaring)], () => {
-    expect run_command("--unique t.csv a.nex b.nex") == printed([
-      "a.nex:3:11: warning: Poa annua is one of 2 separate branches of Poa annua",
-      "a.nex:3:26: renamed Poa exilis to Poa annua 2",
-      "a.nex:3:26: warning: Poa exilis is one of 2 separate branches of Poa annua",
-      "b.nex:3:34: kept the name Poa exilis, since Poa annua isn't one branch in every tree",
-      "b.nex:4:11: warning: Poa annua is one of 2 separate branches of Poa annua",
-      "b.nex:4:15: warning: Poa exilis is one of 2 separate branches of Poa annua",
-      "1 of 2 files changed",
-    ])
-    expect read_file("a.nex")
-      == "#NEXUS\nbegin trees;\ntree t = (Poa_annua,Aira,Poa_annua_2);\nend;\n"
-    expect read_file("b.nex") == declaring
-  })
-}
-
 const stray_hint = "(look for stray text or a missing semicolon)"
 
 test "stray text before a tree is refused" with scenarios {
@@ -487,20 +404,6 @@ test "a quote that runs into a tree is refused" with scenarios {
     "#NEXUS\nbegin trees;\ntitle the '90s;\ntree one = ((A,W),'B');\ntree two = ((A,W),B);\nend;\n",
     "3:11: this quote runs past a semicolon to TREE (look for a stray quote)",
   )
-}
-
-test "--unique doesn't give a tip another species' name" with scenarios {
-  list = "name,status,accepted_name\nPoa sp.,accepted,\nPoa sp. 2,accepted,\nPoa x,merged,Poa sp.\n"
-    + "B,accepted,\n"
-  with_files([("t.csv", list), ("a.nwk", "(Poa_x,B,Poa_sp.);\n")], () => {
-    expect run_command("--unique t.csv {each("a.nwk", "a.nwk ./a.nwk")}") == printed([
-      "a.nwk:1:2: renamed Poa x to Poa sp. 3",
-      "a.nwk:1:2: warning: Poa x is one of 2 separate branches of Poa sp.",
-      "a.nwk:1:10: warning: Poa sp. is one of 2 separate branches of Poa sp.",
-      "1 of 1 file changed",
-    ])
-    expect read_file("a.nwk") == "(Poa_sp._3,B,Poa_sp.);\n"
-  })
 }
 
 test "a new name is kept apart from a quoted neighbor" with scenarios {

@@ -90,61 +90,6 @@ test "a new name gets one space wherever it would run into its neighbor" {
     == nexus_of("translate '1' 'C-d'; tree t=1;")
 }
 
-fn numbered(text: Str, more_rows: Str = "") -> Text {
-  apply(list_with(more_rows), text, is_unique: true).text
-}
-
-test "a number is passed over however its tip is spelled, but not for a fork or another tree" {
-  expect numbered("(A1,' A_2',A2,'A 3',A1,A_5,A2);") == "(A,' A_2',A_4,'A 3',A_6,A_5,A_7);"
-  expect numbered("A_2;(A,A_02,a_2,A1)A_2;") == "A_2;(A,A_02,a_2,A_2)A_2;"
-}
-
-test "a number is passed over if a later tip is renamed to that name" {
-  expect numbered("(A,A1,X,X);", "A 2,accepted\nX,merged,A 2") == "(A,A_3,A_2,A_2_2);"
-}
-
-test "a number follows the list's spelling, inside any quotes that the name needs" {
-  expect numbered("('X',B,'X',X);", "C_d e,accepted\nX,merged,C d e")
-    == "('C_d e',B,'C_d e 2',C_d_e_3);"
-  expect numbered("(X,C__2,'X');", "C_,accepted\nX,merged,C") == "(C_,C__2,'C_ 3');"
-  expect numbered(nexus_of("tree t = (X,X);"), "C-d,accepted\nX,merged,C-d")
-    == nexus_of("tree t = ('C-d','C-d 2');")
-}
-
-test "a number is passed over if that name is on the list, whatever its status" {
-  row = each("A 2,accepted", "A 2,withdrawn", "A_2,merged,B", "A 2,merged,A")
-  expect numbered("(A,B,A1);", row) == "(A,B,A_3);"
-}
-
-// Each tip is known by its length.
-fn names_by_length(text: Str) -> Map<Text, Text> {
-  var found = Map<Text, Text>()
-  for layout in newick.read_first_tree(text).layouts {
-    if not layout.label.is_empty() { found[layout.length] = names.of_label(layout.label) }
-  }
-
-  found
-}
-
-test "among names that look numbered, no renamed tip shares a name or changes on a second run" {
-  more_rows =
-    each("", "A 2,withdrawn", "A 2,merged,A", "A 2,merged,B", "A 2,accepted\nX,merged,A 2")
-  list = list_with(more_rows)
-  labels = ["A", "A1", "A_2", "'A 3'", "X"]
-  for choice in 0..labels.size.pow(4) {
-    tips = List.filled_by(4, at => "{labels[choice / labels.size.pow(at) % labels.size]}:{at}")
-    text = "({tips[0]},({tips[1]},{tips[2]}),{tips[3]},B:4);"
-    once = apply(list, text, is_unique: true).text
-    for is_unique in [false, true] { expect apply(list, once, is_unique).text == once }
-
-    before = names_by_length(text)
-    after = names_by_length(once)
-    for tip, name in after {
-      if before.get(tip) != name { expect after.count((_, other) => other == name) == 1 }
-    }
-  }
-}
-
 test "the new tree is the model's" (sample: Sample) {
   expect bare(sample.input().new_text())
     == sample.tree().updated(sample.revision.rows()).plain_text()
@@ -176,40 +121,6 @@ test "a NEXUS tree with no declared names is treated and reported as in Newick" 
   expect input.with_text(text).report() == input.report()
 }
 
-test "the numbered tree, and what's reported of its tips, is the model's" (sample: Sample) {
-  input = sample.input()
-  (tree, listed) = (sample.tree(), sample.revision.rows())
-  numbers = tree.numbers(listed)
-  expect bare(input.new_text(is_unique: true))
-    == tree.updated(listed).with_numbers(numbers).plain_text()
-  expect input.report(is_unique: true).filter(is_about_a_tip) == tree.tip_report(listed, numbers)
-}
-
-test "a second run on a numbered tree changes nothing" (sample: Sample, is_unique: Bool) {
-  input = sample.input()
-  once = input.new_text(is_unique: true)
-  expect input.with_text(once).new_text(is_unique) == once
-}
-
-// The pieces of each node's text, apart from a tip's name.
-fn pieces_of(text: Str) -> List<newick.Layout> {
-  parsed = newick.read_first_tree(text)
-  var layouts = copy parsed.layouts
-  for at, edit layout in layouts {
-    layout.offset = 0
-    if parsed.tree.nodes[at].is_tip { layout.label = "" }
-  }
-
-  layouts
-}
-
-test "numbering changes no shape, length, fork's label, comment or whitespace" (sample: Sample) {
-  input = sample.input()
-  (plain, unique) = (input.new_text(), input.new_text(is_unique: true))
-  expect newick.read_first_tree(unique).tree == newick.read_first_tree(plain).tree
-  expect pieces_of(unique) == pieces_of(plain)
-}
-
 test "the new NEXUS file is the model's" (sample: NexusSample) {
   expect bare(sample.input().new_text()) == bare(sample.draw.file().updated().text(model.Writer {}))
 }
@@ -231,11 +142,6 @@ test "a second run on a NEXUS file changes nothing, and holds back the same name
   })
 
   expect held[0] == held[1]
-}
-
-test "numbering makes no difference where names are declared" (sample: NexusSample) {
-  input = sample.input()
-  expect apply(input.list, input.text, is_unique: true) == apply(input.list, input.text)
 }
 
 test "each comment of a NEXUS file is either kept or quoted, once" (sample: NexusSample) {

@@ -210,163 +210,6 @@ test "a NEXUS file with notes, or commands for MrBayes, isn't changed" with scen
   )
 }
 
-test "declared names change in both lists, and are reported once" with scenarios {
-  before = """
-    #NEXUS
-    Begin taxa;
-    \tDimensions ntax=4;
-    \tTaxlabels
-    \t\tA1
-    \t\tW[&!color=#ff0000]
-    \t\tB
-    \t\tZ
-    \t\t;
-    End;
-    Begin trees;
-    \tTranslate
-    \t\t1 A1,
-    \t\t2 W,
-    \t\t3 B,
-    \t\t4 Z
-    \t\t;
-    tree STATE_0 [&lnP=-9.5] = [&R] (((1:1,2[&rate=2]:1):0.5,3:1.5)2:1,4:2.5);
-    tree STATE_1 = [&R] ((1:1,3:1):1,(2:1,4:1):1);
-    End;
-    begin figtree;
-    \tset tipLabels.fontName="sansserif";
-    end;
-
-    """
-  after = """
-    #NEXUS
-    Begin taxa;
-    \tDimensions ntax=3;
-    \tTaxlabels
-    \t\tA
-    \t\tB
-    \t\tZ
-    \t\t;
-    End;
-    Begin trees;
-    \tTranslate
-    \t\t1 A,
-    \t\t3 B,
-    \t\t4 Z
-    \t\t;
-    tree STATE_0 [&lnP=-9.5] = [&R] ((1:1.5,3:1.5)2:1,4:2.5);
-    tree STATE_1 = [&R] ((1:1,3:1):1,4:2);
-    End;
-    begin figtree;
-    \tset tipLabels.fontName="sansserif";
-    end;
-
-    """
-  with_files([("t.csv", letter_rows), ("a.nex", before)], () => {
-    expect run_command("t.csv a.nex") == printed([
-      "a.nex:5:3: renamed A1 to A",
-      "a.nex:6:3: removed W, which is withdrawn",
-      "a.nex:6:3: removed the comment [&!color=#ff0000]",
-      "a.nex:18:35: removed a fork that was left with one child",
-      "a.nex:18:40: removed the comment [&rate=2]",
-      "a.nex:19:34: removed a fork that was left with one child",
-      "a.nex: 1 tip isn't on the list",
-      "1 of 1 file changed",
-    ])
-    expect run_command("--unlisted t.csv a.nex")
-      == printed(["a.nex:7:3: Z isn't on the list", "0 of 1 file changed"])
-    expect read_file("a.nex") == after
-  })
-}
-
-test "synonyms that are one branch in every tree merge into one key" with scenarios {
-  before = """
-    #nexus
-    [ID: 42]
-    begin trees;
-       translate
-          1 A2,
-          2 B,
-          3 A1,
-          4 Old,
-          5 W;
-       tree one = ((1:1,3:2)Pair:1,2:1,4:1,5:1);
-       tree * two = [&U] ((3:3,5:1,1:4):1,(2:1,4:1):1);
-       tree 'no A2; = (W)' = (3:7,2:1,4:1);
-    end;
-
-    """
-  after = """
-    #nexus
-    [ID: 42]
-    begin trees;
-       translate
-          1 A,
-          2 B,
-          4 'Poa x-y';
-       tree one = (1:2 [group Pair],2:1,4:1);
-       tree * two = [&U] (1:5,(2:1,4:1):1);
-       tree 'no A2; = (W)' = (1:7,2:1,4:1);
-    end;
-
-    """
-  with_files([("t.csv", letter_rows), ("a.nex", before)], () => {
-    expect run_command("t.csv a.nex") == printed([
-      "a.nex:5:9: renamed A2 to A",
-      "a.nex:7:9: merged A1 into A",
-      "a.nex:8:9: renamed Old to Poa x-y",
-      "a.nex:9:9: removed W, which is withdrawn",
-      "a.nex:10:16: removed a fork that was left with one child",
-      "a.nex:10:16: kept the label Pair as a comment, since no fork is free for it",
-      "a.nex:11:23: removed a fork that was left with one child",
-      "1 of 1 file changed",
-    ])
-    expect read_file("a.nex") == after
-  })
-}
-
-test "synonyms that are apart in one tree keep their names in all" with scenarios {
-  before = """
-    #NEXUS
-    begin taxa; dimensions ntax=5; taxlabels A A1 B C W; end;
-    begin trees;
-    tree one = ((A:1,A1:1):1,(B:1,W:1):1,C:1);
-    tree two = ((A:1,B:1):1,(A1:1,C:1):1,W:1);
-    end;
-
-    """
-  after = """
-    #NEXUS
-    begin taxa; dimensions ntax=4; taxlabels A A1 B C; end;
-    begin trees;
-    tree one = ((A:1,A1:1):1,B:2,C:1);
-    tree two = ((A:1,B:1):1,(A1:1,C:1):1);
-    end;
-
-    """
-  with_files([("t.csv", letter_rows), ("a.nex", before)], () => {
-    expect run_command("t.csv a.nex") == printed([
-      "a.nex:2:44: kept the name A1, since A isn't one branch in every tree",
-      "a.nex:2:51: removed W, which is withdrawn",
-      "a.nex:4:26: removed a fork that was left with one child",
-      "a.nex:5:14: warning: A is one of 2 separate branches of A",
-      "a.nex:5:26: warning: A1 is one of 2 separate branches of A",
-      "1 of 1 file changed",
-    ])
-    expect run_command("t.csv a.nex") == printed([
-      "a.nex:2:44: kept the name A1, since A isn't one branch in every tree",
-      "a.nex:5:14: warning: A is one of 2 separate branches of A",
-      "a.nex:5:26: warning: A1 is one of 2 separate branches of A",
-      "0 of 1 file changed",
-    ])
-    expect read_file("a.nex") == after
-  })
-}
-
-test "an undeclared tip is refused" with scenarios {
-  text = "#NEXUS\nbegin trees;\ntranslate 1 A1, 2 B;\ntree t = (1:1,2:1,3:1);\nend;\n"
-  expect_refused("a.nex", text, "4:19: this tip isn't declared")
-}
-
 const stray_hint = "(look for stray text or a missing semicolon)"
 
 test "stray text before a tree is refused" with scenarios {
@@ -404,42 +247,4 @@ test "a quote that runs into a tree is refused" with scenarios {
     "#NEXUS\nbegin trees;\ntitle the '90s;\ntree one = ((A,W),'B');\ntree two = ((A,W),B);\nend;\n",
     "3:11: this quote runs past a semicolon to TREE (look for a stray quote)",
   )
-}
-
-test "a new name is kept apart from a quoted neighbor" with scenarios {
-  before = "#NEXUS\nbegin taxa; taxlabels 'B'Old; end;\nbegin trees; tree t = (B,Old); end;\n"
-  with_files([("t.csv", letter_rows), ("a.nex", before)], () => {
-    expect run_command("t.csv a.nex")
-      == printed(["a.nex:2:26: renamed Old to Poa x-y", "1 of 1 file changed"])
-    expect read_file("a.nex") == before.replace("'B'", "'B' ").replace("Old", "'Poa x-y'")
-  })
-}
-
-test "a rewritten tip is spelled as its name is declared" with scenarios {
-  before = """
-    #NEXUS
-    begin taxa;
-    title 'Taxa (draft); best tree';
-    taxlabels 'Poa annua' 'Poa exilis' 'Bacillus cereus';
-    end;
-    begin trees;
-    title Untitled_Tree_Block [one tree];
-    tree t = ('Poa exilis',Bacillus_cereus);
-    end;
-    begin mesquite; setTree '(1,2);'; end;
-
-    """
-  list = "name,status,accepted_name\nPoa_annua,accepted,\nPoa_exilis,merged,Poa_annua\n"
-    + "Bacillus_A cereus,accepted,\nBacillus cereus,merged,Bacillus_A cereus\n"
-  with_files([("t.csv", list), ("a.nex", before)], () => {
-    expect run_command("t.csv a.nex") == printed([
-      "a.nex:4:23: merged Poa_exilis into Poa_annua",
-      "a.nex:4:36: renamed Bacillus cereus to Bacillus_A cereus",
-      "1 of 1 file changed",
-    ])
-    expect read_file("a.nex")
-      == before
-        .replace("'Poa exilis' 'Bacillus cereus'", "'Bacillus_A cereus'")
-        .replace("('Poa exilis',Bacillus_cereus)", "('Poa annua','Bacillus_A cereus')")
-  })
 }

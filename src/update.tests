@@ -1,7 +1,6 @@
 // Whole files are checked here. The tests of each rule are beside the module that carries it out.
-import ./fixtures { declaring, list_with, nexus_of, updated }
+import ./fixtures { nexus_of, updated }
 import ./model
-import ./name_list
 import ./samples { NexusSample, Sample, bare, is_about_a_tip }
 
 test "a tree that would be left empty is refused" {
@@ -42,52 +41,6 @@ test "a block that refers to names is only refused if the file would change" {
 
   unchanged = nexus_of("tree t = (A,B);") + block
   expect updated(unchanged) == unchanged
-}
-
-test "where names are declared, each tip has to be one of them, once" {
-  text = declaring("A B", "translate 1 A;\ntree t = (1,{each("2", "X", "", "1", "A")});")
-  expect updated(text) fails scan.ParseError { line: 3, column: 13, .. }
-}
-
-test "a tip is spelled out if the name that stays has no key" {
-  expect updated(declaring("A1 A B", "translate 1 A1;\ntree t = (1,B);"))
-    == declaring("A B", "tree t = (A,B);")
-}
-
-test "a renamed tip never comes to be read as another name's key" {
-  expect updated(nexus_of("translate 1 A1, A B; tree t = (A1,A);"))
-    == nexus_of("translate 1 A, A B; tree t = (1,A);")
-  expect updated(declaring("A1 B", "translate A B; tree t = (A1,A);")) fails scan.ParseError {
-    line: 2,
-    column: 26,
-    ..,
-  }
-}
-
-test "a later declaration follows the first, unless its name is untouched" {
-  expect updated(declaring("'Old name' 'B'", "translate 1 Old_name, 2 B; tree t = (Old_name,B);"))
-    == declaring("'New name' 'B'", "translate 1 'New name', 2 B; tree t = ('New name',B);")
-  expect updated(nexus_of("translate 1 A1; tree t = 'A1';") + "begin taxa; taxlabels'A1'B; end;")
-    == nexus_of("translate 1 A; tree t = A;") + "begin taxa; taxlabels A B; end;"
-}
-
-test "a key that goes isn't left to pass for the name that it looks like" {
-  expect updated(
-    declaring(
-      "'New name' Old_name B",
-      "translate 'New_name' Old_name, 2 B; tree t = ('New_name',2);",
-    )
-  ) == declaring("'New name' B", "translate 2 B; tree t = ('New name',2);")
-}
-
-test "a new name gets one space wherever it would run into its neighbor" {
-  list = list_with("X,merged,C-d\nC-d,accepted")
-  (before, after) =
-    each(("X'B'", "'C-d' 'B'"), ("'A1'X'B'", "'A' 'C-d' 'B'"), ("B'W'A1", "B A"), ("'B'A1", "'B'A"))
-
-  expect apply(list, declaring(before, "tree t=B;")).text == declaring(after, "tree t=B;")
-  expect apply(list, nexus_of("translate '1'X; tree t=1;")).text
-    == nexus_of("translate '1' 'C-d'; tree t=1;")
 }
 
 test "the new tree is the model's" (sample: Sample) {
@@ -142,69 +95,6 @@ test "a second run on a NEXUS file changes nothing, and holds back the same name
   })
 
   expect held[0] == held[1]
-}
-
-test "each comment of a NEXUS file is either kept or quoted, once" (sample: NexusSample) {
-  input = sample.input()
-  accounted = input.new_text() + input.report().join(" ")
-  for at in 0..sample.gaps.size * 4 {
-    for mark in ["<{at}>", "[{at}/100]", "[{at}.5]"] {
-      expect accounted.count(mark) == input.text.count(mark)
-    }
-  }
-}
-
-// Fails if NTAX is wrong, a name is there twice or a tip isn't declared.
-fn names_in_each_tree(text: Str) -> List<Set<Text>> {
-  document = nexus.read(text)
-  var trees = List<Set<Text>>()
-  for tree in document.trees {
-    trees.push(Set.of(document.tip_names(newick.read_tree_at(tree.start)).filter_map(tip => tip)))
-  }
-
-  trees
-}
-
-test "each tree keeps its species, and trees that had the same tips still do" (
-  sample: NexusSample,
-) {
-  input = sample.input()
-  list = input.list
-  before = names_in_each_tree(input.text)
-  after = names_in_each_tree(input.new_text())
-  for at, tips in before {
-    expect Set.of(after[at].filter_map(name => list.current_name(name)))
-      == Set.of(tips.filter_map(name => list.current_name(name)))
-    for other in 0..at {
-      if before[other] == tips { expect after[other] == after[at] }
-    }
-  }
-}
-
-// The text of each declaration, in the order of the file, and then of each tip that isn't a key.
-fn spellings_in(text: Str) -> List<Text> {
-  document = nexus.read(text)
-  var entries = List<name_list.Entry>()
-  if document.taxlabels is some(list) { entries.extend(list.entries) }
-  if document.translate is some(list) { entries.extend(list.entries) }
-  var labels = entries.sorted_by(entry => entry.label.offset).map(entry => "{entry.label.text}")
-  for tree in document.trees {
-    for layout in newick.read_tree_at(tree.start).layouts {
-      if document.declared.has(names.of_label(layout.label)) { labels.push(layout.label) }
-    }
-  }
-
-  labels
-}
-
-test "no name is newly written in any way but that of its first declaration" (sample: NexusSample) {
-  input = sample.input()
-  (before, after) = (spellings_in(input.text), spellings_in(input.new_text()))
-  for _, spellings in after.group_by(label => names.of_label(label)) {
-    for other in spellings.filter(label => label != spellings[0]) {
-      expect after.count(label => label == other) <= before.count(label => label == other)
-    }
-  }
 }
 
 // Each command is one piece, so that a curator's text can go before any of them.

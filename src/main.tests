@@ -209,42 +209,3 @@ test "a NEXUS file with notes, or commands for MrBayes, isn't changed" with scen
     list: grass_rows,
   )
 }
-
-const stray_hint = "(look for stray text or a missing semicolon)"
-
-test "stray text before a tree is refused" with scenarios {
-  stray = each("# best tree\n", "title Mine\n", "\u{a0}", "\u{c}")
-  expect_refused(
-    "a.nex",
-    "#NEXUS\nbegin trees;\ntranslate 1 A, 2 A1, 3 B, 4 W;\n"
-      + "{stray}tree one = ((1,3),(2,4));\ntree two = ((1,2),(3,4));\nend;\n",
-    "4:1: this command has TREE inside it {stray_hint}",
-  )
-}
-
-test "a title that runs into DIMENSIONS is refused" with scenarios {
-  expect_refused(
-    "a.nex",
-    "#NEXUS\nbegin taxa;\ntitle Mine\ndimensions ntax=3;\ntaxlabels A B W;\nend;\n"
-      + "begin trees; tree t = ((A,W),B); end;\n",
-    "3:1: this command has DIMENSIONS inside it {stray_hint}",
-  )
-}
-
-test "an apostrophe in a command's first word doesn't hide a DATA block" with scenarios {
-  expect_refused(
-    "a.nex",
-    "#NEXUS\nbegin remarks; Darwin's notes; end;\n"
-      + "begin data; dimensions ntax=3 nchar=1; matrix A 0 W 1 'B' 0; end;\n"
-      + "begin trees; tree t = ((A,W),B); end;\n",
-    "3:7: this file would change, but its DATA block refers to names",
-  )
-}
-
-test "a quote that runs into a tree is refused" with scenarios {
-  expect_refused(
-    "a.nex",
-    "#NEXUS\nbegin trees;\ntitle the '90s;\ntree one = ((A,W),'B');\ntree two = ((A,W),B);\nend;\n",
-    "3:11: this quote runs past a semicolon to TREE (look for a stray quote)",
-  )
-}

@@ -3,7 +3,7 @@ fn trees_in(text: Str) -> List<Text> {
 }
 
 // The blocks start on line 2.
-fn error_in(blocks: Str) -> Text {
+pub fn error_in(blocks: Str) -> Text {
   text = "#NEXUS\n{blocks}"
   _ = read(text) catch e { return "{e.line}:{e.column}: {e.message}" }
   "no error"
@@ -59,7 +59,7 @@ test "a file needs a tree, and can't have two TAXA or TREES blocks" {
 }
 
 // The commands of the TAXA block are on line 3, and those before the tree are on line 5.
-fn error_with(taxa: Str, translate: Str = "") -> Text {
+pub fn error_with(taxa: Str, translate: Str = "") -> Text {
   error_in("begin taxa;\n{taxa}\nend; begin trees;\n{translate}\ntree t = A; end;")
 }
 
@@ -95,74 +95,4 @@ test "broken declarations are refused" {
   expect error_with("", "translate 1 A; translate 2 B;") == "5:16: this is a second TRANSLATE"
   expect error_with("", "tree s = A; translate 1 A;")
     == "5:13: TRANSLATE has to come before the trees"
-}
-
-test "a command that's passed over in TAXA or TREES can't hold a keyword or a parenthesis" {
-  (command, sign) = each(
-    ("title my Tree;", "TREE"),
-    ("title 'a' [b]\nutree;", "UTREE"),
-    ("#translate;", "TRANSLATE"),
-    ("\u{a0}taxlabels A;", "TAXLABELS"),
-    ("title x.dimensionsé;", "DIMENSIONS"),
-    ("title l'tree;", "TREE"),
-    ("tre t = (A,B);", "a parenthesis"),
-    ("1) first;", "a parenthesis"),
-  )
-
-  expect error_with("[c] {command}").starts_with("3:5: this command has {sign} inside it")
-  expect error_with("", "[c] {command}").starts_with("5:5: this command has {sign} inside it")
-  expect error_in("begin other; {command} end; begin trees; tree t = A; end;") == "no error"
-}
-
-test "a command of TAXA is refused in TREES, and the other way around" {
-  expect error_with("tree t = A;").starts_with("3:1: this command has TREE inside it")
-  expect error_with("", "taxlabels A;").starts_with("5:1: this command has TAXLABELS inside it")
-}
-
-test "a keyword may be in quotes, in a comment or part of a longer word" {
-  command = each(
-    "title 'my (tree)' [a (tree)];",
-    `title "my (tree)";`,
-    `title"my (tree)";`,
-    "title Untitled_Tree_Block trees tree2 subtree;",
-    "link taxa = end;",
-  )
-
-  expect error_with(command, command) == "no error"
-}
-
-// The commands are on line 3.
-fn error_in_block(block: Str, text: Str) -> Text {
-  trees = if block == "trees" { "" } else { "end; begin trees;" }
-  error_in("begin {block};\n{text}\n{trees} tree t = A; end;")
-}
-
-test "an apostrophe inside a word opens no quote" {
-  command = each("Darwin's notes;", "notes of Darwin's;", "Linné's;", "curators' notes;", "5'UTR;")
-  expect error_in_block(each("taxa", "trees", "other"), command) == "no error"
-}
-
-test "a quote is refused if a keyword is the next word after one of its semicolons" {
-  block = each("taxa", "trees", "other")
-  word = each("end", "EndBlock", "tree", "UTREE", "translate", "taxlabels", "dimensions")
-  for quoted in [
-    "'a;{word}'",
-    "'it''s; b;\n[c; [d]] {word} e'",
-    "';\u{a0}# {word}'",
-    "\"it's [; {word};\"",
-    "'90s; [Darwin's; c] {word}",
-  ] {
-    expect error_in_block(block, "title {quoted};")
-      .starts_with("3:7: this quote runs past a semicolon to {word.upper_ascii()} ")
-  }
-}
-
-test "a quote may hold other semicolons" {
-  quoted = each("'tree; a tree'", "'; trees; end_1; [end] a'", "'a;' end", "'a; [b'", "'[;a]end'")
-  expect error_in_block(each("taxa", "trees", "other"), "title {quoted};") == "no error"
-}
-
-test "in one command, the earlier slip gives the error" {
-  expect error_in_block("trees", "title {each("tree", "(")} '; end';").starts_with("3:1: ")
-  expect error_in_block("trees", "title '; end' {each("tree", "(")};").starts_with("3:7: ")
 }

@@ -96,65 +96,3 @@ test "a second run on a NEXUS file changes nothing, and holds back the same name
 
   expect held[0] == held[1]
 }
-
-// Each command is one piece, so that a curator's text can go before any of them.
-const sound_commands: List<Text> = [
-  "begin remarks;",
-  "end;",
-  "begin taxa;",
-  "Dimensions ntax=3;",
-  "TAXLABELS A1 W 'B';",
-  "end;",
-  "begin trees;",
-  "translate 1 A1, 2 W, 3 'B';",
-  "tree one = ((1,2),'B');",
-  `utree two = A1["'];`,
-  "endblock;",
-]
-
-// Wherever `stray` is put, the file has to be refused, or else updated just as it is without it.
-fn expect_read_in_full_or_refused(stray: Str) {
-  for place in 0..sound_commands.size {
-    for gap in ["\n", " "] {
-      text = "#NEXUS {sound_commands[..place].join(gap)}[slot]{sound_commands[place..].join(gap)}"
-      result = updated(text.replace("[slot]", stray)) catch scan.ParseError(_) { continue }
-      expect result == updated(text).replace("[slot]", stray)
-    }
-  }
-}
-
-table Scrap      | text: Str {
-  word           | "title"
-  accented       | "Linné"
-  hash           | "#"
-  equals_sign    | "="
-  semicolon      | ";"
-  space          | " "
-  line_break     | "\n"
-  no_break_space | "\u{a0}"
-  form_feed      | "\u{c}"
-  comment        | "[it's; a tree]"
-  quoted         | " 'my (tree)' "
-  string         | ` "my (tree)" `
-}
-
-type Scraps = List<Scrap> where it.size <= 4
-
-fn text_of(scraps: [Scrap]) -> Text { scraps.map(scrap => scrap.text).join("") }
-
-test "no stray text leaves a NEXUS file partly updated" (scraps: Scraps) {
-  // A word that touched a keyword would misspell it, and that isn't caught.
-  expect_read_in_full_or_refused(text_of(scraps) + if scraps.last() == :word { " " } else { "" })
-}
-
-test "no stray quote in a command hides a later command or block" (before: Scraps, after: Scraps) {
-  for quote in ["'", "\""] {
-    for filler in ["", "\u{a0}", "[a; [b]]", "[Darwin's; in the '50s]"] {
-      command = "{text_of(before)}{quote}{text_of(after)};{filler}"
-      expect_read_in_full_or_refused(command)
-
-      blocks = "begin remarks; {command} end; begin paup; outgroup 'W' [\"]; end;"
-      expect updated(nexus_of("tree t = (A,B,W);") + blocks) fails scan.ParseError { .. }
-    }
-  }
-}

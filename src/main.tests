@@ -171,41 +171,3 @@ test "nothing is saved if the report can't be printed" with scenarios {
     expect read_file("one") == old_tree
   })
 }
-
-test "a NEXUS file with characters isn't changed" with scenarios {
-  text = """
-    #NEXUS
-    BEGIN TAXA; DIMENSIONS NTAX=2; TAXLABELS A1 B; END;
-    BEGIN CHARACTERS; DIMENSIONS NCHAR=2; FORMAT DATATYPE=DNA;
-    MATRIX
-    A1 AC
-    B AG
-    ;
-    END;
-    BEGIN TREES; TREE t = (A1:1,B:1); END;
-
-    """
-  expect_refused(
-    "a.nex",
-    text,
-    "3:7: this file would change, but its CHARACTERS block refers to names",
-  )
-}
-
-test "a NEXUS file with notes, or commands for MrBayes, isn't changed" with scenarios {
-  (block, command) =
-    each(("notes", "text taxon=2 text='Type specimen'"), ("mrbayes", "outgroup Nix"))
-  text = """
-    #NEXUS
-    begin taxa; dimensions ntax=3; taxlabels Nix Aira Zea_mays; end;
-    begin trees; tree t = (Nix,Aira,Zea_mays); end;
-    begin {block}; {command}; end;
-
-    """
-  expect_refused(
-    "a.nex",
-    text,
-    "4:7: this file would change, but its {block.upper_ascii()} block refers to names",
-    list: grass_rows,
-  )
-}

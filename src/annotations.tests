@@ -80,6 +80,26 @@ test "each label that moves or goes is reported" {
   ]
 }
 
+test "labels move, become comments or go, and the report says which" with scenarios {
+  before = "(((A:1,B:1)95:1,W:1)Apes:2,(W,W)Gone,C:1);\n((A:1,B:2):3,W:4)Root:5;\n"
+  with_files([("t.csv", letter_rows), ("a.nwk", before)], () => {
+    expect run_command("t.csv a.nwk") == printed([
+      "a.nwk:1:2: removed a fork that was left with one child",
+      "a.nwk:1:2: moved the label Apes to the fork that now holds its group",
+      "a.nwk:1:3: kept the label 95 as a comment, since no fork is free for it",
+      "a.nwk:1:17: removed W, which is withdrawn",
+      "a.nwk:1:28: removed the label Gone",
+      "a.nwk:1:29: removed W, which is withdrawn",
+      "a.nwk:1:31: removed W, which is withdrawn",
+      "a.nwk:2:1: removed a fork that was left with one child",
+      "a.nwk:2:1: moved the label Root to the fork that now holds its group",
+      "a.nwk:2:14: removed W, which is withdrawn",
+      "1 of 1 file changed",
+    ])
+    expect read_file("a.nwk") == "((A:1,B:1)Apes:3 [support 95],C:1);\n(A:1,B:2)Root:8;\n"
+  })
+}
+
 test "a group's name is on its surviving tips, as a label or as a comment" (sample: Sample) {
   written = newick.read_first_tree(Sample { ..sample, gaps: [] }.input().new_text())
   tips = tips_within(written)

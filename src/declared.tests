@@ -315,3 +315,43 @@ test "a new name is kept apart from a quoted neighbor" with scenarios {
     expect read_file("a.nex") == before.replace("'B'", "'B' ").replace("Old", "'Poa x-y'")
   })
 }
+
+test "a new name may touch a quote, but a removed one leaves a space and the comment before it"
+    with scenarios {
+  before = """
+    #NEXUS
+    begin taxa;
+    title"best tree";
+    taxlabels 'B'A1 'C'W'W2'D;
+    end;
+    begin trees;
+    translate 1 A1, [forgery] 2 W,
+    3 B;
+    tree t = (1,2,3);
+    end;
+
+    """
+  after = """
+    #NEXUS
+    begin taxa;
+    title"best tree";
+    taxlabels 'B'A 'C' D;
+    end;
+    begin trees;
+    translate 1 A, [forgery]
+    3 B;
+    tree t = (1,3);
+    end;
+
+    """
+  with_files([("t.csv", letter_rows), ("a.nex", before)], () => {
+    expect run_command("t.csv a.nex") == printed([
+      "a.nex:4:14: renamed A1 to A",
+      "a.nex:4:20: removed W, which is withdrawn",
+      "a.nex:4:21: removed W2, which is withdrawn",
+      "a.nex: 1 tip isn't on the list",
+      "1 of 1 file changed",
+    ])
+    expect read_file("a.nex") == after
+  })
+}

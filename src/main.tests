@@ -12,7 +12,7 @@ const new_tree = "\u{feff}(A:5,B:10);\n"
 
 pub const letter_rows =
   "name,status,accepted_name\nA,accepted,\nA1,merged,A\nA2,merged,A\nB,accepted,\n"
-    + "C,accepted,\nW,withdrawn,\nOld,merged,Poa x-y\nPoa x-y,accepted,\n"
+    + "C,accepted,\nW,withdrawn,\nW2,withdrawn,\nOld,merged,Poa x-y\nPoa x-y,accepted,\n"
 
 pub const grass_rows =
   "name,status,accepted_name\nPoa annua,accepted,\nPoa exilis,merged,Poa annua\n"
@@ -50,21 +50,40 @@ fn changes_in(file: Str) -> Text {
 
 test "files are edited in place, once" with scenarios {
   with_files([("list", rows), ("one", old_tree), ("two", old_tree), ("done", new_tree)], () => {
-    expect run_command("list one done two") == CommandResult {
-      stdout: "{changes_in("one")}\ndone: 1 tip isn't on the list\n{changes_in("two")}\n"
-        + "2 of 3 files changed\n",
-    }
-
+    expect run_command("list one done two") == printed([
+      changes_in("one"),
+      "done: 1 tip isn't on the list",
+      changes_in("two"),
+      "2 of 3 files changed",
+    ])
     expect read_file(each("one", "two", "done")) == new_tree
     expect run_command("--unlisted list one")
-      == CommandResult { stdout: "one:1:6: B isn't on the list\n0 of 1 file changed\n" }
+      == printed(["one:1:6: B isn't on the list", "0 of 1 file changed"])
   })
+}
+
+test "a spreadsheet's export is applied, and the file keeps its line ends" with scenarios {
+  list = "\u{feff}Status\tNote\tAccepted name\tName\r\n"
+    + "Merged\told, doubtful\tPoa minor\tPoa exilis\r\nmerged\t\tPoa annua\tPoa minor\r\n"
+    + "accepted\t\t\tPoa annua\r\naccepted\t\t\tAira\r\nwithdrawn\t\t\tNix\r\n"
+  with_files(
+    [("t.tsv", list), ("a.nwk", "((Poa_exilis:1e-3,Nix:1):0.20,Aira:1.50e1);\r\n")],
+    () => {
+      expect run_command("t.tsv a.nwk") == printed([
+        "a.nwk:1:2: removed a fork that was left with one child",
+        "a.nwk:1:3: renamed Poa exilis to Poa annua",
+        "a.nwk:1:19: removed Nix, which is withdrawn",
+        "1 of 1 file changed",
+      ])
+      expect read_file("a.nwk") == "(Poa_annua:0.201,Aira:1.50e1);\r\n"
+    },
+  )
 }
 
 test "a dry run changes nothing" with scenarios {
   with_files([("list", rows), ("one", old_tree)], () => {
     expect run_command("--dry-run list one")
-      == CommandResult { stdout: "{changes_in("one")}\n1 of 1 file would be changed\n" }
+      == printed([changes_in("one"), "1 of 1 file would be changed"])
     expect read_file("one") == old_tree
   })
 }
@@ -83,6 +102,30 @@ test "a mistake in any input leaves every file alone" with scenarios {
       == refusal("two:1: expected a header, such as name,status,accepted_name")
     expect run_command("list").exit_code == 2
     expect read_file("one") == old_tree
+  })
+}
+
+test "a mistake in a later tree leaves the earlier trees and files alone" with scenarios {
+  (sound, emptied) = ("(A1,B);\n", "(A1,C);\n(W,W2);\n")
+  with_files([("t.csv", letter_rows), ("a.nwk", sound), ("b.nwk", emptied)], () => {
+    expect run_command("t.csv a.nwk b.nwk")
+      == refusal("b.nwk:2:1: every tip of this tree is withdrawn")
+    expect read_file("a.nwk") == sound and read_file("b.nwk") == emptied
+  })
+}
+
+test "a mistake in the table is reported at its line" with scenarios {
+  list = "name,status,accepted_name\nA,merged,B\nB,merged,A\n"
+  with_files([("t.csv", list), ("a.nwk", "(A,B);\n")], () => {
+    expect run_command("t.csv a.nwk") == refusal("t.csv:2: the merges of A lead back to it")
+    expect read_file("a.nwk") == "(A,B);\n"
+  })
+}
+
+test "the command line has to name a tree file" with scenarios {
+  with_files([("t.csv", letter_rows)], () => {
+    result = run_command("t.csv")
+    expect (result.exit_code, result.stdout) == (2, "") and result.stderr.contains("TREES")
   })
 }
 

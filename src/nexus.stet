@@ -4,6 +4,7 @@ import scan
 import ./name_list { NameList }
 import ./newick { Parsed }
 import ./notation { Notation }
+import ./slips
 import ./splice { Piece }
 
 // `start` is at the tree's first token, and `end` is just past its semicolon.
@@ -25,16 +26,13 @@ const dependent_blocks: List<Text> = [
   "DATA", "CHARACTERS", "UNALIGNED", "DISTANCES", "SETS", "ASSUMPTIONS", "NOTES", "MRBAYES", "PAUP",
 ]
 
-// These are the commands that are read in a TAXA or TREES block.
-const commands: List<Text> = ["TREE", "UTREE", "TRANSLATE", "TAXLABELS", "DIMENSIONS"]
-
 const signature = "#NEXUS"
+
+// A keyword may touch what follows it, as in `ntax=3`, `tree*t` or `taxlabels'A'`.
 const keyword_ends = ascii_set(" \t\r\n()[]'\";,=*")
+
+// Programs leave punctuation unquoted in a tree's name, as in `rep.1-2`, so little else ends one.
 const tree_name_ends = ascii_set(" \t\r\n[;=")
-const punctuation = ascii_set(" \t\r\n()[]\{}/\\,;:=*`+-<>")
-const first_word_ends = ascii_set_where(char => punctuation.has(char) or char == '"')
-const string_ends = ascii_set("\"\r\n")
-const word_chars = ascii_set_where(char => char is 'a'..='z' | 'A'..='Z' | '0'..='9' | '_')
 
 pub fn is_nexus(text: Str) -> Bool {
   start = text.trim_prefix("\u{feff}").trim_start()
@@ -117,6 +115,7 @@ fn Document.check_declarations(self) {
   }
 }
 
+// A command that's read here belongs in `slips.known_commands` too, so that no slip can hide it.
 fn Document.read_block(edit self, edit input: scan.Scanner, block: Str) {
   loop {
     _ = newick.read_filler(edit input)
@@ -147,7 +146,8 @@ fn Document.read_block(edit self, edit input: scan.Scanner, block: Str) {
       ("TAXA" | "TREES", "") => if not input.eat(";") { fail input.error("expected a command") }
       else => {
         input = start
-        skip_command(edit input, block)
+        slips.skip_command(edit input, is_strict: block is "TAXA" | "TREES")
+        expect_semicolon(edit input)
       }
     }
   }
@@ -194,107 +194,6 @@ fn read_tree_command(edit input: scan.Scanner) -> TreeText {
   start = input
   newick.skip_tree(edit input)
   TreeText { start, end: input.offset() }
-}
-
-// Other programs' commands may have quotes of several lines, or an apostrophe inside a word.
-fn skip_command(edit input: scan.Scanner, block: Str) {
-  command_start = input.offset()
-  is_strict = block is "TAXA" | "TREES"
-  loop {
-    _ = newick.read_filler(edit input)
-    if input.is_at_end() or input.peek() == ';' { return expect_semicolon(edit input) }
-
-    start = input.offset()
-    if input.peek_byte() is some('\'' | '"') and skip_quoted(edit input) {
-      check_quoted(input, start)
-    } else if input.peek() == '\'' {
-      fail input.error("this quote isn't closed")
-    } else {
-      word = if start == command_start {
-        input.eat_until_one_of(first_word_ends)
-      } else {
-        input.eat_until_one_of(punctuation)
-      }
-
-      if word.is_empty() { _ = input.next() }
-      if is_strict {
-        check_unquoted(input, input.text_since(start), command_start)
-      }
-    }
-  }
-}
-
-// Returns false if no quote comes next, or it isn't closed.
-fn skip_quoted(edit input: scan.Scanner) -> Bool {
-  start = input.offset()
-  var ahead = input
-  if ahead.eat("\"") {
-    // FigTree puts strings in these. To NEXUS they're just punctuation, so one may be alone.
-    _ = ahead.eat_until_one_of(string_ends)
-    if ahead.eat("\"") { input = ahead }
-  } else {
-    while ahead.eat("'") {
-      _ = ahead.eat_until('\'')
-      if ahead.eat("'") { input = ahead }
-    }
-  }
-
-  input.offset() > start
-}
-
-// Fails if the quoted text since `start` looks like later commands, swallowed by a stray quote.
-fn check_quoted(input: scan.Scanner, start: Size) {
-  keyword = keyword_after_semicolon(input.text[start..], input.offset() - start) else return
-  fail input.error_at(
-    start,
-    "this quote runs past a semicolon to {keyword} (look for a stray quote)",
-  )
-}
-
-// Finds a keyword that's the next word after a semicolon in the quoted text that `text` starts
-// with. The closing quote ends the search for that word, unless it's in a comment on the way, as in
-// `'90s; [Darwin's] end;`. One pass serves all the semicolons, even those in nested comments.
-fn keyword_after_semicolon(text: Str, quoted_size: Size) -> Text? {
-  var input = scan.new(text), follows_semicolon = false
-  var before_comments = List<Bool>()  // This is what `follows_semicolon` was at each open comment.
-  while input.offset() < quoted_size or follows_semicolon or not before_comments.is_empty() {
-    word = input.eat_while(word_chars)
-    if follows_semicolon and not word.is_empty() {
-      keyword = word.upper_ascii()
-      if commands.has(keyword) or keyword is "END" | "ENDBLOCK" { return keyword }
-      follows_semicolon = false
-    }
-
-    match try input.next() {
-      ';' => follows_semicolon = input.offset() < quoted_size
-      '[' if follows_semicolon or not before_comments.is_empty() => {
-        before_comments.push(follows_semicolon)
-        follows_semicolon = false
-      }
-      ']' => if before_comments.pop() == true { follows_semicolon = true }
-      else => if input.offset() == quoted_size { follows_semicolon = false }
-    }
-  }
-
-  none
-}
-
-// Fails if this part of a command looks like the next one, run into it by a slip.
-fn check_unquoted(input: scan.Scanner, text: Str, command_start: Size) {
-  sign = sign_of_command(text) else return
-  fail input.error_at(
-    command_start,
-    "this command has {sign} inside it (look for stray text or a missing semicolon)",
-  )
-}
-
-fn sign_of_command(text: Str) -> Text? {
-  var input = scan.new(text)
-  loop {
-    word = input.eat_while(word_chars).upper_ascii()
-    if commands.has(word) { return word }
-    if (try input.next()) is '(' | ')' { return "a parenthesis" }
-  }
 }
 
 // Reads the whitespace and comments on both sides of it too.

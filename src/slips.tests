@@ -1,5 +1,4 @@
 // Slips that could make a passed-over NEXUS command hide a later command or block.
-import scan
 import server/scenarios
 import ./fixtures { nexus_of, updated }
 import ./main { expect_refused }

@@ -1,0 +1,129 @@
+// Passes over a NEXUS command that retip doesn't read. A slip, such as a missing semicolon or a
+// stray quote, can make one swallow a later command or block, so signs of that are refused.
+import scan
+import ./newick
+
+// These are the commands that are read in a TAXA or TREES block.
+const known_commands: List<Text> = ["TREE", "UTREE", "TRANSLATE", "TAXLABELS", "DIMENSIONS"]
+
+// Whitespace and NEXUS's punctuation end a token. Quotes don't, so one that's inside a token, as in
+// `Darwin's` or `5'UTR`, opens no quoted text.
+const token_ends = ascii_set(" \t\r\n()[]\{}/\\,;:=*`+-<>")
+
+// A command's first token is its keyword, which a string may touch, as in `title"best tree";`.
+const first_token_ends = ascii_set_where(char => token_ends.has(char) or char == '"')
+
+// A string in double quotes has to close on its line.
+const string_ends = ascii_set("\"\r\n")
+
+// A swallowed keyword is a whole run of these. So it's found even if a stray character touches it,
+// as in `#tree`, but not in `best_tree`.
+const word_chars = ascii_set_where(char => char is 'a'..='z' | 'A'..='Z' | '0'..='9' | '_')
+
+// Moves from the start of a command to its semicolon, or to the end of the file. Quoted text is
+// always checked. The rest is only checked if `is_strict`, since other programs' blocks have their
+// own uses for parentheses and for words such as TREE.
+pub fn skip_command(edit input: scan.Scanner, is_strict: Bool) {
+  command_start = input.offset()
+  loop {
+    _ = newick.read_filler(edit input)
+    if input.is_at_end() or input.peek() == ';' { return }
+
+    // The peek is only for speed. It saves a call for each token of a large matrix.
+    start = input.offset()
+    if input.peek_byte() is some('\'' | '"') and skip_quoted(edit input) {
+      check_quoted(input, start)
+    } else if input.peek() == '\'' {
+      fail input.error("this quote isn't closed")
+    } else {
+      skip_token(edit input, is_first: start == command_start)
+      if is_strict {
+        check_unquoted(input, input.text_since(start), command_start)
+      }
+    }
+  }
+}
+
+// A punctuation mark is a token by itself.
+fn skip_token(edit input: scan.Scanner, is_first: Bool) {
+  token = if is_first {
+    input.eat_until_one_of(first_token_ends)
+  } else {
+    input.eat_until_one_of(token_ends)
+  }
+
+  if token.is_empty() { _ = input.next() }
+}
+
+// Returns false if no quote comes next, or it isn't closed.
+fn skip_quoted(edit input: scan.Scanner) -> Bool {
+  start = input.offset()
+  var ahead = input
+  if ahead.eat("\"") {
+    // FigTree puts strings in these. To NEXUS they're just punctuation, so one may be alone.
+    _ = ahead.eat_until_one_of(string_ends)
+    if ahead.eat("\"") { input = ahead }
+  } else {
+    while ahead.eat("'") {
+      _ = ahead.eat_until('\'')
+      if ahead.eat("'") { input = ahead }
+    }
+  }
+
+  input.offset() > start
+}
+
+// Fails if this part of a command looks like the next one, run into it by a slip.
+fn check_unquoted(input: scan.Scanner, text: Str, command_start: Size) {
+  sign = sign_of_command(text) else return
+  fail input.error_at(
+    command_start,
+    "this command has {sign} inside it (look for stray text or a missing semicolon)",
+  )
+}
+
+fn sign_of_command(text: Str) -> Text? {
+  var input = scan.new(text)
+  loop {
+    word = input.eat_while(word_chars).upper_ascii()
+    if known_commands.has(word) { return word }
+    if (try input.next()) is '(' | ')' { return "a parenthesis" }
+  }
+}
+
+// Fails if the quoted text since `start` looks like later commands, swallowed by a stray quote.
+fn check_quoted(input: scan.Scanner, start: Size) {
+  keyword = keyword_after_semicolon(input.text[start..], input.offset() - start) else return
+  fail input.error_at(
+    start,
+    "this quote runs past a semicolon to {keyword} (look for a stray quote)",
+  )
+}
+
+// Finds a keyword that's the next word after a semicolon in the quoted text that `text` starts
+// with. The closing quote ends the search for that word, unless it's in a comment on the way, as in
+// `'90s; [Darwin's] end;`. One pass serves all the semicolons, even those in nested comments.
+fn keyword_after_semicolon(text: Str, quoted_size: Size) -> Text? {
+  var input = scan.new(text), follows_semicolon = false
+  var before_comments = List<Bool>()  // This is what `follows_semicolon` was at each open comment.
+  while input.offset() < quoted_size or follows_semicolon or not before_comments.is_empty() {
+    word = input.eat_while(word_chars)
+    if follows_semicolon and not word.is_empty() {
+      keyword = word.upper_ascii()
+      if known_commands.has(keyword) or keyword is "END" | "ENDBLOCK" { return keyword }
+      follows_semicolon = false
+    }
+
+    match try input.next() {
+      ';' => follows_semicolon = input.offset() < quoted_size
+      '[' if follows_semicolon or not before_comments.is_empty() => {
+        before_comments.push(follows_semicolon)
+        follows_semicolon = false
+      }
+      ']' => if before_comments.pop() == true { follows_semicolon = true }
+      else => if input.offset() == quoted_size { follows_semicolon = false }
+    }
+  }
+
+  none
+}

@@ -44,7 +44,8 @@ pub fn skip_command(edit input: scan.Scanner, is_strict: Bool) {
   }
 }
 
-// A punctuation mark is a token by itself.
+// A punctuation mark is a token by itself. Two calls with constant sets are faster than one with
+// a chosen set.
 fn skip_token(edit input: scan.Scanner, is_first: Bool) {
   token = if is_first {
     input.eat_until_one_of(first_token_ends)
@@ -101,29 +102,48 @@ fn check_quoted(input: scan.Scanner, start: Size) {
 }
 
 // Finds a keyword that's the next word after a semicolon in the quoted text that `text` starts
-// with. The closing quote ends the search for that word, unless it's in a comment on the way, as in
-// `'90s; [Darwin's] end;`. One pass serves all the semicolons, even those in nested comments.
+// with. Searching from each semicolon in turn would be quadratic, so one pass serves them all.
 fn keyword_after_semicolon(text: Str, quoted_size: Size) -> Text? {
-  var input = scan.new(text), follows_semicolon = false
-  var before_comments = List<Bool>()  // This is what `follows_semicolon` was at each open comment.
-  while input.offset() < quoted_size or follows_semicolon or not before_comments.is_empty() {
+  var input = scan.new(text), search = WordSearch {}
+
+  // The search only outlasts the quoted text if a comment hides the closing quote from it, as in
+  // `'90s; [Darwin's] end;`.
+  while input.offset() < quoted_size or search.is_under_way() {
     word = input.eat_while(word_chars)
-    if follows_semicolon and not word.is_empty() {
+    if search.wants_word and not word.is_empty() {
       keyword = word.upper_ascii()
       if known_commands.has(keyword) or keyword is "END" | "ENDBLOCK" { return keyword }
-      follows_semicolon = false
+      search.wants_word = false
     }
 
-    match try input.next() {
-      ';' => follows_semicolon = input.offset() < quoted_size
-      '[' if follows_semicolon or not before_comments.is_empty() => {
-        before_comments.push(follows_semicolon)
-        follows_semicolon = false
-      }
-      ']' => if before_comments.pop() == true { follows_semicolon = true }
-      else => if input.offset() == quoted_size { follows_semicolon = false }
+    mark = try input.next()
+    is_inside_quotes = input.offset() < quoted_size
+    is_closing_quote = input.offset() == quoted_size
+    match mark {
+      ';' => search.wants_word = is_inside_quotes
+      '[' if search.is_under_way() => search.enter_comment()
+      ']' => search.leave_comment()
+      else => if is_closing_quote { search.wants_word = false }
     }
   }
 
   none
+}
+
+// The search for a semicolon's next word. A comment on the way suspends it, and a semicolon in that
+// comment starts a search of its own.
+type WordSearch {
+  wants_word: Bool = false,
+  suspended: List<Bool> = [],  // This is what `wants_word` was before each comment that's open.
+}
+
+fn WordSearch.is_under_way(self) -> Bool { @wants_word or not @suspended.is_empty() }
+
+fn WordSearch.enter_comment(edit self) {
+  @suspended.push(@wants_word)
+  @wants_word = false
+}
+
+fn WordSearch.leave_comment(edit self) {
+  if @suspended.pop() == true { @wants_word = true }
 }

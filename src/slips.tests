@@ -127,6 +127,14 @@ test "a quote that runs into a tree is refused" with scenarios {
   )
 }
 
+test "text in double quotes counts as quoted" with scenarios {
+  expect_refused(
+    "a.nex",
+    "#NEXUS\nbegin trees; tree t = (A1,B); end;\nbegin figtree; set font=\"a; end\"; end;\n",
+    "3:25: this quote runs past a semicolon to END (look for a stray quote)",
+  )
+}
+
 test "an apostrophe in a command's first word doesn't hide a DATA block" with scenarios {
   expect_refused(
     "a.nex",
@@ -160,6 +168,37 @@ test "a quote is refused if a keyword is the next word after one of its semicolo
 test "a quote may hold other semicolons" {
   quoted = each("'tree; a tree'", "'; trees; end_1; [end] a'", "'a;' end", "'a; [b'", "'[;a]end'")
   expect error_in_block(each("taxa", "trees", "other"), "title {quoted};") == "no error"
+}
+
+// A plain search for the word that follows one semicolon. The closing quote ends it, and so does
+// another semicolon, unless they're in a comment.
+fn next_word(tokens: [Str]) -> Str? {
+  var depth = 0
+  for token in tokens {
+    match token {
+      "[" => depth += 1
+      "]" => if depth > 0 { depth -= 1 }
+      ";" | "'" => if depth == 0 { return none }
+      else => if depth == 0 { return token }
+    }
+  }
+
+  none
+}
+
+test "one pass over a quote finds a keyword just when a search from each semicolon does" {
+  kinds = [";", "[", "]", "end ", "a "]
+  for choice in 0..kinds.size.pow(6) {
+    body = List.filled_by(6, at => kinds[choice / kinds.size.pow(at) % kinds.size])
+    for inside in 0..=body.size {
+      tokens = body[..inside] + ["'"] + body[inside..]
+      is_found = List
+        .filled_by(inside, at => tokens[at] == ";" and next_word(tokens[at + 1..]) == "end ")
+        .has(true)
+      quoted = "'{body[..inside].join("")}'"
+      expect (keyword_after_semicolon("'{tokens.join("")}", quoted.size) == "END") == is_found
+    }
+  }
 }
 
 test "in one command, the earlier slip gives the error" {

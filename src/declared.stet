@@ -97,7 +97,7 @@ pub fn Declared.changes(self, edit findings: List<Finding>) -> List<Change> {
 
   count = @taxa.count((_, taxon) => stays_declared(taxon))
   if @document.ntax is some(ntax) and count != @taxa.size {
-    changes.push(ntax.replaced_by("{count}"))
+    changes.push(ntax.replaced_by(:verbatim("{count}")))
   }
 
   changes

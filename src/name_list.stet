@@ -34,7 +34,7 @@ pub fn NameList.changes(self, labels: [Text?], edit findings: List<Finding>) -> 
   for at, entry in @entries {
     if entry.comma is some(comma) and not kept_commas.has(at) { changes.push(comma.removed()) }
     if labels[at] is some(label) {
-      if label != entry.label.text { changes.push(entry.label.relabeled(label)) }
+      if label != entry.label.text { changes.push(entry.label.replaced_by(:label(label))) }
       continue
     }
 

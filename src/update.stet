@@ -60,7 +60,11 @@ fn apply_to_nexus(list: SpeciesList, document: Document, is_unique: Bool) -> Upd
     }
 
     written = carry_out(list, settled.notation, parsed, planned, edit findings)
-    changes.push(Change { start: tree.start.offset(), end: tree.end, text: written })
+    changes.push(Change {
+      start: tree.start.offset(),
+      end: tree.end,
+      replacement: :verbatim(written),
+    })
   }
 
   output = checked_nexus_text(settled, text, changes)

@@ -77,6 +77,9 @@ fn run(options: Options) -> u8 {
 
 // Returns the position of each file's first name. Hard links are separate files, since a save
 // replaces only one.
+//
+// With positions, each saved path is still taken straight from the TREES operands. If the paths
+// went through a list of their own, `stet review` couldn't tell that the table is never written.
 fn first_mentions(files: [cli.File]) -> List<Size> {
   var firsts = Map<Text, Size>()
   for at, file in files {

@@ -29,6 +29,9 @@ pub data Layout {
 // `preface` is all the whitespace and comments since the previous tree.
 pub data Parsed { preface: Str, tree: Tree, layouts: List<Layout> }
 
+// Some editors start a file with this. It's kept, but it's no part of the first tree or keyword.
+pub const byte_order_mark = '\u{feff}'
+
 const whitespace = ascii_set(" \t\r\n")
 const spaces = ascii_set(" \t")
 const brackets = ascii_set("[]")
@@ -36,10 +39,16 @@ const line_breaks = ascii_set("\r\n")
 const word_ends = ascii_set(" \t\r\n()[]':;,")
 const skip_stops = ascii_set("[';")
 
+// Starts reading a file, after any byte-order mark.
+pub fn scan_file(text: Str) -> scan.Scanner {
+  var input = scan.new(text)
+  if input.peek() == byte_order_mark { _ = input.next() }
+  input
+}
+
 // Passes each tree of a file to `handle`, and returns the text that follows the last one.
 pub fn read_trees<E>(text: Str, handle: fn(Parsed) fails E) -> Text {
-  var input = scan.new(text)
-  _ = input.eat("\u{feff}")
+  var input = scan_file(text)
   _ = read_filler(edit input)
   if input.is_at_end() { fail input.error("there's no tree in this file") }
 

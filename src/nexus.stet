@@ -35,16 +35,15 @@ const keyword_ends = ascii_set(" \t\r\n()[]'\";,=*")
 const tree_name_ends = ascii_set(" \t\r\n[;=")
 
 pub fn is_nexus(text: Str) -> Bool {
-  start = text.trim_prefix("\u{feff}").trim_start()
+  start = newick.scan_file(text).rest.trim_start()
   start.first_bytes(signature.size).equals_no_case_ascii(signature)
 }
 
 // Fails for any mistake outside the trees themselves. A file may have thousands of those, so
 // they're left to be read one at a time.
 pub fn read(text: Str) -> Document {
-  var input = scan.new(text), blocks = Set<Text>()
+  var input = newick.scan_file(text), blocks = Set<Text>()
   var document = Document { text, notation: Notation(:nexus) }
-  _ = input.eat("\u{feff}")
   expect_keyword(edit input, signature)
   while not input.is_at_end() {
     expect_keyword(edit input, "BEGIN")

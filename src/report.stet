@@ -1,6 +1,7 @@
 // Tells the curators what was changed, and what they should look at.
 import printf
 import ./merge { Taxon }
+import ./newick { byte_order_mark }
 import ./species { SpeciesList }
 
 pub type Event =
@@ -102,7 +103,7 @@ fn Position.advance(edit self, text: Str, offset: Size) {
     if char == '\n' {
       @line += 1
       @column = 1
-    } else if char != '\u{feff}' {
+    } else if char != byte_order_mark {
       @column += 1
     }
   }

@@ -36,7 +36,7 @@ fn apply_to_newick(list: SpeciesList, text: Str, is_unique: Bool) -> Update {
     output.add(parsed.preface)
 
     // At the very start of a file, this part of a tip's name would be read as a byte-order mark.
-    if output.is_empty() and written.starts_with("\u{feff}") { output.add(" ") }
+    if output.is_empty() and written.starts_with("{newick.byte_order_mark}") { output.add(" ") }
     output.add(written)
   })
 

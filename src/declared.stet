@@ -1,4 +1,5 @@
 // Applies the species list to the names that a NEXUS file declares.
+import ./identify
 import ./merge { Taxon }
 import ./name_list { Entry }
 import ./names
@@ -19,7 +20,7 @@ pub type Declared {
 }
 
 pub fn Declared.new(list: SpeciesList, document: Document) -> Declared {
-  taxa = settle.decide(list, document.declared.keys(), species_apart(list, document))
+  taxa = settle.decide(list, document.declared.keys(), apart_in_any_tree(list, document))
   var notation = Notation(:nexus)
   for name, taxon in taxa {
     new = taxon.new_name() else continue
@@ -40,7 +41,7 @@ pub fn Declared.new(list: SpeciesList, document: Document) -> Declared {
 }
 
 // Finds the species that aren't one whole branch in every tree.
-fn species_apart(list: SpeciesList, document: Document) -> Set<Text> {
+fn apart_in_any_tree(list: SpeciesList, document: Document) -> Set<Text> {
   var apart = Set<Text>()
 
   // No tree may have a name twice, so without synonyms there's no need to read them an extra time.
@@ -49,10 +50,7 @@ fn species_apart(list: SpeciesList, document: Document) -> Set<Text> {
 
   for tree in document.trees {
     parsed = newick.read_tree_at(tree.start)
-    taxa = document.tip_names(parsed).map(tip => {
-      if tip is some(name) { Taxon { name, species: list.current_name(name) } } else { Taxon {} }
-    })
-
+    taxa = identify.by_declaration(document, parsed, name => identify.look_up(list, name))
     apart.add_all(warnings.species_apart(list, parsed.tree, taxa))
   }
 
@@ -64,9 +62,8 @@ fn Declared.taxon(self, name: Str) -> read Taxon {
 }
 
 // Fails if one of the tips couldn't be made to stand for its new name.
-pub fn Declared.identify(self, parsed: Parsed) -> List<Taxon> {
-  taxa =
-    @document.tip_names(parsed).map(tip => if tip is some(name) { @taxon(name) } else { Taxon {} })
+pub fn Declared.taxa_of(self, parsed: Parsed) -> List<Taxon> {
+  taxa = identify.by_declaration(@document, parsed, name => @taxon(name))
   for at, taxon in taxa {
     if taxon.new_name() is some(name) and name != taxon.name and not @notation.can_write(name) {
       message = "this tip's new name, {@list.spelling(name)}, is another name's key"
@@ -87,12 +84,8 @@ pub fn Declared.changes(self, edit findings: List<Finding>) -> List<Change> {
   }
 
   var changes = List<Change>()
-  if @document.taxlabels is some(taxlabels) {
-    changes += taxlabels.changes(taxlabels.entries.map(entry => @new_label(entry)), edit findings)
-  }
-
-  if @document.translate is some(translate) {
-    changes += translate.changes(translate.entries.map(entry => @new_label(entry)), edit findings)
+  for list in @document.name_lists() {
+    changes += list.changes(list.entries.map(entry => @new_label(entry)), edit findings)
   }
 
   count = @taxa.count((_, taxon) => stays_declared(taxon))

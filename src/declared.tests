@@ -165,7 +165,9 @@ fn names_in_each_tree(text: Str) -> List<Set<Text>> {
   document = nexus.read(text)
   var trees = List<Set<Text>>()
   for tree in document.trees {
-    trees.push(Set.of(document.tip_names(newick.read_tree_at(tree.start)).filter_map(tip => tip)))
+    parsed = newick.read_tree_at(tree.start)
+    taxa = identify.by_declaration(document, parsed, name => Taxon { name })
+    trees.push(Set.of(taxa.map(taxon => taxon.name).filter(name => not name.is_empty())))
   }
 
   trees
@@ -275,8 +277,7 @@ test "a later declaration follows the first, unless its name is untouched" {
 fn spellings_in(text: Str) -> List<Text> {
   document = nexus.read(text)
   var entries = List<name_list.Entry>()
-  if document.taxlabels is some(list) { entries.extend(list.entries) }
-  if document.translate is some(list) { entries.extend(list.entries) }
+  for list in document.name_lists() { entries.extend(list.entries) }
   var labels = entries.sorted_by(entry => entry.label.offset).map(entry => "{entry.label.text}")
   for tree in document.trees {
     for layout in newick.read_tree_at(tree.start).layouts {

@@ -2,7 +2,7 @@
 // series of commands, as in `#NEXUS BEGIN TREES; TREE one = (A,B); END;`.
 import scan
 import ./name_list { NameList }
-import ./newick { Parsed }
+import ./newick
 import ./notation { Notation }
 import ./slips
 import ./splice { Piece }
@@ -74,27 +74,11 @@ pub fn Document.error_at(self, offset: Size, message: Str) -> scan.ParseError {
   scan.new(@text).error_at(offset, message)
 }
 
-// Returns the declared name that each node of a tree stands for, which is none for a fork. Fails if
-// a tip has no such name, or the same one as another tip.
-pub fn Document.tip_names(self, parsed: Parsed) -> List<Text?> {
-  var tips = List<Text?>(), seen = Set<Size>()
-  for at, layout in parsed.layouts {
-    if not parsed.tree.nodes[at].is_tip {
-      tips.push(none)
-      continue
-    }
-
-    name = @notation.name_of(layout.label)
-    declaration = @declared.get(name) else fail @error_at(layout.offset, "this tip isn't declared")
-    if seen.has(declaration.offset) {
-      fail @error_at(layout.offset, "{name} is in this tree twice")
-    }
-
-    seen.add(declaration.offset)
-    tips.push(name)
-  }
-
-  tips
+pub fn Document.name_lists(self) -> List<read NameList> {
+  var lists = List<read NameList>()
+  if @taxlabels is some(list) { lists.push(list) }
+  if @translate is some(list) { lists.push(list) }
+  lists
 }
 
 fn Document.check_declarations(self) {

@@ -2,8 +2,8 @@
 import scan
 import ./annotations { Inherited }
 import ./declared { Declared }
+import ./identify
 import ./merge { Taxon }
-import ./names
 import ./newick { Parsed }
 import ./nexus { Document }
 import ./notation { Notation }
@@ -56,7 +56,7 @@ fn apply_to_nexus(list: SpeciesList, document: Document, is_unique: Bool) -> Upd
     planned = if document.declared.is_empty() {
       plan_by_tips(list, text, parsed, is_unique, edit findings)
     } else {
-      plan_tree(text, parsed, settled.identify(parsed))
+      plan_tree(text, parsed, settled.taxa_of(parsed))
     }
 
     written = carry_out(list, settled.notation, parsed, planned, edit findings)
@@ -99,7 +99,7 @@ fn plan_by_tips(
   // Numbering changes nothing else in the plan.
   claim if succeeds {
     identical(result, Plan {
-      ..plan.make(parsed.tree, identify(list, parsed)),
+      ..plan.make(parsed.tree, identify.by_label(list, parsed)),
       numbered: result.numbered,
     })
   }
@@ -117,7 +117,7 @@ fn plan_by_tips(
     }
   }
 
-  var planned = plan_tree(text, parsed, identify(list, parsed))
+  var planned = plan_tree(text, parsed, identify.by_label(list, parsed))
   if is_unique { planned.numbered = numbering.assign(list, planned) }
   for at, taxon in planned.taxa {
     if report.event_for(list, taxon, planned.keeps(at), planned.numbered.get(at)) is some(event) {
@@ -176,12 +176,4 @@ fn checked_text(
   }
 
   written
-}
-
-fn identify(list: SpeciesList, parsed: Parsed) -> List<Taxon> {
-  List.filled_by(parsed.layouts.size, at => {
-    if not parsed.tree.nodes[at].is_tip { return Taxon {} }
-    name = names.of_label(parsed.layouts[at].label)
-    Taxon { species: list.current_name(name), name }
-  })
 }

@@ -6,6 +6,7 @@ import ./names
 import ./newick { Parsed }
 import ./nexus { Document }
 import ./notation { Notation }
+import ./renaming
 import ./report { Finding }
 import ./settle { stays_declared }
 import ./species { SpeciesList }
@@ -23,18 +24,18 @@ pub fn Declared.new(list: SpeciesList, document: Document) -> Declared {
   taxa = settle.decide(list, document.declared.keys(), apart_in_any_tree(list, document))
   var notation = Notation(:nexus)
   for name, taxon in taxa {
-    new = taxon.new_name() else continue
+    settled = taxon.settled_name() else continue
     if not stays_declared(taxon) { continue }
 
     first = document.declared.get(name)?.text else panic("the name is declared")
-    label: Text = if new == name {
-      first
+    label: Text = if renaming.new_name(list, taxon) is some(new) {
+      names.to_label(new.spelling, first, :nexus)
     } else {
-      names.to_label(list.spelling(new), first, :nexus)
+      first
     }
 
-    notation.declare(new, label)
-    if document.notation.key_of(name) is some(key) { notation.add_key(key, new) }
+    notation.declare(settled, label)
+    if document.notation.key_of(name) is some(key) { notation.add_key(key, settled) }
   }
 
   Declared { list, document, taxa, notation }
@@ -65,7 +66,7 @@ fn Declared.taxon(self, name: Str) -> read Taxon {
 pub fn Declared.taxa_of(self, parsed: Parsed) -> List<Taxon> {
   taxa = identify.by_declaration(@document, parsed, name => @taxon(name))
   for at, taxon in taxa {
-    if taxon.new_name() is some(name) and name != taxon.name and not @notation.can_write(name) {
+    if taxon.settled_name() is some(name) and name != taxon.name and not @notation.can_write(name) {
       message = "this tip's new name, {@list.spelling(name)}, is another name's key"
       fail @document.error_at(parsed.layouts[at].offset, message)
     }
@@ -78,7 +79,8 @@ pub fn Declared.taxa_of(self, parsed: Parsed) -> List<Taxon> {
 pub fn Declared.changes(self, edit findings: List<Finding>) -> List<Change> {
   for name, label in @document.declared {
     taxon = @taxon(name)
-    if report.event_for(@list, taxon, stays: stays_declared(taxon)) is some(event) {
+    new_name = renaming.new_name(@list, taxon)
+    if report.event_for(@list, taxon, stays_declared(taxon), new_name) is some(event) {
       findings.push(Finding { offset: label.offset, event })
     }
   }
@@ -101,7 +103,7 @@ fn Declared.new_label(self, entry: Entry) -> Text? {
   taxon = @taxon(entry.name())
   if not stays_declared(taxon) { return none }
 
-  name = try taxon.new_name()
+  name = try taxon.settled_name()
   if name == taxon.name { return entry.label.text }
   @notation.declared_label(name) else panic("a name that stays has a label")
 }
@@ -114,7 +116,7 @@ pub fn Declared.matches(self, text: Str) -> Bool {
     and written.trees.size == @document.trees.size
     and written.declared.size == staying.size
     and staying.all(taxon => {
-      taxon.new_name() is some(name)
+      taxon.settled_name() is some(name)
         and written.declared.get(name) is some(label)
         and @notation.declared_label(name) == label.text
     })

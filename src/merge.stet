@@ -12,7 +12,8 @@ pub type Standing = ordinary | chosen | held_back
 // What a node was called, and its species now. A fork or a withdrawn tip has no species.
 pub data Taxon { name: Text = "", species: Text? = none, standing: Standing = :ordinary }
 
-pub fn Taxon.new_name(self) -> Str? {
+// The name that it ends up with, apart from any number that `--unique` adds.
+pub fn Taxon.settled_name(self) -> Str? {
   species = try @species
   if @standing is :held_back { @name } else { species }
 }

@@ -1,6 +1,7 @@
 // Numbers the renamed tips of a tree that would otherwise share a name, for `--unique`.
 import ./names
 import ./plan { Plan }
+import ./renaming { NewName, NewNames }
 import ./species { SpeciesList }
 
 const first_number = 2
@@ -31,23 +32,34 @@ spec fn needs_number(plan: Plan, at: Int) -> Bool {
     and is_spoken_for(plan, species, at)
 }
 
-// Maps each tip that needs a number to the spelling of its new name, such as "Poa annua 2".
-pub fn assign(list: SpeciesList, plan: Plan) -> Map<Size, Text> {
-  claim every at: Size { result.has(at) == needs_number(plan, at) }
-
-  // No numbered name is another's, or that of any tip's species.
-  claim every a, first in result {
-    every b, second in result { a == b or names.normalize(first) != names.normalize(second) }
+// Like `renaming.assign`, but a tip whose accepted name is spoken for gets one such as "Poa annua
+// 2".
+pub fn assign(list: SpeciesList, plan: Plan) -> NewNames {
+  claim every at: Size { result.has(at) == is_renamed(plan, at) }
+  claim every at, new in result {
+    (plan.taxa[at].species != new.name) == needs_number(plan, at)
   }
 
-  claim every _, spelling in result {
-    every taxon in plan.taxa { taxon.species != names.normalize(spelling) }
+  // No new name is another's, and no numbered name is that of any tip's species.
+  claim every a, first in result {
+    every b, second in result { a == b or first.name != second.name }
+  }
+
+  claim every at, new in result {
+    if needs_number(plan, at) {
+      every taxon in plan.taxa { taxon.species != new.name }
+    }
   }
 
   // A numbered name is never on the list, so the list leaves it as it is.
-  claim every _, spelling in result { not list.has(names.normalize(spelling)) }
-  claim every _, spelling in result {
-    list.current_name(names.normalize(spelling)) == names.normalize(spelling)
+  claim every at, new in result {
+    if needs_number(plan, at) {
+      new.name == names.normalize(new.spelling) and not list.has(new.name)
+    }
+  }
+
+  claim every at, new in result {
+    if needs_number(plan, at) { list.current_name(new.name) == new.name }
   }
 
   // A species has a next number once some tip has its accepted name.
@@ -68,47 +80,57 @@ pub fn assign(list: SpeciesList, plan: Plan) -> Map<Size, Text> {
     if plan.keeps(at) and taxon.name == species { next_numbers[species] = first_number }
   }
 
-  var numbered = Map<Size, Text>()
+  var new_names = NewNames()
   for at, taxon in plan.taxa {
     invariant every name: Text { next_numbers.has(name) == is_spoken_for(plan, name, at) }
-    invariant every tip: Size { numbered.has(tip) == (tip < at and needs_number(plan, tip)) }
+    invariant every tip: Size { new_names.has(tip) == (tip < at and is_renamed(plan, tip)) }
     invariant every other in plan.taxa {
       if other.species is some(name) { taken.has(name) }
     }
 
-    invariant every _, given in numbered {
-      taken.has(names.normalize(given))
-        and every other in plan.taxa { other.species != names.normalize(given) }
+    invariant every tip, given in new_names {
+      taken.has(given.name)
+        and if needs_number(plan, tip) {
+          every other in plan.taxa { other.species != given.name }
+        } else {
+          plan.taxa[tip].species == given.name
+        }
     }
 
-    invariant every a, first in numbered {
-      every b, second in numbered { a == b or names.normalize(first) != names.normalize(second) }
+    invariant every a, first in new_names {
+      every b, second in new_names { a == b or first.name != second.name }
     }
 
     species = taxon.species else continue
     if not plan.keeps(at) or taxon.name == species { continue }
 
+    spelling = list.spelling(species)
     var number = next_numbers.get(species) else {
+      new_names[at] = NewName { name: species, spelling }
       next_numbers[species] = first_number
       continue
     }
 
-    while not is_free(list, taken, spell(list, species, number)) { number += 1 }
-    spelling = spell(list, species, number)
-    taken.add(names.normalize(spelling))
-    numbered[at] = spelling
+    var new = with_number(spelling, number)
+    while not is_free(list, taken, new.name) {
+      number += 1
+      new = with_number(spelling, number)
+    }
+
+    taken.add(new.name)
+    new_names[at] = new
     next_numbers[species] = number + 1
   }
 
-  numbered
+  new_names
 }
 
 // No name on the list is free, since a later run would take its tip for that species.
-fn is_free(list: SpeciesList, taken: Set<Text>, spelling: Str) -> Bool {
-  name = names.normalize(spelling)
+fn is_free(list: SpeciesList, taken: Set<Text>, name: Str) -> Bool {
   not taken.has(name) and not list.has(name)
 }
 
-fn spell(list: SpeciesList, species: Str, number: Int) -> Text {
-  "{list.spelling(species)} {number}"
+fn with_number(accepted_spelling: Str, number: Int) -> NewName {
+  spelling = "{accepted_spelling} {number}"
+  NewName { name: names.normalize(spelling), spelling }
 }

@@ -1,23 +1,11 @@
 // What becomes of each node of a tree. The claims here are the spec's promises about its shape.
 import ./merge { Merges, Taxon, has_become_one_species, may_merge }
-import ./names
 import ./prune { Pruned }
 import ./tree { Tree, common_ancestor, distance, has_several_children, is_within }
 
-// `numbered` has the spelling of each tip that's renamed with a number after its species' name.
-pub data Plan {
-  taxa: List<Taxon>,
-  merges: Merges,
-  pruned: Pruned,
-  numbered: Map<Size, Text> = Map(),
-}
+pub data Plan { taxa: List<Taxon>, merges: Merges, pruned: Pruned }
 
 pub fn Plan.keeps(self, at: Size) -> Bool { @pruned.fates[at] is :kept }
-
-pub fn Plan.new_name(self, at: Size) -> Text? {
-  if @numbered.get(at) is some(spelling) { return names.normalize(spelling) }
-  @taxa[at].new_name()
-}
 
 // What the later steps need to know of a plan, for their own claims.
 pub spec fn Plan.fits(self, tree: Tree) -> Bool {

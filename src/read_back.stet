@@ -3,10 +3,11 @@ import ./length { Length }
 import ./newick
 import ./notation { Notation }
 import ./plan { Plan }
+import ./renaming { NewNames }
 
 // Whether `text` has just the nodes that the plan keeps, with their order, parents, lengths and
 // names.
-pub fn matches(text: Str, notation: Notation, plan: Plan) -> Bool {
+pub fn matches(text: Str, notation: Notation, plan: Plan, new_names: NewNames) -> Bool {
   written = newick.read_first_tree(text) catch _ { return false }
   var kept = List<Size>()
   for at in 0..plan.taxa.size {
@@ -18,7 +19,7 @@ pub fn matches(text: Str, notation: Notation, plan: Plan) -> Bool {
     planned = plan.pruned.nodes[kept[index]]
     name = if node.is_tip { some(notation.name_of(written.layouts[index].label)) } else { none }
     if node.parent.map(fork => kept[fork]) != planned.parent { return false }
-    if name != plan.new_name(kept[index]) { return false }
+    if name != renaming.final_name(plan, new_names, kept[index]) { return false }
     if not is_same_length(node.length, planned.length) { return false }
   }
 

@@ -1,6 +1,6 @@
 import ./merge { Taxon }
 
-fn matches_the_sample(text: Str) -> Bool {
+fn matches_the_sample(text: Str, new_names: NewNames = NewNames()) -> Bool {
   sample = newick.read_first_tree("((A:1,B:2):3,C);")
   taxa = sample.layouts.map(layout => {
     if layout.label.is_empty() {
@@ -10,11 +10,18 @@ fn matches_the_sample(text: Str) -> Bool {
     }
   })
 
-  matches(text, Notation(:newick), plan.make(sample.tree, taxa))
+  matches(text, Notation(:newick), plan.make(sample.tree, taxa), new_names)
 }
 
 test "spelling and comments don't matter" {
   expect matches_the_sample("(('A':1.0, B:2e0)G:3 [c],C);")
+}
+
+test "a renamed tip has to have its new name" {
+  var new_names = NewNames()
+  new_names[4] = renaming.NewName { name: "D 2", spelling: "D 2" }
+  expect matches_the_sample("((A:1,B:2):3,D_2);", new_names)
+  expect not matches_the_sample("((A:1,B:2):3,{each("C", "D")});", new_names)
 }
 
 test "any change to the tree itself is noticed" {

@@ -2,11 +2,11 @@
 import printf
 import ./merge { Taxon }
 import ./newick { byte_order_mark }
+import ./renaming { NewName }
 import ./species { SpeciesList }
 
 pub type Event =
-  | renamed(name: Text, species: Text)
-  | numbered(name: Text, spelling: Text)
+  | renamed(name: Text, new_spelling: Text)
   | merged(name: Text, species: Text)
   | withdrawn(name: Text)
   | held_back(name: Text, species: Text)
@@ -22,24 +22,20 @@ pub type Event =
 pub data Finding { offset: Size, event: Event }
 
 // What there is to say of a name, at a tip or where it's declared.
-pub fn event_for(list: SpeciesList, taxon: Taxon, stays: Bool, numbered: Str? = none) -> Event? {
+pub fn event_for(list: SpeciesList, taxon: Taxon, stays: Bool, new_name: read NewName?) -> Event? {
   name = taxon.name
   if name.is_empty() { return none }
 
   species = taxon.species else return :withdrawn(name)
   if not stays { return :merged(name, species) }
-  if numbered is some(spelling) { return :numbered(name, spelling) }
-  if species == name {
-    return if list.has(name) { none } else { :unlisted(name) }
-  }
-
-  if taxon.standing is :held_back { :held_back(name, species) } else { :renamed(name, species) }
+  if new_name is some(new) { return :renamed(name, new.spelling) }
+  if taxon.standing is :held_back and species != name { return :held_back(name, species) }
+  if list.has(name) { none } else { :unlisted(name) }
 }
 
 fn describe(event: Event, list: SpeciesList) -> Text {
   match event {
-    :renamed(name, species) => "renamed {list.spelling(name)} to {list.spelling(species)}"
-    :numbered(name, spelling) => "renamed {list.spelling(name)} to {spelling}"
+    :renamed(name, new_spelling) => "renamed {list.spelling(name)} to {new_spelling}"
     :merged(name, species) => "merged {list.spelling(name)} into {list.spelling(species)}"
     :withdrawn(name) => "removed {list.spelling(name)}, which is withdrawn"
     :held_back(name, species) => "kept the name {list.spelling(name)}, since "

@@ -3,26 +3,26 @@ import ./annotations { Inherited }
 import ./newick { Parsed }
 import ./notation { Notation }
 import ./plan { Plan }
-import ./species { SpeciesList }
+import ./renaming { NewNames }
 
 type Writer {
-  list: read SpeciesList,
   notation: read Notation,
   parsed: read Parsed,
   plan: read Plan,
+  new_names: read NewNames,
   inherited: read Map<Size, Inherited>,
   text: Text = "",
 }
 
 // Returns the new text of the tree, from its first token to its semicolon.
 pub fn tree_text(
-  list: SpeciesList,
   notation: Notation,
   parsed: Parsed,
   plan: Plan,
+  new_names: NewNames,
   inherited: Map<Size, Inherited>,
 ) -> Text {
-  var writer = Writer { list, notation, parsed, plan, inherited }
+  var writer = Writer { notation, parsed, plan, new_names, inherited }
 
   // This is the path from the root to the last node that was started.
   var unfinished = List<Size>()
@@ -108,11 +108,8 @@ fn Writer.finish(edit self, at: Size, has_next_sibling: Bool) {
 
 fn Writer.add_label(edit self, at: Size) {
   label = @parsed.layouts[at].label
-  taxon = @plan.taxa[at]
-  if @plan.numbered.get(at) is some(spelling) {
-    @text.add(@notation.new_label(spelling, label, taxon.name))
-  } else if taxon.new_name() is some(name) and name != taxon.name {
-    @text.add(@notation.new_label(@list.spelling(name), label, taxon.name))
+  if @new_names.get(at) is some(new) {
+    @text.add(@notation.new_label(new.spelling, label, @plan.taxa[at].name))
   } else if @inherited.get(at) is some(given) and given.label is some(moved) {
     @text.add(moved)
   } else {

@@ -2,6 +2,7 @@
 import ./fixtures { updated }
 import ./samples { Sample }
 import ./update
+import ./species
 
 test "text that the list doesn't touch is kept" {
   text = each(

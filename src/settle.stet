@@ -23,9 +23,9 @@ pub fn decide(list: SpeciesList, declared: [Text], apart: Set<Text>) -> Map<Text
 
   // Each new name is of the same species as the old one, and is still declared.
   claim every _, taxon in result {
-    if taxon.new_name() is some(new) {
+    if taxon.settled_name() is some(new) {
       list.current_name(new) == taxon.species
-        and any _, other in result { stays_declared(other) and other.new_name() == new }
+        and any _, other in result { stays_declared(other) and other.settled_name() == new }
     }
   }
 
@@ -33,7 +33,7 @@ pub fn decide(list: SpeciesList, declared: [Text], apart: Set<Text>) -> Map<Text
   claim every _, a in result {
     every _, b in result {
       if a.name != b.name and stays_declared(a) and stays_declared(b) {
-        a.new_name() != b.new_name()
+        a.settled_name() != b.settled_name()
       }
     }
   }

@@ -5,7 +5,7 @@ fn staying(declared: Str, apart: [Text] = []) -> Text {
   taxa = decide(species.parse(rows), declared.words().map(name => "{name}"), Set.of(apart))
   taxa.values()
     .filter(stays_declared)
-    .map(taxon => "{taxon.name}>{taxon.new_name() else ""}")
+    .map(taxon => "{taxon.name}>{taxon.settled_name() else ""}")
     .join(" ")
 }
 

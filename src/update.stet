@@ -10,6 +10,7 @@ import ./notation { Notation }
 import ./numbering
 import ./plan { Plan }
 import ./read_back
+import ./renaming { NewNames, final_name }
 import ./report { Finding }
 import ./rewrite
 import ./species { SpeciesList }
@@ -31,8 +32,8 @@ pub fn apply(list: SpeciesList, text: Str, is_unique: Bool = false) -> Update {
 fn apply_to_newick(list: SpeciesList, text: Str, is_unique: Bool) -> Update {
   var output = "", findings = List<Finding>()
   rest = newick.read_trees(text, parsed => {
-    planned = plan_by_tips(list, text, parsed, is_unique, edit findings)
-    written = carry_out(list, Notation(:newick), parsed, planned, edit findings)
+    (planned, new_names) = plan_by_tips(list, text, parsed, is_unique, edit findings)
+    written = carry_out(list, Notation(:newick), parsed, planned, new_names, edit findings)
     output.add(parsed.preface)
 
     // At the very start of a file, this part of a tip's name would be read as a byte-order mark.
@@ -53,13 +54,13 @@ fn apply_to_nexus(list: SpeciesList, document: Document, is_unique: Bool) -> Upd
   var changes = settled.changes(edit findings)
   for tree in document.trees {
     parsed = newick.read_tree_at(tree.start)
-    planned = if document.declared.is_empty() {
+    (planned, new_names) = if document.declared.is_empty() {
       plan_by_tips(list, text, parsed, is_unique, edit findings)
     } else {
-      plan_tree(text, parsed, settled.taxa_of(parsed))
+      plan_by_declarations(list, text, parsed, settled)
     }
 
-    written = carry_out(list, settled.notation, parsed, planned, edit findings)
+    written = carry_out(list, settled.notation, parsed, planned, new_names, edit findings)
     changes.push(Change {
       start: tree.start.offset(),
       end: tree.end,
@@ -95,37 +96,51 @@ fn plan_by_tips(
   parsed: Parsed,
   is_unique: Bool,
   edit findings: List<Finding>,
-) -> Plan {
-  // Numbering changes nothing else in the plan.
+) -> (Plan, NewNames) {
+  // Numbering changes nothing in the plan, and is only done if it's asked for.
   claim if succeeds {
-    identical(result, Plan {
-      ..plan.make(parsed.tree, identify.by_label(list, parsed)),
-      numbered: result.numbered,
-    })
+    identical(result.0, plan.make(parsed.tree, identify.by_label(list, parsed)))
   }
 
-  claim if succeeds and not is_unique { result.numbered.is_empty() }
+  claim if succeeds and not is_unique { identical(result.1, renaming.assign(list, result.0)) }
 
   // With `is_unique`, no renamed tip shares its new name with another tip that stays.
   claim if succeeds and is_unique {
-    every a in 0..result.taxa.size {
-      every b in 0..result.taxa.size {
-        if a != b and numbering.is_renamed(result, a) and numbering.stays(result, b) {
-          result.new_name(a) != result.new_name(b)
+    every a in 0..result.0.taxa.size {
+      every b in 0..result.0.taxa.size {
+        if a != b and numbering.is_renamed(result.0, a) and numbering.stays(result.0, b) {
+          final_name(result.0, result.1, a) != final_name(result.0, result.1, b)
         }
       }
     }
   }
 
-  var planned = plan_tree(text, parsed, identify.by_label(list, parsed))
-  if is_unique { planned.numbered = numbering.assign(list, planned) }
+  planned = plan_tree(text, parsed, identify.by_label(list, parsed))
+  new_names = if is_unique {
+    numbering.assign(list, planned)
+  } else {
+    renaming.assign(list, planned)
+  }
+
   for at, taxon in planned.taxa {
-    if report.event_for(list, taxon, planned.keeps(at), planned.numbered.get(at)) is some(event) {
+    if report.event_for(list, taxon, planned.keeps(at), new_names.get(at)) is some(event) {
       findings.push(Finding { offset: parsed.layouts[at].offset, event })
     }
   }
 
-  planned
+  (planned, new_names)
+}
+
+// Declared names have been settled and reported already, for the whole file.
+fn plan_by_declarations(
+  list: SpeciesList,
+  text: Str,
+  parsed: Parsed,
+  settled: Declared,
+) -> (Plan, NewNames) {
+  planned = plan_tree(text, parsed, settled.taxa_of(parsed))
+  new_names = renaming.assign(list, planned)
+  (planned, new_names)
 }
 
 // Fails if nothing would be left of the tree. `text` is that of its whole file.
@@ -144,6 +159,7 @@ fn carry_out(
   notation: Notation,
   parsed: Parsed,
   planned: Plan,
+  new_names: NewNames,
   edit findings: List<Finding>,
 ) -> Text {
   proved require planned.fits(parsed.tree)
@@ -157,21 +173,21 @@ fn carry_out(
 
   findings.append(warnings.find(list, parsed, planned))
   inherited = annotations.move(parsed, planned, edit findings)
-  checked_text(list, notation, parsed, planned, inherited)
+  checked_text(notation, parsed, planned, new_names, inherited)
 }
 
 fn checked_text(
-  list: SpeciesList,
   notation: Notation,
   parsed: Parsed,
   planned: Plan,
+  new_names: NewNames,
   inherited: Map<Size, Inherited>,
 ) -> Text {
   // This holds because of the check below, which no test can make fail. The claim keeps it there.
-  claim read_back.matches(result, notation, planned)
+  claim read_back.matches(result, notation, planned, new_names)
 
-  written = rewrite.tree_text(list, notation, parsed, planned, inherited)
-  if not read_back.matches(written, notation, planned) {
+  written = rewrite.tree_text(notation, parsed, planned, new_names, inherited)
+  if not read_back.matches(written, notation, planned, new_names) {
     panic("the new text isn't the planned tree")
   }
 

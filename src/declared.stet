@@ -1,11 +1,11 @@
 // Applies the species list to the names that a NEXUS file declares.
 import ./identify
+import ./labeling { Declarations, Labeling }
 import ./merge { Taxon }
 import ./name_list { Entry }
 import ./names
 import ./newick { Parsed }
 import ./nexus { Document }
-import ./notation { Notation }
 import ./renaming
 import ./report { Finding }
 import ./settle { stays_declared }
@@ -17,12 +17,12 @@ pub type Declared {
   list: read SpeciesList,
   document: read Document,
   taxa: Map<Text, Taxon>,
-  pub readonly notation: Notation,  // This has the new names, with their labels and keys.
+  declarations: Declarations,  // This has the new names, with their labels and keys.
 }
 
 pub fn Declared.new(list: SpeciesList, document: Document) -> Declared {
   taxa = settle.decide(list, document.declared.keys(), apart_in_any_tree(list, document))
-  var notation = Notation(:nexus)
+  var declarations = Declarations {}
   for name, taxon in taxa {
     settled = taxon.settled_name() else continue
     if not stays_declared(taxon) { continue }
@@ -34,11 +34,11 @@ pub fn Declared.new(list: SpeciesList, document: Document) -> Declared {
       first
     }
 
-    notation.declare(settled, label)
-    if document.notation.key_of(name) is some(key) { notation.add_key(key, settled) }
+    declarations.labels[settled] = label
+    if document.notation.key_of(name) is some(key) { declarations.notation.add_key(key, settled) }
   }
 
-  Declared { list, document, taxa, notation }
+  Declared { list, document, taxa, declarations }
 }
 
 // Finds the species that aren't one whole branch in every tree.
@@ -62,11 +62,17 @@ fn Declared.taxon(self, name: Str) -> read Taxon {
   @taxa.get(name) else panic("the name is declared")
 }
 
+pub fn Declared.labeling(self) -> Labeling {
+  if @document.declared.is_empty() { :undeclared(:nexus) } else { :declared(@declarations) }
+}
+
 // Fails if one of the tips couldn't be made to stand for its new name.
 pub fn Declared.taxa_of(self, parsed: Parsed) -> List<Taxon> {
   taxa = identify.by_declaration(@document, parsed, name => @taxon(name))
   for at, taxon in taxa {
-    if taxon.settled_name() is some(name) and name != taxon.name and not @notation.can_write(name) {
+    if taxon.settled_name() is some(name)
+        and name != taxon.name
+        and not @declarations.notation.can_write(name) {
       message = "this tip's new name, {@list.spelling(name)}, is another name's key"
       fail @document.error_at(parsed.layouts[at].offset, message)
     }
@@ -105,19 +111,19 @@ fn Declared.new_label(self, entry: Entry) -> Text? {
 
   name = try taxon.settled_name()
   if name == taxon.name { return entry.label.text }
-  @notation.declared_label(name) else panic("a name that stays has a label")
+  @declarations.label_of(name)
 }
 
 // Whether `text` is sound NEXUS that declares just the names that stay, with their labels and keys.
 pub fn Declared.matches(self, text: Str) -> Bool {
   written = nexus.read(text) catch _ { return false }
   staying = @taxa.values().filter(stays_declared)
-  written.notation.has_same_keys(@notation)
+  written.notation == @declarations.notation
     and written.trees.size == @document.trees.size
     and written.declared.size == staying.size
     and staying.all(taxon => {
       taxon.settled_name() is some(name)
         and written.declared.get(name) is some(label)
-        and @notation.declared_label(name) == label.text
+        and @declarations.labels.get(name) == label.text
     })
 }

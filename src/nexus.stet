@@ -12,7 +12,7 @@ pub data TreeText { start: scan.Scanner, end: Size }
 
 pub data Document {
   text: Str,
-  notation: Notation,
+  notation: Notation = Notation(),
   trees: List<TreeText> = [],
   ntax: Piece? = none,  // This is the number that the TAXA block gives.
   taxlabels: NameList? = none,
@@ -43,7 +43,7 @@ pub fn is_nexus(text: Str) -> Bool {
 // they're left to be read one at a time.
 pub fn read(text: Str) -> Document {
   var input = newick.scan_file(text), blocks = Set<Text>()
-  var document = Document { text, notation: Notation(:nexus) }
+  var document = Document { text }
   expect_keyword(edit input, signature)
   while not input.is_at_end() {
     expect_keyword(edit input, "BEGIN")

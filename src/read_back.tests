@@ -10,7 +10,7 @@ fn matches_the_sample(text: Str, new_names: NewNames = NewNames()) -> Bool {
     }
   })
 
-  matches(text, Notation(:newick), plan.make(sample.tree, taxa), new_names)
+  matches(text, Notation(), plan.make(sample.tree, taxa), new_names)
 }
 
 test "spelling and comments don't matter" {

@@ -1,12 +1,12 @@
 // Writes the nodes that a plan keeps, from the pieces of their original text.
 import ./annotations { Inherited }
+import ./labeling { Labeling }
 import ./newick { Parsed }
-import ./notation { Notation }
 import ./plan { Plan }
 import ./renaming { NewNames }
 
 type Writer {
-  notation: read Notation,
+  labeling: read Labeling,
   parsed: read Parsed,
   plan: read Plan,
   new_names: read NewNames,
@@ -16,13 +16,13 @@ type Writer {
 
 // Returns the new text of the tree, from its first token to its semicolon.
 pub fn tree_text(
-  notation: Notation,
+  labeling: Labeling,
   parsed: Parsed,
   plan: Plan,
   new_names: NewNames,
   inherited: Map<Size, Inherited>,
 ) -> Text {
-  var writer = Writer { notation, parsed, plan, new_names, inherited }
+  var writer = Writer { labeling, parsed, plan, new_names, inherited }
 
   // This is the path from the root to the last node that was started.
   var unfinished = List<Size>()
@@ -109,7 +109,7 @@ fn Writer.finish(edit self, at: Size, has_next_sibling: Bool) {
 fn Writer.add_label(edit self, at: Size) {
   label = @parsed.layouts[at].label
   if @new_names.get(at) is some(new) {
-    @text.add(@notation.new_label(new.spelling, label, @plan.taxa[at].name))
+    @text.add(@labeling.tip_label(new, label, @plan.taxa[at].name))
   } else if @inherited.get(at) is some(given) and given.label is some(moved) {
     @text.add(moved)
   } else {

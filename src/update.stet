@@ -3,10 +3,10 @@ import scan
 import ./annotations { Inherited }
 import ./declared { Declared }
 import ./identify
+import ./labeling { Labeling }
 import ./merge { Taxon }
 import ./newick { Parsed }
 import ./nexus { Document }
-import ./notation { Notation }
 import ./numbering
 import ./plan { Plan }
 import ./read_back
@@ -33,7 +33,7 @@ fn apply_to_newick(list: SpeciesList, text: Str, is_unique: Bool) -> Update {
   var output = "", findings = List<Finding>()
   rest = newick.read_trees(text, parsed => {
     (planned, new_names) = plan_by_tips(list, text, parsed, is_unique, edit findings)
-    written = carry_out(list, Notation(:newick), parsed, planned, new_names, edit findings)
+    written = carry_out(list, :undeclared(:newick), parsed, planned, new_names, edit findings)
     output.add(parsed.preface)
 
     // At the very start of a file, this part of a tip's name would be read as a byte-order mark.
@@ -60,7 +60,7 @@ fn apply_to_nexus(list: SpeciesList, document: Document, is_unique: Bool) -> Upd
       plan_by_declarations(list, text, parsed, settled)
     }
 
-    written = carry_out(list, settled.notation, parsed, planned, new_names, edit findings)
+    written = carry_out(list, settled.labeling(), parsed, planned, new_names, edit findings)
     changes.push(Change {
       start: tree.start.offset(),
       end: tree.end,
@@ -156,7 +156,7 @@ fn plan_tree(text: Str, parsed: Parsed, take taxa: List<Taxon>) -> Plan {
 // Returns the tree's new text, and reports its forks, warnings, labels and comments.
 fn carry_out(
   list: SpeciesList,
-  notation: Notation,
+  labeling: Labeling,
   parsed: Parsed,
   planned: Plan,
   new_names: NewNames,
@@ -173,21 +173,21 @@ fn carry_out(
 
   findings.append(warnings.find(list, parsed, planned))
   inherited = annotations.move(parsed, planned, edit findings)
-  checked_text(notation, parsed, planned, new_names, inherited)
+  checked_text(labeling, parsed, planned, new_names, inherited)
 }
 
 fn checked_text(
-  notation: Notation,
+  labeling: Labeling,
   parsed: Parsed,
   planned: Plan,
   new_names: NewNames,
   inherited: Map<Size, Inherited>,
 ) -> Text {
   // This holds because of the check below, which no test can make fail. The claim keeps it there.
-  claim read_back.matches(result, notation, planned, new_names)
+  claim read_back.matches(result, labeling.notation(), planned, new_names)
 
-  written = rewrite.tree_text(notation, parsed, planned, new_names, inherited)
-  if not read_back.matches(written, notation, planned, new_names) {
+  written = rewrite.tree_text(labeling, parsed, planned, new_names, inherited)
+  if not read_back.matches(written, labeling.notation(), planned, new_names) {
     panic("the new text isn't the planned tree")
   }
 

@@ -104,21 +104,22 @@ fn check_quoted(input: scan.Scanner, start: Size) {
 // Finds a keyword that's the next word after a semicolon in the quoted text that `text` starts
 // with. Searching from each semicolon in turn would be quadratic, so one pass serves them all.
 fn keyword_after_semicolon(text: Str, quoted_size: Size) -> Text? {
-  var input = scan.new(text), search = WordSearch {}
+  var at = 0, search = WordSearch {}
 
   // The search only outlasts the quoted text if a comment hides the closing quote from it, as in
   // `'90s; [Darwin's] end;`.
-  while input.offset() < quoted_size or search.is_under_way() {
-    word = input.eat_while(word_chars)
-    if search.wants_word and not word.is_empty() {
-      keyword = word.upper_ascii()
+  while at < quoted_size or search.is_under_way() {
+    word_end = text.skip(at, word_chars)
+    if search.wants_word and word_end > at {
+      keyword = text[at..word_end].upper_ascii()
       if known_commands.has(keyword) or keyword is "END" | "ENDBLOCK" { return keyword }
       search.wants_word = false
     }
 
-    mark = try input.next()
-    is_inside_quotes = input.offset() < quoted_size
-    is_closing_quote = input.offset() == quoted_size
+    mark = try text.get(word_end)
+    at = word_end + 1
+    is_inside_quotes = at < quoted_size
+    is_closing_quote = at == quoted_size
     match mark {
       ';' => search.wants_word = is_inside_quotes
       '[' if search.is_under_way() => search.enter_comment()

@@ -32,34 +32,44 @@ spec fn needs_number(plan: Plan, at: Int) -> Bool {
     and is_spoken_for(plan, species, at)
 }
 
+spec fn are_distinct(new_names: NewNames) -> Bool {
+  every a in 0..new_names.size {
+    every b in 0..new_names.size {
+      if a != b and new_names[a] is some(first) and new_names[b] is some(second) {
+        first.name != second.name
+      }
+    }
+  }
+}
+
 // Like `renaming.assign`, but a tip whose accepted name is spoken for gets one such as "Poa annua
 // 2".
 pub fn assign(list: SpeciesList, plan: Plan) -> NewNames {
-  claim every at: Size { result.has(at) == is_renamed(plan, at) }
-  claim every at, new in result {
-    (plan.taxa[at].species != new.name) == needs_number(plan, at)
+  claim result.size == plan.taxa.size
+  claim every at, new in result { (new is not none) == is_renamed(plan, at) }
+  claim every at, given in result {
+    if given is some(new) {
+      (plan.taxa[at].species != new.name) == needs_number(plan, at)
+    }
   }
 
   // No new name is another's, and no numbered name is that of any tip's species.
-  claim every a, first in result {
-    every b, second in result { a == b or first.name != second.name }
-  }
-
-  claim every at, new in result {
-    if needs_number(plan, at) {
+  claim are_distinct(result)
+  claim every at, given in result {
+    if given is some(new) and needs_number(plan, at) {
       every taxon in plan.taxa { taxon.species != new.name }
     }
   }
 
   // A numbered name is never on the list, so the list leaves it as it is.
-  claim every at, new in result {
-    if needs_number(plan, at) {
+  claim every at, given in result {
+    if given is some(new) and needs_number(plan, at) {
       new.name == names.normalize(new.spelling) and not list.has(new.name)
     }
   }
 
-  claim every at, new in result {
-    if needs_number(plan, at) { list.current_name(new.name) == new.name }
+  claim every at, given in result {
+    if given is some(new) and needs_number(plan, at) { list.current_name(new.name) == new.name }
   }
 
   // A species has a next number once some tip has its accepted name.
@@ -80,33 +90,36 @@ pub fn assign(list: SpeciesList, plan: Plan) -> NewNames {
     if plan.keeps(at) and taxon.name == species { next_numbers[species] = first_number }
   }
 
-  var new_names = NewNames()
+  var new_names = NewNames.filled(plan.taxa.size, none)
   for at, taxon in plan.taxa {
     invariant every name: Text { next_numbers.has(name) == is_spoken_for(plan, name, at) }
-    invariant every tip: Size { new_names.has(tip) == (tip < at and is_renamed(plan, tip)) }
+    invariant every tip, given in new_names {
+      (given is not none) == (tip < at and is_renamed(plan, tip))
+    }
+
     invariant every other in plan.taxa {
       if other.species is some(name) { taken.has(name) }
     }
 
     invariant every tip, given in new_names {
-      taken.has(given.name)
-        and if needs_number(plan, tip) {
-          every other in plan.taxa { other.species != given.name }
-        } else {
-          plan.taxa[tip].species == given.name
-        }
+      if given is some(earlier) {
+        taken.has(earlier.name)
+          and if needs_number(plan, tip) {
+            every other in plan.taxa { other.species != earlier.name }
+          } else {
+            plan.taxa[tip].species == earlier.name
+          }
+      }
     }
 
-    invariant every a, first in new_names {
-      every b, second in new_names { a == b or first.name != second.name }
-    }
+    invariant are_distinct(new_names)
 
     species = taxon.species else continue
     if not plan.keeps(at) or taxon.name == species { continue }
 
     spelling = list.spelling(species)
     var number = next_numbers.get(species) else {
-      new_names[at] = NewName { name: species, spelling }
+      new_names[at] = Frozen.of(NewName { name: species, spelling })
       next_numbers[species] = first_number
       continue
     }
@@ -118,7 +131,7 @@ pub fn assign(list: SpeciesList, plan: Plan) -> NewNames {
     }
 
     taken.add(new.name)
-    new_names[at] = new
+    new_names[at] = Frozen.of(new)
     next_numbers[species] = number + 1
   }
 

@@ -1,6 +1,6 @@
 import ./merge { Taxon }
 
-fn matches_the_sample(text: Str, new_names: NewNames = NewNames()) -> Bool {
+fn matches_the_sample(text: Str, new_name_of_c: Str? = none) -> Bool {
   sample = newick.read_first_tree("((A:1,B:2):3,C);")
   taxa = sample.layouts.map(layout => {
     if layout.label.is_empty() {
@@ -10,6 +10,11 @@ fn matches_the_sample(text: Str, new_names: NewNames = NewNames()) -> Bool {
     }
   })
 
+  var new_names = NewNames.filled(taxa.size, none)
+  if new_name_of_c is some(name) {
+    new_names[4] = Frozen.of(renaming.NewName { name, spelling: name })
+  }
+
   matches(text, Notation(), plan.make(sample.tree, taxa), new_names)
 }
 
@@ -18,10 +23,8 @@ test "spelling and comments don't matter" {
 }
 
 test "a renamed tip has to have its new name" {
-  var new_names = NewNames()
-  new_names[4] = renaming.NewName { name: "D 2", spelling: "D 2" }
-  expect matches_the_sample("((A:1,B:2):3,D_2);", new_names)
-  expect not matches_the_sample("((A:1,B:2):3,{each("C", "D")});", new_names)
+  expect matches_the_sample("((A:1,B:2):3,D_2);", new_name_of_c: "D 2")
+  expect not matches_the_sample("((A:1,B:2):3,{each("C", "D")});", new_name_of_c: "D 2")
 }
 
 test "any change to the tree itself is noticed" {

@@ -7,8 +7,9 @@ import ./species { SpeciesList }
 // `name` is for comparing, and `spelling` is for writing, as in "Bacillus_A cereus".
 pub data NewName { name: Text, spelling: Text }
 
-// This has an entry for just the tips of a tree that stay and are renamed.
-pub type NewNames = Map<Size, NewName>
+// This has an item for each node of a tree, which is none unless it's a tip that stays and is
+// renamed. Most aren't, so a pointer keeps the list small. A Map would be slower on a large tree.
+pub type NewNames = List<Frozen<NewName>?>
 
 // Returns none if the taxon keeps its name, or is withdrawn.
 pub fn new_name(list: SpeciesList, taxon: Taxon) -> NewName? {
@@ -19,21 +20,18 @@ pub fn new_name(list: SpeciesList, taxon: Taxon) -> NewName? {
 
 // Gives each renamed tip its species' accepted name, even if another tip has that too.
 pub fn assign(list: SpeciesList, plan: Plan) -> NewNames {
-  claim every at: Size {
-    result.get(at)
-      == if at < plan.taxa.size and plan.keeps(at) { new_name(list, plan.taxa[at]) } else { none }
+  claim result.size == plan.taxa.size
+  claim every at, taxon in plan.taxa {
+    if plan.keeps(at) { final_name(plan, result, at) == taxon.settled_name() }
   }
 
-  var new_names = NewNames()
-  for at, taxon in plan.taxa {
-    if plan.keeps(at) and new_name(list, taxon) is some(new) { new_names[at] = new }
-  }
-
-  new_names
+  List.filled_by(plan.taxa.size, at => {
+    if plan.keeps(at) { some(Frozen.of(try new_name(list, plan.taxa[at]))) } else { none }
+  })
 }
 
 // The name that a node which stays ends up with. A fork has none.
 pub fn final_name(plan: Plan, new_names: NewNames, at: Size) -> Str? {
   if plan.taxa[at].species is none { return none }
-  if new_names.get(at) is some(new) { new.name } else { plan.taxa[at].name }
+  if new_names[at] is some(new) { new.name } else { plan.taxa[at].name }
 }

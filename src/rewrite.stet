@@ -108,7 +108,7 @@ fn Writer.finish(edit self, at: Size, has_next_sibling: Bool) {
 
 fn Writer.add_label(edit self, at: Size) {
   label = @parsed.layouts[at].label
-  if @new_names.get(at) is some(new) {
+  if @new_names[at] is some(new) {
     @text.add(@labeling.tip_label(new, label, @plan.taxa[at].name))
   } else if @inherited.get(at) is some(given) and given.label is some(moved) {
     @text.add(moved)

@@ -123,7 +123,7 @@ fn plan_by_tips(
   }
 
   for at, taxon in planned.taxa {
-    if report.event_for(list, taxon, planned.keeps(at), new_names.get(at)) is some(event) {
+    if report.event_for(list, taxon, planned.keeps(at), new_names[at]) is some(event) {
       findings.push(Finding { offset: parsed.layouts[at].offset, event })
     }
   }

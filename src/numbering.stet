@@ -42,8 +42,8 @@ spec fn are_distinct(new_names: NewNames) -> Bool {
   }
 }
 
-// Like `renaming.assign`, but a tip whose accepted name is spoken for gets one such as "Poa annua
-// 2".
+// Gives each renamed tip its species' accepted name, or if that's spoken for, a numbered name such
+// as "Poa annua 2".
 pub fn assign(list: SpeciesList, plan: Plan) -> NewNames {
   claim result.size == plan.taxa.size
   claim every at, new in result { (new is not none) == is_renamed(plan, at) }
@@ -109,6 +109,12 @@ pub fn assign(list: SpeciesList, plan: Plan) -> NewNames {
           } else {
             plan.taxa[tip].species == earlier.name
           }
+      }
+    }
+
+    invariant every tip, given in new_names {
+      if given is some(earlier) and needs_number(plan, tip) {
+        earlier.name == names.normalize(earlier.spelling) and not list.has(earlier.name)
       }
     }
 
